@@ -1,0 +1,57 @@
+// Helpers that build and show small alignments for the tests.
+import ./alignment { Alignment }
+
+// The sequences are named a, b, c and so on. `locks` has a # for each locked column.
+pub fn aligned(rows: [Str], locks: Str = "") -> Alignment {
+  Alignment.of(
+    List.filled_by(rows.size, i => "{Char(u8('a' + i))}"),
+    rows.map(row => copy row.bytes),
+    List.filled_by(rows[0].size, column => locks.get(column) == '#'),
+  ) else panic("the rows aren't all the same length")
+}
+
+pub fn shown(alignment: Alignment) -> List<Text> { alignment.rows.map(row => row.utf8_lossy()) }
+
+pub fn shown_locks(alignment: Alignment) -> Text {
+  alignment.locks.map(is_locked => if is_locked { "#" } else { "." }).join("")
+}
+
+// A generated alignment has few kinds of cell, so that matches and shared gaps are common.
+pub table Cell | letter: u8 {
+  space        | '-'
+  other_space  | '-'
+  leucine      | 'L'
+  isoleucine   | 'i'
+  tryptophan   | 'W'
+  aspartate    | 'D'
+  unknown      | 'X'
+}
+
+pub type Lock = free | also_free | still_free | locked
+pub data Column { cells: [Cell; 5], lock: Lock }
+pub type Height = Int where 1 <= it <= 5
+pub type Columns = List<Column> where 1 <= it.size <= 40
+pub data Sample { height: Height, columns: Columns }
+
+pub fn Sample.alignment(self) -> Alignment {
+  rows = List.filled_by(@height, i => @columns.map(column => column.cells[i].letter).utf8_lossy())
+  locks = @columns.map(column => if column.lock == :locked { "#" } else { "." }).join("")
+  aligned(rows.map(row => row[..]), locks)
+}
+
+// The sequences whose bits are set.
+pub fn group_of(bits: u8, alignment: Alignment) -> Set<Int> {
+  Set.of(List.filled_by(alignment.rows.size, i => i).filter(i => ((bits >> i) & 1) == 1))
+}
+
+pub fn sequences(alignment: Alignment) -> List<Text> {
+  shown(alignment).map(row => row.replace("-", ""))
+}
+
+// Each locked column, from top to bottom.
+pub fn locked_columns(alignment: Alignment) -> List<List<u8>> {
+  List
+    .filled_by(alignment.locks.size, column => column)
+    .filter(column => alignment.locks[column])
+    .map(column => alignment.rows.map(row => row[column]))
+}
