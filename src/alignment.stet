@@ -11,9 +11,20 @@ pub data Span { start: Size, end: Size } where start < end
 
 pub fn Span.has(self, column: Int) -> Bool { @start <= column < @end }
 
+pub fn Span.moved(self, distance: Int) -> Span {
+  Span { start: @start + distance, end: @end + distance }
+}
+
+pub table Direction | step: Int {
+  left              | -1
+  right             | 1
+}
+
 pub table Refusal | message: Str {
   locked          | "That would change a locked column."
   no_gap          | "There's a residue there, and only a gap can be closed."
+  no_residue      | "There's no residue here to slide."
+  no_room         | "There's no gap to slide into before the locked column."
 }
 
 pub type Alignment {
@@ -123,17 +134,21 @@ fn Alignment.remove_column(edit self, at: Int) {
   self = Alignment { names: @names, rows, locks }
 }
 
-fn Alignment.move_gap(edit self, group: Group, from: Int, to: Int) {
-  require 0 <= from < @locks.size, 0 <= to < @locks.size
+// In each row that has a source, moves the gap that's there to this column.
+fn Alignment.move_gaps(edit self, within: Span, sources: [Int?], to: Int) {
+  proved require sources.size == @rows.size and within.start <= to < within.end <= @locks.size
+  proved require every column in within.start..within.end { not @locks[column] }
   proved require every i in 0..@rows.size {
-    if group.has(i) { @rows[i][from] == gap }
+    if sources[i] is some(from) { within.start <= from < within.end and @rows[i][from] == gap }
   }
 
-  proved require every column in min(from, to)..=max(from, to) { not @locks[column] }
-
   @rows = List.filled_by(@rows.size, i => {
-    if group.has(i) { cells.with_gap_moved(@rows[i], from, to) } else { copy @rows[i] }
+    if sources[i] is some(from) { cells.with_gap_moved(@rows[i], from, to) } else { copy @rows[i] }
   })
+}
+
+fn Alignment.same_source(self, group: Group, column: Int) -> List<Int?> {
+  List.filled_by(@rows.size, i => if group.has(i) { column } else { none })
 }
 
 // Puts a gap in this column, and shifts the group's cells right, as far as the next lock. If that
@@ -145,13 +160,91 @@ pub fn Alignment.open_gap(edit self, group: Group, column: Int) {
     @insert_column(last)
   }
 
-  @move_gap(group, last, column)
+  @move_gaps(Span { start: column, end: last + 1 }, @same_source(group, last), column)
 }
 
 // The reverse of `open_gap`.
 pub fn Alignment.close_gap(edit self, group: Group, column: Int) {
-  last = @free_span(column).end - 1
+  free = @free_span(column)
   if not @is_gap(group, column) { fail Refusal.no_gap }
-  @move_gap(group, column, last)
+  last = free.end - 1
+  @move_gaps(free, @same_source(group, column), last)
   if @can_remove_column(last) { @remove_column(last) }
+}
+
+// Removes the span's unlocked columns that hold only gaps.
+pub fn Alignment.remove_empty_columns(edit self, span: Span) {
+  require span.end <= @locks.size
+
+  for column in reverse span.start..span.end {
+    if @can_remove_column(column) { @remove_column(column) }
+  }
+}
+
+// The unlocked columns around this one in which some of the group have residues. For one sequence,
+// that's the run of residues between two gaps.
+pub fn Alignment.stretch_at(self, group: Group, column: Int) -> Span {
+  free = @free_span(column)
+  if @is_gap(group, column) { fail Refusal.no_residue }
+  var start = column, end = column + 1
+  while start > free.start and not @is_gap(group, start - 1) { start -= 1 }
+  while end < free.end and not @is_gap(group, end) { end += 1 }
+  Span { start, end }
+}
+
+// For each of the group, the first gap in this span when it's walked in this direction. Returns
+// none if one of them has no gap there.
+fn Alignment.nearest_gaps(
+  self,
+  group: Group,
+  start: Int,
+  end: Int,
+  direction: Direction,
+) -> List<Int?>? {
+  require 0 <= start <= end <= @locks.size
+  claim if result is some(found) {
+    found.size == @rows.size and every i in 0..@rows.size {
+      if found[i] is some(at) { start <= at < end and @rows[i][at] == gap }
+    }
+  }
+
+  var sources = List<Int?>()
+  for i, row in @rows {
+    if group.has(i) {
+      ahead = row[start..end]
+      offset = try if direction == :right { ahead.find(gap) } else { ahead.find_last(gap) }
+      sources.push(start + offset)
+    } else {
+      sources.push(none)
+    }
+  }
+
+  sources
+}
+
+// Moves the group's cells in the span by one column, and returns where they now are. They push any
+// residues in their way into the nearest gap. At either end, the alignment grows to make room.
+pub fn Alignment.slide(edit self, group: Group, span: Span, direction: Direction) -> Span {
+  if @slide_into_gaps(group, span, direction) { return span.moved(direction.step) }
+
+  free = @free_span(span.start)
+  edge = if direction == :left { free.start } else { free.end }
+  if 0 < edge < @locks.size { fail Refusal.no_room }
+  @insert_column(edge)
+  @slide(group, if direction == :left { span.moved(1) } else { span }, direction)
+}
+
+// Returns false, and changes nothing, unless each of the group has a gap to slide into.
+fn Alignment.slide_into_gaps(edit self, group: Group, span: Span, direction: Direction) -> Bool {
+  free = @free_span(span.start)
+  if span.end > free.end { fail Refusal.locked }
+  (start, end, vacated) = match direction {
+    :left => (free.start, span.start, span.end - 1)
+    :right => (span.end, free.end, span.start)
+  }
+
+  if start == end { return false }
+  sources = @nearest_gaps(group, start, end, direction) else return false
+  @move_gaps(free, sources, vacated)
+  true
 }

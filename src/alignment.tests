@@ -35,12 +35,61 @@ test "a group's gap closes only if all of them have it, and never in a locked co
   expect sheet.close_gap(sheet.everyone(), 3) fails :locked
 }
 
-type Edit = open | close
+test "a stretch slides into a gap, and the rest of its row stays" {
+  var sheet = aligned(["M-KV-W", "MAKLVW"])
+  stretch = sheet.stretch_at(first(), 3)
+  expect sheet.slide(first(), stretch, :right) == Span { start: 3, end: 5 }
+  expect shown(sheet) == ["M--KVW", "MAKLVW"]
+  expect sheet.stretch_at(first(), 1) fails :no_residue
+}
+
+test "each of a group pushes what's in its way into its own nearest gap" {
+  var sheet = aligned(["MK-V-W", "MAK--W", "MAKLVW"])
+  _ = sheet.slide(Set.of([0, 1]), Span { start: 0, end: 1 }, :right)
+  expect shown(sheet) == ["-MKV-W", "-MAK-W", "MAKLVW"]
+}
+
+test "a slide past either end widens the alignment" {
+  var sheet = aligned(["MK", "MA"])
+  expect sheet.slide(first(), Span { start: 0, end: 2 }, :left) == Span { start: 0, end: 2 }
+  expect shown(sheet) == ["MK-", "-MA"]
+  _ = sheet.slide(Set.of([1]), Span { start: 1, end: 2 }, :right)
+  expect shown(sheet) == ["MK--", "--MA"]
+}
+
+test "a stretch ends at a lock, and can't slide through one" {
+  var sheet = aligned(["-MKV-"], "..#..")
+  expect sheet.stretch_at(first(), 3) == Span { start: 3, end: 4 }
+  expect sheet.slide(first(), Span { start: 3, end: 4 }, :left) fails :no_room
+  expect sheet.slide(first(), Span { start: 1, end: 4 }, :right) fails :locked
+}
+
+test "empty columns are removed, unless they're locked or nothing else is left" {
+  var sheet = aligned(["-M--K-", "-M--A-"], "..#...")
+  sheet.remove_empty_columns(Span { start: 0, end: 5 })
+  expect shown(sheet) == ["M-K-", "M-A-"]
+
+  var blank = aligned(["---"])
+  blank.remove_empty_columns(Span { start: 0, end: 3 })
+  expect shown(blank) == ["-"]
+}
+
+type Edit = open | close | slide(Direction, u8) | insert_column | remove_empty_columns
 
 fn apply(edit sheet: Alignment, kind: Edit, group: Group, column: Int) {
   match kind {
     :open => sheet.open_gap(group, column)
     :close => sheet.close_gap(group, column)
+    :slide(direction, length) => {
+      span = Span { start: column, end: min(column + 1 + length % 4, sheet.width()) }
+      before = copy sheet
+      moved = sheet.slide(group, span, direction)
+      for i in group {
+        expect sheet.rows[i][moved.start..moved.end] == before.rows[i][span.start..span.end]
+      }
+    }
+    :insert_column => sheet.insert_column(column)
+    :remove_empty_columns => sheet.remove_empty_columns(Span { start: column, end: sheet.width() })
   }
 }
 
