@@ -1,0 +1,89 @@
+// The sum-of-pairs score that the screen shows, and that a realignment has to raise.
+//
+// Every pair of sequences is scored in every column that isn't empty. Two residues get their
+// BLOSUM62 score, two gaps get nothing, and a residue that faces a gap costs `gap_cost`. It also
+// costs `opening_cost` if the gap is inside its sequence, unless the pair had the same gap facing a
+// residue in the column before. So a column's score follows from counts, without visiting each
+// pair.
+import ./amino { Code, gap, unknown }
+
+pub const gap_cost = 1
+pub const opening_cost = 10
+
+// How many of each residue a column has, by code.
+pub type Counts = [Int; unknown + 1]
+
+// How many of a column's cells are of each kind that decides where gaps open.
+pub data Shape {
+  residues: Int = 0,
+  continued_residues: Int = 0,  // Those that follow another residue.
+  inner_gaps: Int = 0,          // Gaps that have residues somewhere on both sides.
+  continued_gaps: Int = 0,      // Inner gaps that follow another gap.
+}
+
+// The number of pairs in which one of these gaps opens against one of the other's residues.
+pub fn Shape.openings(self, other: Shape) -> Int {
+  @inner_gaps * other.residues - @continued_gaps * other.continued_residues
+}
+
+pub data Column { counts: Counts = [0; unknown + 1], shape: Shape = Shape {} }
+
+pub fn tally(rows: [List<u8>]) -> List<Column> {
+  var columns = List.filled(rows[0].size, Column {})
+  for row in rows {
+    first = row.find_where(cell => cell != gap) else continue
+    last = row.find_last_where(cell => cell != gap) else continue
+    for at in first..=last {
+      edit column = columns[at]
+      follows_residue = at > first and row[at - 1] != gap
+      if row[at] == gap {
+        column.shape.inner_gaps += 1
+        column.shape.continued_gaps += Int(not follows_residue)
+      } else {
+        column.counts[amino.code(row[at])] += 1
+        column.shape.residues += 1
+        column.shape.continued_residues += Int(follows_residue)
+      }
+    }
+  }
+
+  columns
+}
+
+// Adds up `value` over every pair of the column's residues.
+pub fn Column.sum_of_pairs(self, value: fn(Code, Code) -> Int) -> Int {
+  var sum = 0
+  for a in 0..=unknown {
+    count = @counts[a]
+    if count == 0 { continue }
+    sum += count * (count - 1) / 2 * value(a, a)
+    for b in 0..a { sum += count * @counts[b] * value(a, b) }
+  }
+
+  sum
+}
+
+fn Column.score(self, height: Int) -> Int {
+  @sum_of_pairs((a, b) => amino.substitution(a, b))
+    - gap_cost * @shape.residues * (height - @shape.residues)
+    - opening_cost * @shape.openings(@shape)
+}
+
+// For each column, whether any row has a residue in it.
+pub fn occupied_columns(rows: [List<u8>]) -> List<Bool> {
+  var occupied = List.filled(rows[0].size, false)
+  for row in rows {
+    for at, cell in row { occupied[at] |= cell != gap }
+  }
+
+  occupied
+}
+
+pub fn keep_columns(rows: [List<u8>], is_kept: [Bool]) -> List<List<u8>> {
+  kept = List.filled_by(is_kept.size, at => at).filter(at => is_kept[at])
+  rows.map(row => kept.map(at => row[at]))
+}
+
+pub fn total(rows: [List<u8>]) -> Int {
+  tally(keep_columns(rows, occupied_columns(rows))).sum(column => column.score(rows.size))
+}
