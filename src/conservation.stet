@@ -1,0 +1,65 @@
+// How well each column is conserved.
+import ./amino { Code, gap, unknown }
+import ./score
+
+pub type Percent = Int where 0 <= it <= 100
+
+pub const high_percent = 70
+pub const moderate_percent = 40
+
+pub type Grade = mostly_gaps | low | moderate | high
+
+// `consensus` is the column's commonest standard residue, if it has one.
+pub data Conservation { percent: Percent, grade: Grade, consensus: Char? }
+
+// In halves: a whole point for identical residues, and half for ones that often replace each other.
+fn agreement(a: Code, b: Code) -> Int {
+  if a == unknown or b == unknown {
+    0
+  } else if a == b {
+    2
+  } else {
+    Int(amino.substitution(a, b) > 0)
+  }
+}
+
+// The mean agreement over all pairs of sequences. A pair with a gap in it counts as disagreeing.
+fn percent_of(halves: Int, residues: Int, height: Int) -> Percent {
+  require 0 <= residues <= height, 0 <= halves <= residues * (residues - 1)
+  claim if 2 * residues <= height { result < 25 }
+
+  if height < 2 { return 0 }
+  100 * halves / (height * (height - 1))
+}
+
+pub fn of_column(rows: [List<u8>], at: Int) -> Conservation {
+  // A column in which half or more of the cells are gaps has a short bar and a low grade.
+  claim if 2 * rows.count(row => row[at] == gap) >= rows.size {
+    result.percent < 25 and result.grade is :mostly_gaps | :low
+  }
+
+  var column = score.Column {}
+  for row in rows {
+    if row[at] != gap { column.counts[amino.code(row[at])] += 1 }
+  }
+
+  residues = rows.size - rows.count(row => row[at] == gap)
+  percent = percent_of(column.sum_of_pairs((a, b) => agreement(a, b)), residues, rows.size)
+  grade: Grade = match percent {
+    _ if 2 * residues < rows.size => :mostly_gaps
+    _ if percent >= high_percent => :high
+    _ if percent >= moderate_percent => :moderate
+    else => :low
+  }
+
+  Conservation { percent, grade, consensus: commonest(column.counts) }
+}
+
+fn commonest(counts: score.Counts) -> Char? {
+  code = try counts[..unknown].find_max_by(count => count)
+  if counts[code] > 0 { Char(amino.letters[code]) } else { none }
+}
+
+pub fn of_rows(rows: [List<u8>]) -> List<Conservation> {
+  List.filled_by(rows[0].size, at => of_column(rows, at))
+}
