@@ -16,7 +16,11 @@ pub fn residues(cells: [u8]) -> List<u8> {
   cells.filter(cell => cell != gap)
 }
 
-pub fn residue_count(cells: [u8]) -> Int { cells.count(cell => cell != gap) }
+pub fn residue_count(cells: [u8]) -> Int {
+  claim result == residues_in(cells).size
+
+  cells.count(cell => cell != gap)
+}
 
 // Returns the row with the gap at `from` moved to `to`. The cells between them shift by one.
 pub fn with_gap_moved(cells: [u8], from: Int, to: Int) -> List<u8> {

@@ -1,0 +1,106 @@
+// A similarity tree, by average linkage (UPGMA).
+import ./similarity { Comparable, Similarity }
+
+// A sequence, or two nodes that were joined. Its sequences are `size` neighbors in the tree's
+// order.
+pub data Node { children: (Int, Int)?, similarity: Similarity, size: Int, first: Int = 0 }
+
+pub type Tree {
+  // First a leaf for each sequence, then each join after its children, so the root is last.
+  pub readonly nodes: List<Node>,
+  pub readonly order: List<Int>,  // The sequences from top to bottom.
+}
+
+pub fn of_rows(rows: [List<u8>]) -> Tree {
+  comparable = rows.map(row => Comparable(row))
+  cluster(rows.size, (a, b) => similarity.between(comparable[a], comparable[b]))
+}
+
+// The clusters that haven't been joined yet. Each is known by its earliest sequence.
+type Forest {
+  nodes: List<Node>,
+  roots: List<Int?>,
+  similarities: List<List<Similarity>>,  // Row a holds those with each cluster before a.
+}
+
+fn Forest.between(self, a: Int, b: Int) -> Similarity { @similarities[max(a, b)][min(a, b)] }
+
+fn Forest.root(self, a: Int) -> Int { @roots[a] else panic("that cluster was already joined") }
+
+// In a tie, this returns `preferred`, or else the earliest.
+fn Forest.nearest(self, a: Int, preferred: Int?) -> Int {
+  var best = preferred
+  for b, root in @roots {
+    if b == a or root is none { continue }
+    if best is some(known) and @between(a, b) <= @between(a, known) { continue }
+    best = b
+  }
+
+  best else panic("there's another cluster")
+}
+
+fn Forest.join(edit self, a: Int, b: Int) {
+  require a < b
+
+  (size_a, size_b) = (@nodes[@root(a)].size, @nodes[@root(b)].size)
+  size = size_a + size_b
+  @nodes.push(Node { children: (@root(a), @root(b)), similarity: @between(a, b), size })
+  @roots[a] = @nodes.size - 1
+  @roots[b] = none
+  for other in 0..@roots.size {
+    if other == a or @roots[other] is none { continue }
+    mean = (size_a * @between(a, other) + size_b * @between(b, other)) / size
+    @similarities[max(a, other)][min(a, other)] = i32(mean)
+  }
+}
+
+// Follows a chain of nearest neighbors until two are each other's, and joins those. That takes
+// quadratic time, and gives the tree that always joining the most similar pair would.
+pub fn cluster(count: Int, between: fn(Int, Int) -> Similarity) -> Tree {
+  require count > 0
+
+  var forest = Forest {
+    nodes: List.filled(count, Node { children: none, similarity: similarity.whole, size: 1 }),
+    roots: List.filled_by(count, a => some(a)),
+    similarities: List.filled_by(count, a => List.filled_by(a, b => between(a, b))),
+  }
+
+  var chain = List<Int>()
+  while forest.nodes.size < 2 * count - 1 {
+    if chain.is_empty() { chain.push(0) }
+    tip = chain[chain.size - 1]
+    previous = chain.get(chain.size - 2).map(a => a)
+    next = forest.nearest(tip, previous)
+    if next == previous {
+      forest.join(min(tip, next), max(tip, next))
+      chain.truncate(chain.size - 2)
+    } else {
+      chain.push(next)
+    }
+  }
+
+  laid_out(take forest.nodes, count)
+}
+
+// The branch with the earlier sequence goes on top, so rows move only when the branching changes.
+fn laid_out(take nodes: List<Node>, count: Int) -> Tree {
+  var order = List.filled(count, 0)
+  for id in reverse 0..nodes.size {
+    first = nodes[id].first
+    if nodes[id].children is some((top, bottom)) {
+      nodes[top].first = first
+      nodes[bottom].first = first + nodes[top].size
+    } else {
+      order[first] = id
+    }
+  }
+
+  Tree { nodes, order }
+}
+
+// Where a sequence comes in the order.
+pub fn Tree.position(self, sequence: Int) -> Int { @nodes[sequence].first }
+
+pub fn Tree.members(self, node: Node) -> [Int] { @order[node.first..node.first + node.size] }
+
+pub fn Tree.root(self) -> Node { @nodes[@nodes.size - 1] }
