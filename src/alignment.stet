@@ -64,6 +64,21 @@ pub fn Alignment.of(
   Alignment { names, rows, locks }
 }
 
+// The same sequences with other gaps and locks. Returns none if the rows don't hold the same
+// residues.
+pub fn Alignment.rearranged(self, take rows: List<List<u8>>, take locks: List<Bool>) -> Alignment? {
+  claim if result is some(other) {
+    has_same_sequences(self, other) and other.rows == rows and other.locks == locks
+  }
+
+  if rows.size != @rows.size { return none }
+  for i, row in rows {
+    if row != @rows[i] and cells.residues(row) != cells.residues(@rows[i]) { return none }
+  }
+
+  Alignment.of(@names, rows, locks)
+}
+
 pub fn Alignment.width(self) -> Size { @locks.size }
 
 pub fn Alignment.everyone(self) -> Group { Set.of(List.filled_by(@rows.size, i => i)) }

@@ -1,0 +1,63 @@
+// An alignment and the history of its changes.
+import ./alignment { Alignment, has_same_sequences }
+import ./focus { Focus }
+import ./patch { Patch }
+
+// A change that can be undone or redone. `patch` leads to its other side, where the cursor was at
+// `there`. On this side it was at `here`.
+pub data Step { title: Text, patch: Patch, here: Focus, there: Focus }
+
+pub type Document {
+  pub readonly sheet: Alignment,
+  pub readonly past: List<Frozen<Step>> = [],
+  pub readonly future: List<Frozen<Step>> = [],
+}
+  // Whatever is changed, undone or redone, each sequence keeps its residues, in order.
+  claim every method { has_same_sequences((old self).sheet, @sheet) }
+
+pub fn Document.new(take sheet: Alignment) -> Document { Document { sheet } }
+
+pub fn Document.change(edit self, title: Str, take sheet: Alignment, before: Focus, after: Focus) {
+  proved require has_same_sequences(@sheet, sheet)
+
+  way_back = patch.between(sheet, @sheet)
+  @past.push(Frozen.of(Step { title, patch: way_back, here: after, there: before }))
+  @future.clear()
+  @sheet = sheet
+}
+
+// Returns the step that was undone, or none if there's nothing to undo.
+pub fn Document.undo(edit self) -> Frozen<Step>? { travel(edit @sheet, edit @past, edit @future) }
+
+pub fn Document.redo(edit self) -> Frozen<Step>? { travel(edit @sheet, edit @future, edit @past) }
+
+// Takes the last step of `from`, and leaves the way back in `to`.
+fn travel(
+  edit sheet: Alignment,
+  edit from: List<Frozen<Step>>,
+  edit to: List<Frozen<Step>>,
+) -> Frozen<Step>? {
+  step = try from.pop()
+  arrived = step.patch.applied_to(sheet) catch _ { panic("the history doesn't fit its alignment") }
+  way_back = patch.between(arrived, sheet)
+  to.push(Frozen.of(Step {
+    title: step.title,
+    patch: way_back,
+    here: step.there,
+    there: step.here,
+  }))
+
+  sheet = arrived
+  step
+}
+
+// Undo restores the alignment and its locks exactly, and redo restores the change.
+pub fn undo_is_exact(take document: Document, changed: Alignment) -> Bool {
+  proved require has_same_sequences(document.sheet, changed)
+  claim result
+
+  original = copy document.sheet
+  document.change("", changed, Focus {}, Focus {})
+  if document.undo() is none or document.sheet != original { return false }
+  document.redo() is not none and document.sheet == changed
+}
