@@ -1,7 +1,9 @@
 // An alignment and the history of its changes.
 import ./alignment { Alignment, has_same_sequences }
+import ./analysis { Analysis }
 import ./focus { Focus }
 import ./patch { Patch }
+import ./score
 
 // A change that can be undone or redone. `patch` leads to its other side, where the cursor was at
 // `there`. On this side it was at `here`.
@@ -9,13 +11,19 @@ pub data Step { title: Text, patch: Patch, here: Focus, there: Focus }
 
 pub type Document {
   pub readonly sheet: Alignment,
+  pub readonly analysis: Analysis,
   pub readonly past: List<Frozen<Step>> = [],
   pub readonly future: List<Frozen<Step>> = [],
 }
+  // The score on the screen is never out of date.
+  claim @analysis.score == score.total(@sheet.rows)
+
   // Whatever is changed, undone or redone, each sequence keeps its residues, in order.
   claim every method { has_same_sequences((old self).sheet, @sheet) }
 
-pub fn Document.new(take sheet: Alignment) -> Document { Document { sheet } }
+pub fn Document.new(take sheet: Alignment) -> Document {
+  Document { analysis: analysis.of_rows(sheet.rows), sheet }
+}
 
 pub fn Document.change(edit self, title: Str, take sheet: Alignment, before: Focus, after: Focus) {
   proved require has_same_sequences(@sheet, sheet)
@@ -23,13 +31,22 @@ pub fn Document.change(edit self, title: Str, take sheet: Alignment, before: Foc
   way_back = patch.between(sheet, @sheet)
   @past.push(Frozen.of(Step { title, patch: way_back, here: after, there: before }))
   @future.clear()
+  @analysis = analysis.of_rows(sheet.rows)
   @sheet = sheet
 }
 
 // Returns the step that was undone, or none if there's nothing to undo.
-pub fn Document.undo(edit self) -> Frozen<Step>? { travel(edit @sheet, edit @past, edit @future) }
+pub fn Document.undo(edit self) -> Frozen<Step>? {
+  step = try travel(edit @sheet, edit @past, edit @future)
+  @analysis = analysis.of_rows(@sheet.rows)
+  step
+}
 
-pub fn Document.redo(edit self) -> Frozen<Step>? { travel(edit @sheet, edit @future, edit @past) }
+pub fn Document.redo(edit self) -> Frozen<Step>? {
+  step = try travel(edit @sheet, edit @future, edit @past)
+  @analysis = analysis.of_rows(@sheet.rows)
+  step
+}
 
 // Takes the last step of `from`, and leaves the way back in `to`.
 fn travel(

@@ -57,5 +57,6 @@ test "the history agrees with a plain list of whole alignments" (
     }
 
     expect document.sheet == versions[now]
+    expect document.analysis == analysis.of_rows(versions[now].rows)
   }
 }

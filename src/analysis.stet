@@ -1,0 +1,16 @@
+// All that the screen shows about an alignment besides its cells.
+import ./conservation { Conservation }
+import ./score
+import ./tree { Tree }
+
+pub data Analysis { score: Int, conservation: List<Conservation>, tree: Tree }
+
+pub fn of_rows(rows: [List<u8>]) -> Analysis {
+  claim result.score == score.total(rows)
+
+  Analysis {
+    score: score.total(rows),
+    conservation: conservation.of_rows(rows),
+    tree: tree.of_rows(rows),
+  }
+}

@@ -1,0 +1,34 @@
+// Runs the interface with no terminal, for the tests.
+import extra/term_ui as ui
+import extra/tui { Frame }
+import ./app { App }
+import ./samples
+import ./view
+import ./workspace { Workspace }
+
+pub const escape = "\x1b"
+
+pub data Driver { app: App, session: ui.Session }
+
+pub fn Driver.new(take work: Workspace, size: (Int, Int) = (80, 24)) -> Driver {
+  var driver = Driver { app: App { title: "test", work }, session: ui.Session.new(size) }
+  _ = driver.frame()
+  driver
+}
+
+pub fn editing(rows: [Str], locks: Str = "") -> Driver {
+  Driver(Workspace(samples.aligned(rows, locks)))
+}
+
+pub fn Driver.frame(edit self) -> Frame {
+  @session.render((edit provider) => with ui.View = edit provider { view.show(edit @app) })
+}
+
+pub fn Driver.screen(edit self) -> Text { @frame().text() }
+
+pub fn Driver.press(edit self, keys: Str) {
+  @session.send_keys(keys, uses_alt: false)
+  _ = @frame()
+}
+
+pub fn Driver.rows(self) -> List<Text> { samples.shown(@app.work.sheet()) }

@@ -1,0 +1,42 @@
+// The user's work: the document, and where they are in it.
+import ./alignment { Alignment }
+import ./document { Document }
+import ./focus { Focus }
+
+// The first line of the tree, and the first column, that are on the screen.
+pub data Scroll { line: Size = 0, column: Size = 0 }
+
+pub data Workspace {
+  document: Frozen<Document>,
+  focus: Focus = Focus {},
+  scroll: Scroll = Scroll {},
+}
+
+pub fn Workspace.new(take sheet: Alignment) -> Workspace {
+  Workspace { document: Frozen.of(Document(sheet)) }
+}
+
+pub fn Workspace.sheet(self) -> read Alignment { @document.sheet }
+
+// The cursor's place in the order that the tree gives the sequences.
+pub fn Workspace.line(self) -> Int { @document.analysis.tree.position(@focus.sequence) }
+
+// The cursor stops at the edges.
+pub fn Workspace.move_to(edit self, line: Int, column: Int) {
+  order = @document.analysis.tree.order
+  @focus.sequence = order[line.clamp(0, order.size - 1)]
+  @focus.column = column.clamp(0, @sheet().width() - 1)
+}
+
+// Scrolls as little as it takes for a screen of this size to show the cursor.
+pub fn Workspace.scroll_to_cursor(edit self, lines: Int, columns: Int) {
+  @scroll = Scroll {
+    line: scrolled(@scroll.line, @line(), lines, @sheet().rows.size),
+    column: scrolled(@scroll.column, @focus.column, columns, @sheet().width()),
+  }
+}
+
+fn scrolled(first: Int, cursor: Int, visible: Int, count: Int) -> Int {
+  margin = min(4, visible / 6)
+  first.clamp(cursor + margin + 1 - visible, cursor - margin).clamp(0, max(0, count - visible))
+}
