@@ -1,11 +1,16 @@
-// Draws one band: a run of the alignment's columns, with its ruler and names.
+// Draws one band: a run of the alignment's columns, with the tree and names beside it and the
+// conservation below.
 import extra/tui { Frame, Style }
 import ./alignment { Alignment }
 import ./analysis { Analysis }
+import ./dendrogram
 import ./focus { Focus }
 import ./layout { Layout }
 import ./palette
+import ./similarity { Comparable }
 import ./workspace { Scroll }
+
+const bar_glyphs: List<Char> = " ▁▂▃▄▅▆▇█".char_list()
 
 pub data Band {
   sheet: read Alignment,
@@ -18,6 +23,8 @@ pub data Band {
 
 pub fn Band.draw(self, edit frame: Frame) {
   @draw_ruler(edit frame)
+  @draw_tree(edit frame)
+  @draw_conservation(edit frame)
   for line in @scroll.line..@scroll.line + @layout.lines {
     sequence = @analysis.tree.order[line]
     @draw_name(edit frame, sequence, @y(line))
@@ -49,6 +56,48 @@ fn Band.draw_ruler(self, edit frame: Frame) {
     }
 
     frame.put(@x(column), @top + 1, tick, style)
+  }
+}
+
+// The tree has its scale above it. After each name comes its identity with the cursor's sequence.
+fn Band.draw_tree(self, edit frame: Frame) {
+  width = @layout.tree_width
+  if @sheet.rows.size > 1 {
+    (lowest, highest) = dendrogram.scale(@analysis.tree)
+    frame.put(0, @top + 1, "{similarity.percent(lowest)}%", palette.faint)
+    if width >= 9 and highest > lowest {
+      frame.put(width - 4, @top + 1, "{similarity.percent(highest)}%".pad_start(4), palette.faint)
+    }
+  }
+
+  x = @layout.gutter() - layout.identity_width
+  frame.put(x, @top + 1, "ident", palette.faint)
+  branches = dendrogram.lines(@analysis.tree, width)
+  current = Comparable(@sheet.rows[@focus.sequence])
+  for line in @scroll.line..@scroll.line + @layout.lines {
+    frame.put(0, @y(line), branches[line], palette.plain)
+    sequence = @analysis.tree.order[line]
+    if sequence == @focus.sequence { continue }
+    percent = similarity.percent(similarity.between(current, Comparable(@sheet.rows[sequence])))
+    frame.put(x, @y(line), "{percent}%".pad_start(5), palette.faint)
+  }
+}
+
+fn Band.draw_conservation(self, edit frame: Frame) {
+  y = @y(@scroll.line + @layout.lines)
+  floor = y + @layout.bar_height
+  for (label, row) in [("consensus", y), ("conserved", floor)] {
+    frame.put(@layout.gutter() - label.size - 1, row, label, palette.faint)
+  }
+
+  for column in @scroll.column..@end_column() {
+    measure = @analysis.conservation[column]
+    style = palette.grade(measure.grade)
+    frame.put(@x(column), y, "{measure.symbol()}", style)
+    eighths = measure.percent * @layout.bar_height * 8 / 100
+    for level in 0..@layout.bar_height {
+      frame.put(@x(column), floor - level, "{bar_glyphs[(eighths - 8 * level).clamp(0, 8)]}", style)
+    }
   }
 }
 

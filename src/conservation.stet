@@ -7,10 +7,25 @@ pub type Percent = Int where 0 <= it <= 100
 pub const high_percent = 70
 pub const moderate_percent = 40
 
-pub type Grade = mostly_gaps | low | moderate | high
+pub table Grade | title: Str {
+  mostly_gaps   | "mostly gaps"
+  low           | "low"
+  moderate      | "moderate"
+  high          | "high"
+}
 
 // `consensus` is the column's commonest standard residue, if it has one.
 pub data Conservation { percent: Percent, grade: Grade, consensus: Char? }
+
+// What the consensus line shows.
+pub fn Conservation.symbol(self) -> Char {
+  match (@grade, @consensus) {
+    (:high, some(letter)) => letter
+    (:moderate, some(letter)) => letter.lower_ascii()
+    (:mostly_gaps, _) => '-'
+    else => '·'
+  }
+}
 
 // In halves: a whole point for identical residues, and half for ones that often replace each other.
 fn agreement(a: Code, b: Code) -> Int {

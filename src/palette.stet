@@ -1,6 +1,7 @@
 // The colors. Whatever a user has to find is also marked in a way that shows without color.
 import extra/tui { Color, Style }
 import ./amino { Chemistry }
+import ./conservation { Grade }
 
 const black = Color.numbered(16)
 const white = Color.numbered(231)
@@ -30,4 +31,11 @@ pub fn residue(cell: u8) -> Style {
   } else {
     Style { color: black, background: color_of(amino.chemistry(cell)) }
   }
+}
+
+pub table grade(level: Grade) -> Style {
+  :high        => Style { color: :numbered(35), bold: true }
+  :moderate    => Style { color: :numbered(178) }
+  :low         => Style { color: :numbered(167) }
+  :mostly_gaps => faint
 }

@@ -70,5 +70,6 @@ fn position(work: Workspace) -> Text {
   }
 
   name = tui.truncate(layout.short_name(work.sheet().names[work.focus.sequence]), 24)
-  "{name} {cell} · column {column + 1}"
+  measure = work.document.analysis.conservation[column]
+  "{name} {cell} · column {column + 1} · {measure.percent}% conserved ({measure.grade.title})"
 }

@@ -32,3 +32,18 @@ test "a screen of any size can be drawn" (columns: u8, rows: u8) {
   user.press("]\x1b[6~")
   expect user.screen().contains("score") == (columns >= 40 and rows % 64 >= 8)
 }
+
+test "the tree is beside the names, and the bars are under the columns" {
+  var user = editing(["WLKC-", "WIDP-", "WLKG-", "WIEPH"])
+  expect user.screen().lines()[2..11] == [
+    "25%     75%  ident ▾····",
+    "┌────────┬─ a      WLKC-",
+    "│        └─ c  75% WLKG-",
+    "└────────┬─ b  25% WIDP-",
+    "         └─ d  25% WIEPH",
+    "         consensus Wik·-",
+    "                   █",
+    "                   █▇▁",
+    "         conserved ███▃",
+  ]
+}
