@@ -22,9 +22,10 @@ pub table Direction | step: Int {
 
 pub table Refusal | message: Str {
   locked          | "That would change a locked column."
-  no_gap          | "There's a residue there, and only a gap can be closed."
+  no_gap          | "There's no gap there to close, and residues can't be deleted."
   no_residue      | "There's no residue here to slide."
   no_room         | "There's no gap to slide into before the locked column."
+  no_empty_column | "There's no empty column to remove."
 }
 
 pub type Alignment {

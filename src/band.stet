@@ -49,7 +49,9 @@ fn Band.draw_ruler(self, edit frame: Frame) {
       frame.put(@x(column) + 1 - label.size, @top, label, palette.faint)
     }
 
-    (tick, style) = if column == @focus.column {
+    (tick, style) = if @sheet.locks[column] {
+      ("#", palette.lock)
+    } else if column == @focus.column {
       ("▾", palette.strong)
     } else {
       (if number % 10 == 0 { "╷" } else { "·" }, palette.faint)
@@ -109,5 +111,5 @@ fn Band.draw_name(self, edit frame: Frame, sequence: Int, y: Int) {
 
 fn Band.cell_style(self, sequence: Int, column: Int) -> Style {
   if sequence == @focus.sequence and column == @focus.column { return palette.cursor }
-  palette.residue(@sheet.rows[sequence][column])
+  Style { ..palette.residue(@sheet.rows[sequence][column]), bold: @sheet.locks[column] }
 }

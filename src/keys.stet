@@ -19,8 +19,19 @@ table motion_for(key: Key) -> Motion? {
 }
 
 table command_for(key: Key, mods: Mods) -> Command? {
-  :char('q') | :plain => :quit
-  _          | _      => none
+  :char(' ') or :char('-') | :plain => :change(:open_gap)
+  :delete or :char('x')    | :plain => :change(:close_gap)
+  :backspace               | :plain => :change(:close_gap_before)
+  :char(',') or :char('<') | :plain => :change(:slide_left)
+  :char('.') or :char('>') | :plain => :change(:slide_right)
+  :char('i')               | :plain => :change(:insert_column)
+  :char('z')               | :plain => :change(:remove_empty_columns)
+  :char('L')               | :plain => :change(:toggle_lock)
+  :char('u')               | :plain => :undo
+  :char('U')               | :plain => :redo
+  :char('r')               | :ctrl  => :redo
+  :char('q')               | :plain => :quit
+  _                        | _      => none
 }
 
 // Returns false for an event that's left to the terminal library, such as Ctrl-Z.

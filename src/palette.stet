@@ -11,6 +11,8 @@ pub const plain = Style {}
 pub const strong = Style { bold: true }
 pub const faint = Style { color: gray }
 pub const title = Style { reverse: true }
+pub const warning = Style { color: :numbered(203), bold: true }
+pub const lock = Style { color: black, background: :numbered(214), bold: true }
 pub const cursor = Style { color: :numbered(196), background: white, reverse: true, bold: true }
 
 table color_of(kind: Chemistry?) -> Color {

@@ -24,12 +24,40 @@ fn draw(edit frame: Frame, edit app: App) {
   draw_title(edit frame, app)
   draw_bands(edit frame, app.work, plan)
   frame.put(1, frame.rows - 2, position(app.work), palette.plain)
-  frame.put(1, frame.rows - 1, "q quit", palette.faint)
+  draw_prompt(edit frame, app)
 }
+
+// The last line has the latest notice, or else the keys that are most useful now.
+fn draw_prompt(edit frame: Frame, app: App) {
+  y = frame.rows - 1
+  match app.notice {
+    some(:info(text)) => frame.put(1, y, text, palette.strong)
+    some(:warning(text)) => frame.put(1, y, text, palette.warning)
+    none => draw_hints(edit frame, y, [
+      ("space", "gap"),
+      ("x", "close"),
+      ("< >", "slide"),
+      ("L", "lock"),
+      ("u", "undo"),
+      ("q", "quit"),
+    ])
+  }
+}
+
+fn draw_hints(edit frame: Frame, y: Int, hints: [(Str, Str)]) {
+  frame.put(0, y, " ", palette.plain)
+  for (key, action) in hints {
+    frame.append(key, palette.strong)
+    frame.append(" {action}  ", palette.faint)
+  }
+}
+
+fn signed(number: Int) -> Text { "{if number < 0 { "" } else { "+" }}{number.with_commas()}" }
 
 fn draw_title(edit frame: Frame, app: App) {
   sheet = app.work.sheet()
-  score = "score {app.work.document.analysis.score.with_commas()}"
+  var score = "score {app.work.document.analysis.score.with_commas()}"
+  if app.score_change != 0 { score.add(" ({signed(app.score_change)})") }
   size = "{sheet.rows.size.with_noun("sequence", "sequences")} × {sheet.width().with_noun("column", "columns")}"
   frame.put(0, 0, " ".repeat(frame.columns), palette.title)
   frame.put(
@@ -70,6 +98,7 @@ fn position(work: Workspace) -> Text {
   }
 
   name = tui.truncate(layout.short_name(work.sheet().names[work.focus.sequence]), 24)
+  lock = if work.sheet().locks[column] { " · locked" } else { "" }
   measure = work.document.analysis.conservation[column]
-  "{name} {cell} · column {column + 1} · {measure.percent}% conserved ({measure.grade.title})"
+  "{name} {cell} · column {column + 1} · {measure.percent}% conserved ({measure.grade.title}){lock}"
 }

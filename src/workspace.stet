@@ -1,6 +1,7 @@
 // The user's work: the document, and where they are in it.
 import ./alignment { Alignment }
 import ./document { Document }
+import ./edits { Edit }
 import ./focus { Focus }
 
 // The first line of the tree, and the first column, that are on the screen.
@@ -26,6 +27,25 @@ pub fn Workspace.move_to(edit self, line: Int, column: Int) {
   order = @document.analysis.tree.order
   @focus.sequence = order[line.clamp(0, order.size - 1)]
   @focus.column = column.clamp(0, @sheet().width() - 1)
+}
+
+pub fn Workspace.apply(edit self, kind: Edit) {
+  (sheet, focus) = edits.apply(kind, @document.sheet, @focus)
+  @document.edit_value(document => document.change(kind.title, sheet, @focus, focus))
+  @focus = focus
+}
+
+// Returns what was undone, or none if there's nothing to undo.
+pub fn Workspace.undo(edit self) -> Text? {
+  step = try @document.edit_value(document => document.undo())
+  @focus = step.there
+  step.title
+}
+
+pub fn Workspace.redo(edit self) -> Text? {
+  step = try @document.edit_value(document => document.redo())
+  @focus = step.there
+  step.title
 }
 
 // Scrolls as little as it takes for a screen of this size to show the cursor.
