@@ -82,6 +82,8 @@ pub fn Alignment.rearranged(self, take rows: List<List<u8>>, take locks: List<Bo
 
 pub fn Alignment.width(self) -> Size { @locks.size }
 
+pub fn Alignment.all_columns(self) -> Span { Span { start: 0, end: @locks.size } }
+
 pub fn Alignment.everyone(self) -> Group { Set.of(List.filled_by(@rows.size, i => i)) }
 
 // Returns whether every sequence in the group has a gap in this column.

@@ -1,7 +1,7 @@
 // The state of the interface, and what each command does to it.
 import ./edits { Edit }
 import ./layout { Layout }
-import ./workspace { Workspace }
+import ./workspace { Selecting, Workspace }
 
 pub type Motion =
   | step(lines: Int, columns: Int)
@@ -9,7 +9,7 @@ pub type Motion =
   | first_column
   | last_column
 
-pub type Command = move(Motion) | change(Edit) | undo | redo | quit
+pub type Command = move(Motion) | select(Selecting) | change(Edit) | undo | redo | quit
 
 // A message, which stays until the next key.
 pub type Notice = info(Text) | warning(Text)
@@ -34,6 +34,7 @@ pub fn App.run(edit self, command: Command) {
   @notice = none
   match command {
     :move(motion) => @move(motion)
+    :select(how) => @work.select(how)
     :change(kind) => @change(work => {
       work.apply(kind) catch refusal { return :warning(refusal.message) }
       none

@@ -53,6 +53,8 @@ fn Band.draw_ruler(self, edit frame: Frame) {
       ("#", palette.lock)
     } else if column == @focus.column {
       ("▾", palette.strong)
+    } else if @focus.span is some(span) and span.has(column) {
+      ("━", palette.member)
     } else {
       (if number % 10 == 0 { "╷" } else { "·" }, palette.faint)
     }
@@ -105,11 +107,24 @@ fn Band.draw_conservation(self, edit frame: Frame) {
 
 fn Band.draw_name(self, edit frame: Frame, sequence: Int, y: Int) {
   name = tui.truncate(layout.short_name(@sheet.names[sequence]), @layout.name_width)
-  style = Style { reverse: sequence == @focus.sequence }
+  is_member = @focus.group.has(sequence)
+  if is_member { frame.put(@layout.tree_width, y, "▸", palette.member) }
+  style = Style {
+    ..if is_member { palette.member } else { palette.plain },
+    reverse: sequence == @focus.sequence,
+  }
+
   frame.put(@layout.tree_width + layout.mark_width, y, name, style)
 }
 
 fn Band.cell_style(self, sequence: Int, column: Int) -> Style {
   if sequence == @focus.sequence and column == @focus.column { return palette.cursor }
-  Style { ..palette.residue(@sheet.rows[sequence][column]), bold: @sheet.locks[column] }
+  cell = @sheet.rows[sequence][column]
+  style = if @focus.is_in_block(sequence, column) {
+    palette.selected(cell)
+  } else {
+    palette.residue(cell)
+  }
+
+  Style { ..style, bold: @sheet.locks[column] }
 }

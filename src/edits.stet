@@ -1,5 +1,5 @@
-// The edits that a key can make, in terms of the cursor.
-import ./alignment { Alignment, Direction, Refusal, Span, has_same_sequences }
+// The edits that a key can make, in terms of the cursor and the selection.
+import ./alignment { Alignment, Direction, Group, Refusal, Span, has_same_sequences }
 import ./focus { Focus }
 
 pub table Edit         | title: Str {
@@ -19,34 +19,43 @@ pub fn apply(kind: Edit, original: Alignment, take at: Focus) -> (Alignment, Foc
   claim if succeeds and kind != :toggle_lock { alignment.has_same_locked_cells(original, result.0) }
 
   var sheet = copy original
+  group = at.targets(sheet)
   match kind {
     :open_gap => {
-      sheet.open_gap(at.targets(), at.column)
+      sheet.open_gap(group, at.column)
       at.column += 1
     }
-    :close_gap => sheet.close_gap(at.targets(), at.column)
+    :close_gap => sheet.close_gap(group, at.column)
     :close_gap_before => {
       if at.column == 0 { fail Refusal.no_gap }
       at.column -= 1
-      sheet.close_gap(at.targets(), at.column)
+      sheet.close_gap(group, at.column)
     }
-    :slide_left => slide(edit sheet, edit at, :left)
-    :slide_right => slide(edit sheet, edit at, :right)
-    :insert_column => sheet.insert_column(at.column)
+    :slide_left => slide(edit sheet, edit at, group, :left)
+    :slide_right => slide(edit sheet, edit at, group, :right)
+    :insert_column => insert_column(edit sheet, edit at)
     :remove_empty_columns => remove_empty_columns(edit sheet, edit at)
-    :toggle_lock =>
-      sheet.set_locks(Span { start: at.column, end: at.column + 1 }, not sheet.locks[at.column])
+    :toggle_lock => toggle_lock(edit sheet, edit at)
   }
 
-  at.column = min(at.column, sheet.width() - 1)
+  at.finish_edit(sheet.width())
   (sheet, at)
 }
 
-// The cursor travels with the stretch.
-fn slide(edit sheet: Alignment, edit at: Focus, direction: Direction) {
-  stretch = sheet.stretch_at(at.targets(), at.column)
-  moved = sheet.slide(at.targets(), stretch, direction)
-  at.column += moved.start - stretch.start
+// The cursor and the selection travel with the stretch.
+fn slide(edit sheet: Alignment, edit at: Focus, group: Group, direction: Direction) {
+  stretch = at.span else sheet.stretch_at(group, at.column)
+  moved = sheet.slide(group, stretch, direction)
+  if stretch.has(at.column) { at.column += moved.start - stretch.start }
+  if at.span is not none { at.span = moved }
+}
+
+// A column that's added inside the selection makes that wider, which gives a realignment more room.
+fn insert_column(edit sheet: Alignment, edit at: Focus) {
+  sheet.insert_column(at.column)
+  if at.span is some(span) and at.column < span.end {
+    at.span = Span { start: span.start + Int(at.column < span.start), end: span.end + 1 }
+  }
 }
 
 // The cursor stays on the residue that it was on.
@@ -60,4 +69,12 @@ fn remove_empty_columns(edit sheet: Alignment, edit at: Focus) {
   }
 
   if sheet.width() == width { fail Refusal.no_empty_column }
+  at.span = none
+}
+
+// Unlocks the columns if they're all locked, and otherwise locks them.
+fn toggle_lock(edit sheet: Alignment, edit at: Focus) {
+  span = at.span else Span { start: at.column, end: at.column + 1 }
+  sheet.set_locks(span, sheet.locks[span.start..span.end].has(false))
+  if at.span is not none { at.clear_selection() }
 }

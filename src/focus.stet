@@ -1,12 +1,89 @@
-// Where the user is in the alignment.
-import ./alignment { Alignment, Group }
+// Where the user is in the alignment, and what they have selected.
+import ./alignment { Alignment, Group, Span }
+import ./tree { Tree }
 
-// The cursor is on a sequence and not on a line of the screen, so it follows when the tree changes.
-pub data Focus { sequence: Size = 0, column: Size = 0 }
+// Where a selection began, while the cursor is still stretching it. It has no sequence if only
+// columns are being selected.
+pub data Anchor { sequence: Size?, column: Size }
 
-pub fn Focus.fits(self, sheet: Alignment) -> Bool {
-  @sequence < sheet.rows.size and @column < sheet.width()
+// These name sequences and not lines of the screen, so they follow when the tree changes.
+pub data Focus {
+  sequence: Size = 0,
+  column: Size = 0,
+  group: Group = Set(),
+  span: Span? = none,
+  anchor: Anchor? = none,
 }
 
-// The sequences that an edit applies to.
-pub fn Focus.targets(self) -> Group { Set.of([@sequence]) }
+pub fn Focus.fits(self, sheet: Alignment) -> Bool {
+  (height, width) = (sheet.rows.size, sheet.width())
+  if @span is some(span) and span.end > width { return false }
+  if @anchor is some(anchor) {
+    if anchor.column >= width or (anchor.sequence is some(first) and first >= height) {
+      return false
+    }
+  }
+
+  @sequence < height and @column < width and @group.all(member => 0 <= member < height)
+}
+
+pub fn Focus.has_selection(self) -> Bool { not @group.is_empty() or @span is not none }
+
+// The sequences that an edit applies to. Columns that are selected with no group take in everyone.
+pub fn Focus.targets(self, sheet: Alignment) -> Group {
+  if not @group.is_empty() { return @group }
+  if @span is none { Set.of([@sequence]) } else { sheet.everyone() }
+}
+
+pub fn Focus.is_in_block(self, sequence: Int, column: Int) -> Bool {
+  @span is some(span) and span.has(column) and (@group.is_empty() or @group.has(sequence))
+}
+
+pub fn Focus.clear_selection(edit self) { self = Focus { sequence: @sequence, column: @column } }
+
+// An edit finishes the selection, and may have left fewer columns.
+pub fn Focus.finish_edit(edit self, width: Int) {
+  @anchor = none
+  @column = min(@column, width - 1)
+  if @span is some(span) {
+    @span = Span { start: min(span.start, width - 1), end: min(span.end, width) }
+  }
+}
+
+// Starts a selection at the cursor, or finishes the one that's being stretched.
+pub fn Focus.toggle_anchor(edit self, takes_rows: Bool, tree: Tree) {
+  if @anchor.take() is not none { return }
+  @anchor = Anchor { sequence: if takes_rows { @sequence } else { none }, column: @column }
+  @stretch(tree)
+}
+
+// Makes a selection that's under way reach from its anchor to the cursor.
+pub fn Focus.stretch(edit self, tree: Tree) {
+  anchor = @anchor else return
+  @span = Span { start: min(anchor.column, @column), end: max(anchor.column, @column) + 1 }
+  if anchor.sequence is some(first) {
+    (a, b) = (tree.position(first), tree.position(@sequence))
+    @group = Set.of(tree.order[min(a, b)..max(a, b) + 1])
+  }
+}
+
+pub fn Focus.select_all(edit self, sheet: Alignment) {
+  @clear_selection()
+  @span = sheet.all_columns()
+}
+
+pub fn Focus.toggle_member(edit self) {
+  @anchor = none
+  if @group.has(@sequence) { _ = @group.swap_remove(@sequence) } else { @group.add(@sequence) }
+}
+
+// Adds the smallest branch around the cursor that isn't all in the group yet.
+pub fn Focus.add_relatives(edit self, tree: Tree) {
+  @anchor = none
+  for join in tree.nodes[tree.order.size..] {
+    members = tree.members(join)
+    if members.has(@sequence) and members.any(member => not @group.has(member)) {
+      return @group.extend(members)
+    }
+  }
+}

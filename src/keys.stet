@@ -27,6 +27,12 @@ table command_for(key: Key, mods: Mods) -> Command? {
   :char('i')               | :plain => :change(:insert_column)
   :char('z')               | :plain => :change(:remove_empty_columns)
   :char('L')               | :plain => :change(:toggle_lock)
+  :char('v')               | :plain => :select(:block)
+  :char('c')               | :plain => :select(:columns)
+  :char('a')               | :plain => :select(:everything)
+  :char('m')               | :plain => :select(:member)
+  :char('t')               | :plain => :select(:relatives)
+  :escape                  | :plain => :select(:nothing)
   :char('u')               | :plain => :undo
   :char('U')               | :plain => :redo
   :char('r')               | :ctrl  => :redo

@@ -1,4 +1,6 @@
-import ./driver { editing }
+import ./driver { Driver, editing, escape }
+import ./samples { Sample, locked_columns, sequences, shown_locks }
+import ./workspace { Workspace }
 
 const backspace = "\x7f"
 
@@ -56,4 +58,58 @@ test "undo and redo say what they did, and bring the cursor back" {
   expect user.screen().contains("nothing to undo")
   user.press("U")
   expect user.rows() == ["M-KV", "MAK-"]
+}
+
+test "a block slides as one, and stays selected" {
+  var user = editing(["MKV--W", "MKV--W", "M--KVW"])
+  user.press("lvjl")
+  expect user.screen().contains("2 × 2 selected")
+  user.press(">>")
+  expect user.rows() == ["M--KVW", "M--KVW", "M--KVW"]
+  expect user.screen().contains("2 × 2 selected") and user.screen().contains("b V3 · column 5")
+}
+
+test "a group needn't be neighbors, and Esc dissolves it" {
+  var user = editing(["MKV", "MKV", "MKV"])
+  user.press("mjmjmkml ")
+  expect user.rows() == ["M-KV", "MKV-", "M-KV"]
+  user.press("{escape}h ")
+  expect user.rows() == ["M-KV", "M-KV", "M-KV"]
+}
+
+test "t adds ever more distant relatives to the group" {
+  var user = editing(["MKVL", "WDDE", "MKVA", "MKCC"])
+  for expected in [[0, 2].list(), [0, 2, 3], [0, 1, 2, 3], [0, 1, 2, 3]] {
+    user.press("t")
+    expect user.app.work.focus.group == Set.of(expected)
+  }
+}
+
+test "selected columns are locked together, and unlocked once they're all locked" {
+  var user = editing(["MKVL"], ".#..")
+  user.press("cllL")
+  expect shown_locks(user.app.work.sheet()) == "###."
+  user.press("chL")
+  expect shown_locks(user.app.work.sheet()) == "#..."
+}
+
+const editing_keys = "hjklw0$ x\x7f<>izLvcamtuU\x1b"
+
+test "whatever is pressed, the residues stay, locks hold, and it can all be undone" (
+  sample: Sample,
+  choices: List<u8>,
+) {
+  original = sample.alignment()
+  var user = Driver(Workspace(original), (40, 10))
+  for choice in choices {
+    key = "{Char(editing_keys[choice % editing_keys.size])}"
+    locked = locked_columns(user.app.work.sheet())
+    user.press(key)
+    expect sequences(user.app.work.sheet()) == sequences(original)
+    expect user.app.work.focus.fits(user.app.work.sheet())
+    if not "LuU".contains(key) { expect locked_columns(user.app.work.sheet()) == locked }
+  }
+
+  user.press("u".repeat(choices.size))
+  expect user.app.work.sheet() == original
 }

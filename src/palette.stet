@@ -13,6 +13,7 @@ pub const faint = Style { color: gray }
 pub const title = Style { reverse: true }
 pub const warning = Style { color: :numbered(203), bold: true }
 pub const lock = Style { color: black, background: :numbered(214), bold: true }
+pub const member = Style { color: :numbered(39), bold: true }
 pub const cursor = Style { color: :numbered(196), background: white, reverse: true, bold: true }
 
 table color_of(kind: Chemistry?) -> Color {
@@ -33,6 +34,10 @@ pub fn residue(cell: u8) -> Style {
   } else {
     Style { color: black, background: color_of(amino.chemistry(cell)) }
   }
+}
+
+pub fn selected(cell: u8) -> Style {
+  Style { color: :numbered(18), background: color_of(amino.chemistry(cell)), reverse: true }
 }
 
 pub table grade(level: Grade) -> Style {

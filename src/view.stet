@@ -33,20 +33,34 @@ fn draw_prompt(edit frame: Frame, app: App) {
   match app.notice {
     some(:info(text)) => frame.put(1, y, text, palette.strong)
     some(:warning(text)) => frame.put(1, y, text, palette.warning)
-    none => draw_hints(edit frame, y, [
-      ("space", "gap"),
-      ("x", "close"),
-      ("< >", "slide"),
-      ("L", "lock"),
-      ("u", "undo"),
-      ("q", "quit"),
-    ])
+    none => {
+      frame.put(0, y, " ", palette.plain)
+      if app.work.focus.has_selection() {
+        frame.append("{selection_size(app.work)}  ", palette.member)
+      }
+
+      append_hints(edit frame, hints(app))
+    }
   }
 }
 
-fn draw_hints(edit frame: Frame, y: Int, hints: [(Str, Str)]) {
-  frame.put(0, y, " ", palette.plain)
-  for (key, action) in hints {
+fn selection_size(work: Workspace) -> Text {
+  rows = work.focus.targets(work.sheet()).size
+  span = work.focus.span else return "{rows} in the group"
+  "{rows} × {span.end - span.start} selected"
+}
+
+// Each hint is a key, a colon and what the key does.
+fn hints(app: App) -> Str {
+  focus = app.work.focus
+  if focus.anchor is not none { return "v:finish  < >:slide  L:lock  esc:clear" }
+  if focus.has_selection() { return "space:gap  < >:slide  L:lock  esc:clear" }
+  "space:gap  x:close  < >:slide  v:select  u:undo  q:quit"
+}
+
+fn append_hints(edit frame: Frame, list: Str) {
+  for hint in list.split_text("  ") {
+    (key, some(action)) = hint.cut(':') else panic("a hint has a colon")
     frame.append(key, palette.strong)
     frame.append(" {action}  ", palette.faint)
   }

@@ -27,6 +27,20 @@ pub fn Workspace.move_to(edit self, line: Int, column: Int) {
   order = @document.analysis.tree.order
   @focus.sequence = order[line.clamp(0, order.size - 1)]
   @focus.column = column.clamp(0, @sheet().width() - 1)
+  @focus.stretch(@document.analysis.tree)
+}
+
+pub type Selecting = block | columns | everything | member | relatives | nothing
+
+pub fn Workspace.select(edit self, how: Selecting) {
+  match how {
+    :block => @focus.toggle_anchor(true, @document.analysis.tree)
+    :columns => @focus.toggle_anchor(false, @document.analysis.tree)
+    :everything => @focus.select_all(@document.sheet)
+    :member => @focus.toggle_member()
+    :relatives => @focus.add_relatives(@document.analysis.tree)
+    :nothing => @focus.clear_selection()
+  }
 }
 
 pub fn Workspace.apply(edit self, kind: Edit) {
