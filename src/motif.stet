@@ -1,0 +1,96 @@
+// Finds motifs, which are written as in PROSITE. A match is in a sequence's residues, so it can run
+// across gaps.
+import ./alignment { Span }
+import ./amino { gap }
+
+// Between `fewest` and `most` residues, which are all in `letters`, or else all not in it.
+data Element { letters: List<u8>, is_negated: Bool, fewest: Size = 1, most: Size = 1 }
+
+pub type Motif {
+  pub readonly text: Text,
+  elements: List<Element>,
+  is_at_start: Bool,
+  is_at_end: Bool,
+}
+
+pub table Problem | message: Str {
+  no_residues     | "A motif needs at least one residue."
+  bad_character   | "A motif is made of letters, x, [ST], \{P} and counts such as x(2,4)."
+  bad_choice      | "Brackets must hold letters and be closed, as in [ST] or \{P}."
+  bad_count       | "A count comes after a residue, and looks like x(3) or x(2,4)."
+}
+
+pub fn parse(text: Str) -> Motif {
+  // PROSITE puts dashes between elements, and then ends with a period.
+  body = if text.contains("-") { text.trim().trim_suffix(".") } else { text }
+  compact = body.upper_ascii().replace("-", "").replace(" ", "")
+  var rest = compact.trim_prefix("<").trim_suffix(">").bytes, elements = List<Element>()
+  while rest.first() is some(byte) {
+    rest = rest[1..]
+    match byte {
+      'X' | '.' => elements.push(Element { letters: [], is_negated: true })
+      '[' | '{' => {
+        (letters, some(after)) =
+          rest.cut(if byte == '[' { ']' } else { '}' }) else fail Problem.bad_choice
+        if letters.is_empty() or not letters.all(letter => amino.is_residue(letter)) {
+          fail Problem.bad_choice
+        }
+
+        elements.push(Element { letters, is_negated: byte == '{' })
+        rest = after
+      }
+      '(' => {
+        (counts, some(after)) = rest.cut(')') else fail Problem.bad_count
+        edit element = elements.last() else fail Problem.bad_count
+        if after.starts_with("(") { fail Problem.bad_count }
+        (element.fewest, element.most) = parse_counts(counts) else fail Problem.bad_count
+        rest = after
+      }
+      _ if amino.is_residue(byte) => elements.push(Element { letters: [byte], is_negated: false })
+      else => fail Problem.bad_character
+    }
+  }
+
+  if elements.all(element => element.fewest == 0) { fail Problem.no_residues }
+  Motif { text, elements, is_at_start: compact.starts_with("<"), is_at_end: compact.ends_with(">") }
+}
+
+fn parse_counts(text: [u8]) -> (Size, Size)? {
+  (first, second) = text.cut(',')
+  fewest = try Size.of(try first.to_u64())
+  most = try Size.of(try (second else first).to_u64())
+  if fewest <= most { (fewest, most) } else { none }
+}
+
+// Returns the columns of the shortest match from each residue that starts one, from left to right.
+pub fn Motif.find(self, row: [u8]) -> List<Span> {
+  columns = List.filled_by(row.size, at => at).filter(at => row[at] != gap)
+  count = columns.size
+
+  // Working back through the elements, ends[i] is where the rest of them end if they begin at i.
+  var ends: List<Int?> =
+    List.filled_by(count + 1, i => if @is_at_end and i < count { none } else { some(i) })
+  for element in reverse @elements {
+    var earlier: List<Int?> = List.filled(count + 1, none), run = 0
+    for i in reverse 0..count + 1 {
+      fits = i < count and element.letters.has(row[columns[i]].upper_ascii()) != element.is_negated
+      run = if fits { run + 1 } else { 0 }
+      for length in element.fewest..=min(element.most, run) {
+        end = ends[i + length] else continue
+        earlier[i] = end
+        break
+      }
+    }
+
+    ends = earlier
+  }
+
+  var found = List<Span>()
+  for i, end in ends {
+    if end is some(after) and (i == 0 or not @is_at_start) {
+      found.push(Span { start: columns[i], end: columns[after - 1] + 1 })
+    }
+  }
+
+  found
+}

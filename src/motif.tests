@@ -1,0 +1,50 @@
+fn matches(pattern: Str, row: Str) -> List<Text> {
+  parse(pattern).find(row).map(span => copy row[span.start..span.end])
+}
+
+test "a motif is found across gaps, in either case, and where matches overlap" {
+  expect matches("kv", "-MK--VAkv") == ["K--V", "kv"]
+  expect matches("AA", "AAA") == ["AA", "AA"]
+  expect matches("A", "---").is_empty()
+}
+
+test "PROSITE's choices, exclusions, counts and ends" {
+  expect matches(each("[AG]-x(4)-G-K-[ST].", "G....GK[ST]"), "MGPSG-SGKT") == ["GPSG-SGKT"]
+  expect matches(`N{P}[ST]`, "NPSNAS") == ["NAS"]
+  expect matches("Cx(2,4)C", "CAC-AACAAAAAC") == ["CAC-AAC", "C-AAC"]
+  expect matches("<M", "-MAM") == ["M"] and matches("Ax(0,9)M>", "AMM-") == ["AMM"]
+}
+
+test "a mistake is explained" {
+  expect parse(each("", "<>", "x(0)")) fails :no_residues
+  expect parse(each("A?", "é", "A]")) fails :bad_character
+  expect parse(each("[ST", "[]", "[S1]")) fails :bad_choice
+  expect parse(each("(2)", "x(4,2)", "x(", "x(2)(3)", "x(99999999999999999999)")) fails :bad_count
+}
+
+// Every length that these elements can match at the start of the residues.
+fn plain_lengths(elements: [Element], residues: [u8]) -> List<Int> {
+  element = elements.first() else return [0]
+  List
+    .filled_by(residues.size + 1, length => length)
+    .filter(length => element.fewest <= length <= element.most)
+    .filter(
+      length => residues[..length].all(letter => element.letters.has(letter) != element.is_negated)
+    )
+    .flat_map(length => plain_lengths(elements[1..], residues[length..]).map(rest => length + rest))
+}
+
+test "the search agrees with trying every length" (pieces: [u8; 3], letters: [Bool; 9]) {
+  choices = ["A", "C", "x", "A(0,2)", "x(1,3)", `{A}(2,3)`]
+  motif = parse("{pieces.map(piece => choices[piece % choices.size]).join("")}C")
+  row = letters.map(is_a => if is_a { u8('A') } else { u8('C') })
+  expected = List.filled_by(row.size, start => start).filter_map(start => {
+    Span { start, end: start + try plain_lengths(motif.elements, row[start..]).min() }
+  })
+
+  expect motif.find(row) == expected
+}
+
+test "no pattern causes a panic" (pattern: Text) {
+  _ = matches(pattern, "MK-VX") catch _ { return }
+}
