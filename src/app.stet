@@ -1,6 +1,8 @@
 // The state of the interface, and what each command does to it.
+import ./alignment { Direction }
 import ./edits { Edit }
 import ./layout { Layout }
+import ./motif
 import ./workspace { Selecting, Workspace }
 
 pub type Motion =
@@ -9,7 +11,24 @@ pub type Motion =
   | first_column
   | last_column
 
-pub type Command = move(Motion) | select(Selecting) | change(Edit) | undo | redo | quit
+pub type Command =
+  | move(Motion)
+  | select(Selecting)
+  | change(Edit)
+  | undo
+  | redo
+  | find
+  | next_match(Direction)
+  | go_to_column
+  | quit
+
+pub table Question | label: Str     | example: Str {
+  motif            | "Motif"        | "such as GxxxxGK[ST], or nothing to clear it"
+  column           | "Go to column" | "a number"
+}
+
+// What the keys are talking to.
+pub type Mode = editing | asking(Question, typed: Text)
 
 // A message, which stays until the next key.
 pub type Notice = info(Text) | warning(Text)
@@ -17,6 +36,7 @@ pub type Notice = info(Text) | warning(Text)
 pub data App {
   title: Text,
   work: Workspace,
+  mode: Mode = :editing,
   notice: Notice? = none,
   score_change: Int = 0,  // What the latest change did to the score.
   // How many sequences and columns the screen shows.
@@ -31,7 +51,6 @@ pub fn App.fit_to(edit self, layout: Layout) {
 }
 
 pub fn App.run(edit self, command: Command) {
-  @notice = none
   match command {
     :move(motion) => @move(motion)
     :select(how) => @work.select(how)
@@ -49,6 +68,9 @@ pub fn App.run(edit self, command: Command) {
     } else {
       :warning("There's nothing to redo.")
     })
+    :find => @mode = :asking(:motif, "")
+    :next_match(direction) => @go_to_match(direction, may_stay: false)
+    :go_to_column => @mode = :asking(:column, "")
     :quit => @has_quit = true
   }
 }
@@ -69,4 +91,32 @@ fn App.move(edit self, motion: Motion) {
     :first_column => @work.move_to(line, 0)
     :last_column => @work.move_to(line, @work.sheet().width() - 1)
   }
+}
+
+// If the answer won't do, the question stays open, so that it can be corrected.
+pub fn App.answer(edit self, question: Question, typed: Str) {
+  match question {
+    :motif if typed.is_blank() => @work.motif = none
+    :motif => {
+      @work.motif = motif.parse(typed) catch problem { return @warn(problem.message) }
+      @go_to_match(:right, may_stay: true)
+    }
+    :column => {
+      width = @work.sheet().width()
+      number = typed.trim().to_int() else return @warn("That isn't a number.")
+      if not 1 <= number <= width { return @warn("The columns go from 1 to {width}.") }
+      @work.move_to(@work.line(), number - 1)
+    }
+  }
+
+  @mode = :editing
+}
+
+fn App.warn(edit self, text: Str) { @notice = :warning(text) }
+
+fn App.go_to_match(edit self, direction: Direction, may_stay: Bool) {
+  text = copy (@work.motif?.text else return @warn("Press / to give a motif first."))
+  (number, count) =
+    @work.go_to_match(direction, may_stay) else return @warn("No sequence has {text}.")
+  @notice = :info("{text}: match {number} of {count}. Press n for the next, or N to go back.")
 }

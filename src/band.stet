@@ -6,6 +6,7 @@ import ./analysis { Analysis }
 import ./dendrogram
 import ./focus { Focus }
 import ./layout { Layout }
+import ./motif { Motif }
 import ./palette
 import ./similarity { Comparable }
 import ./workspace { Scroll }
@@ -16,6 +17,7 @@ pub data Band {
   sheet: read Alignment,
   analysis: read Analysis,
   focus: read Focus,
+  motif: read Motif?,
   layout: Layout,
   scroll: Scroll,
   top: Int,
@@ -28,10 +30,17 @@ pub fn Band.draw(self, edit frame: Frame) {
   for line in @scroll.line..@scroll.line + @layout.lines {
     sequence = @analysis.tree.order[line]
     @draw_name(edit frame, sequence, @y(line))
-    for column in @scroll.column..@end_column() {
-      cell = @sheet.rows[sequence][column]
-      frame.put(@x(column), @y(line), "{Char(cell)}", @cell_style(sequence, column))
-    }
+    @draw_cells(edit frame, sequence, @y(line))
+  }
+}
+
+fn Band.draw_cells(self, edit frame: Frame, sequence: Int, y: Int) {
+  row = @sheet.rows[sequence]
+  matches = if @motif is some(pattern) { pattern.find(row) } else { [] }
+  visible = matches.filter(span => span.end > @scroll.column and span.start < @end_column())
+  for column in @scroll.column..@end_column() {
+    style = @cell_style(sequence, column, visible.any(span => span.has(column)))
+    frame.put(@x(column), y, "{Char(row[column])}", style)
   }
 }
 
@@ -117,14 +126,17 @@ fn Band.draw_name(self, edit frame: Frame, sequence: Int, y: Int) {
   frame.put(@layout.tree_width + layout.mark_width, y, name, style)
 }
 
-fn Band.cell_style(self, sequence: Int, column: Int) -> Style {
-  if sequence == @focus.sequence and column == @focus.column { return palette.cursor }
+fn Band.cell_style(self, sequence: Int, column: Int, is_match: Bool) -> Style {
   cell = @sheet.rows[sequence][column]
-  style = if @focus.is_in_block(sequence, column) {
+  style = if sequence == @focus.sequence and column == @focus.column {
+    palette.cursor
+  } else if @focus.is_in_block(sequence, column) {
     palette.selected(cell)
+  } else if is_match {
+    palette.found
   } else {
     palette.residue(cell)
   }
 
-  Style { ..style, bold: @sheet.locks[column] }
+  Style { ..style, bold: style.bold or @sheet.locks[column], underline: is_match }
 }

@@ -1,6 +1,6 @@
 // What each key does.
 import extra/tui { Event, Key, Mods }
-import ./app { App, Command, Motion }
+import ./app { App, Command, Motion, Question }
 
 table motion_for(key: Key) -> Motion? {
   :left or :char('h')  => :step(0, -1)
@@ -36,18 +36,46 @@ table command_for(key: Key, mods: Mods) -> Command? {
   :char('u')               | :plain => :undo
   :char('U')               | :plain => :redo
   :char('r')               | :ctrl  => :redo
+  :char('/')               | :plain => :find
+  :char('n')               | :plain => :next_match(:right)
+  :char('N')               | :plain => :next_match(:left)
+  :char('g')               | :plain => :go_to_column
   :char('q')               | :plain => :quit
   _                        | _      => none
 }
 
-// Returns false for an event that's left to the terminal library, such as Ctrl-Z.
+// Returns false for an event that's left to the terminal library, which suspends at Ctrl-Z and
+// redraws at Ctrl-L.
 pub fn handle(edit app: App, event: Event) -> Bool {
-  :key(key, mods) = event else return false
-  if mods == :plain and motion_for(key) is some(motion) {
-    app.run(:move(motion))
-  } else {
-    app.run(command_for(key, mods) else return false)
+  if event is :key(:char('z' | 'l' | 'c'), :ctrl) { return false }
+  app.notice = none
+  match app.mode {
+    :editing => while_editing(edit app, event)
+    :asking(question, typed) => while_asking(edit app, question, typed, event)
   }
 
   true
+}
+
+fn while_editing(edit app: App, event: Event) {
+  :key(key, mods) = event else return
+  if mods == :plain and motion_for(key) is some(motion) { app.run(:move(motion)) }
+  if command_for(key, mods) is some(command) { app.run(command) }
+}
+
+fn while_asking(edit app: App, question: Question, take typed: Text, event: Event) {
+  match event {
+    :key(:enter, _) => return app.answer(question, typed)
+    :key(:escape, _) => {
+      app.mode = :editing
+      return
+    }
+    :key(:backspace, _) => _ = typed.pop()
+    :key(:char('u'), :ctrl) => typed.clear()
+    :key(:char(letter), :plain) => typed.push_char(letter)
+    :paste(text) => typed.add(text.words().list().join(""))
+    else => {}
+  }
+
+  app.mode = :asking(question, typed)
 }

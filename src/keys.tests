@@ -93,6 +93,30 @@ test "selected columns are locked together, and unlocked once they're all locked
   expect shown_locks(user.app.work.sheet()) == "#..."
 }
 
+test "/ goes to a motif, and n and N step through its matches and wrap around" {
+  var user = editing(["GK-SAGKT", "GK-AAGKS"])
+  user.press("/gk[st]\r")
+  expect user.screen().contains("match 1 of 3") and user.screen().contains("a G1")
+  user.press("nn")
+  expect user.screen().contains("match 3 of 3") and user.screen().contains("b G5")
+  user.press("nN")
+  expect user.screen().contains("match 3 of 3")
+  user.press("/WWW\r")
+  expect user.screen().contains("No sequence has WWW.")
+  user.press("/\rn")
+  expect user.screen().contains("give a motif first")
+}
+
+test "a bad answer can be corrected, and typing it edits nothing" {
+  var user = editing(["M-KV"])
+  user.press("l/x [K\r")
+  expect user.screen().contains("Brackets must") and user.screen().contains("Motif: x [K")
+  user.press("]\rg9\r")
+  expect user.screen().contains("The columns go from 1 to 4.")
+  user.press("{backspace}4\r")
+  expect user.screen().contains("a V3") and user.rows() == ["M-KV"]
+}
+
 const editing_keys = "hjklw0$ x\x7f<>izLvcamtuU\x1b"
 
 test "whatever is pressed, the residues stay, locks hold, and it can all be undone" (

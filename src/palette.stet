@@ -14,6 +14,7 @@ pub const title = Style { reverse: true }
 pub const warning = Style { color: :numbered(203), bold: true }
 pub const lock = Style { color: black, background: :numbered(214), bold: true }
 pub const member = Style { color: :numbered(39), bold: true }
+pub const found = Style { color: black, background: white, bold: true }
 pub const cursor = Style { color: :numbered(196), background: white, reverse: true, bold: true }
 
 table color_of(kind: Chemistry?) -> Color {

@@ -23,8 +23,17 @@ fn draw(edit frame: Frame, edit app: App) {
   app.fit_to(plan)
   draw_title(edit frame, app)
   draw_bands(edit frame, app.work, plan)
-  frame.put(1, frame.rows - 2, position(app.work), palette.plain)
+  draw_status(edit frame, app)
   draw_prompt(edit frame, app)
+}
+
+fn draw_status(edit frame: Frame, app: App) {
+  y = frame.rows - 2
+  :asking(question, typed) = app.mode else return frame.put(1, y, position(app.work), palette.plain)
+  frame.put(1, y, "{question.label}: ", palette.strong)
+  frame.append(typed.last_bytes(frame.columns - question.label.size - 4), palette.plain)
+  frame.cursor = frame.write_position()
+  if typed.is_empty() { frame.append(question.example, palette.faint) }
 }
 
 // The last line has the latest notice, or else the keys that are most useful now.
@@ -52,10 +61,11 @@ fn selection_size(work: Workspace) -> Text {
 
 // Each hint is a key, a colon and what the key does.
 fn hints(app: App) -> Str {
+  if app.mode is :asking(_, _) { return "enter:go  esc:cancel" }
   focus = app.work.focus
   if focus.anchor is not none { return "v:finish  < >:slide  L:lock  esc:clear" }
   if focus.has_selection() { return "space:gap  < >:slide  L:lock  esc:clear" }
-  "space:gap  x:close  < >:slide  v:select  u:undo  q:quit"
+  "space:gap  x:close  < >:slide  v:select  /:find  u:undo  q:quit"
 }
 
 fn append_hints(edit frame: Frame, list: Str) {
@@ -92,6 +102,7 @@ fn draw_bands(edit frame: Frame, work: Workspace, plan: Layout) {
       sheet: work.document.sheet,
       analysis: work.document.analysis,
       focus: work.focus,
+      motif: work.motif,
       layout: plan,
       scroll: Scroll { ..work.scroll, column },
       top: plan.band_top(index),

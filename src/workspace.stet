@@ -1,8 +1,9 @@
 // The user's work: the document, and where they are in it.
-import ./alignment { Alignment }
+import ./alignment { Alignment, Direction }
 import ./document { Document }
 import ./edits { Edit }
 import ./focus { Focus }
+import ./motif { Motif }
 
 // The first line of the tree, and the first column, that are on the screen.
 pub data Scroll { line: Size = 0, column: Size = 0 }
@@ -11,6 +12,7 @@ pub data Workspace {
   document: Frozen<Document>,
   focus: Focus = Focus {},
   scroll: Scroll = Scroll {},
+  motif: Motif? = none,
 }
 
 pub fn Workspace.new(take sheet: Alignment) -> Workspace {
@@ -41,6 +43,27 @@ pub fn Workspace.select(edit self, how: Selecting) {
     :relatives => @focus.add_relatives(@document.analysis.tree)
     :nothing => @focus.clear_selection()
   }
+}
+
+// Moves to the motif's next match in reading order, wrapping around at the end. Returns its number
+// and how many there are, or none if there aren't any.
+pub fn Workspace.go_to_match(edit self, direction: Direction, may_stay: Bool) -> (Int, Int)? {
+  pattern = try @motif
+  var places = List<(Int, Int)>()
+  for line, sequence in @document.analysis.tree.order {
+    for span in pattern.find(@sheet().rows[sequence]) { places.push((line, span.start)) }
+  }
+
+  if places.is_empty() { return none }
+  here: (Int, Int) = (@line(), @focus.column)
+  ahead = match direction {
+    :left => places.count(place => place < here) - 1
+    :right => places.count(place => place < here or (place == here and not may_stay))
+  }
+
+  index = ahead.floor_mod(places.size)
+  @move_to(places[index].0, places[index].1)
+  (index + 1, places.size)
 }
 
 pub fn Workspace.apply(edit self, kind: Edit) {
