@@ -21,9 +21,18 @@ pub data Shape {
   continued_gaps: Int = 0,      // Inner gaps that follow another gap.
 }
 
-// The number of pairs in which one of these gaps opens against one of the other's residues.
-pub fn Shape.openings(self, other: Shape) -> Int {
-  @inner_gaps * other.residues - @continued_gaps * other.continued_residues
+// The number of pairs in which a gap opens against a residue.
+pub inline fn Shape.openings(self) -> Int {
+  @inner_gaps * @residues - @continued_gaps * @continued_residues
+}
+
+pub inline fn Shape.plus(self, other: Shape) -> Shape {
+  Shape {
+    residues: @residues + other.residues,
+    continued_residues: @continued_residues + other.continued_residues,
+    inner_gaps: @inner_gaps + other.inner_gaps,
+    continued_gaps: @continued_gaps + other.continued_gaps,
+  }
 }
 
 pub data Column { counts: Counts = [0; unknown + 1], shape: Shape = Shape {} }
@@ -66,7 +75,7 @@ pub fn Column.sum_of_pairs(self, value: fn(Code, Code) -> Int) -> Int {
 fn Column.score(self, height: Int) -> Int {
   @sum_of_pairs((a, b) => amino.substitution(a, b))
     - gap_cost * @shape.residues * (height - @shape.residues)
-    - opening_cost * @shape.openings(@shape)
+    - opening_cost * @shape.openings()
 }
 
 // For each column, whether any row has a residue in it.

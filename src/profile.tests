@@ -1,0 +1,60 @@
+import ./samples { Cell }
+
+fn merged(first: Str, second: Str, may_widen: Bool = true) -> List<Text> {
+  (a, b) = (concat(["--", first, "--"]), concat(["--", second, "--"]))
+  merge([a], [b], diagonal(first.size, second.size), may_widen)
+    .map(row => row[2..row.size - 2].utf8_lossy())
+}
+
+test "a deletion becomes one gap, and a fragment stays in one piece" {
+  expect merged("MKWCHW", "MKWGGGCHW") == ["MKW---CHW", "MKWGGGCHW"]
+  expect merged("WCHK", "MAAWCHAAAK") == ["---WCHK---", "MAAWCHAAAK"]
+  expect merged("", "MK") == ["--", "MK"] and merged("MK", "") == ["MK", "--"]
+}
+
+test "the second group can be kept as it is" {
+  expect merged("GWWW", "WWWAA") == ["GWWW--", "-WWWAA"]
+  expect merged("GWWW", "WWWAA", may_widen: false) == ["GWWW-", "WWWAA"]
+}
+
+test "long rows are aligned within a corridor" {
+  half = "MKWCHDEFLY".repeat(200)
+  expect merged("{half}{half}", "{half}PPP{half}")[0] == "{half}---{half}"
+}
+
+// Every way to interleave this many columns of each group, as the two groups' patterns of columns.
+fn every_path(a: Int, b: Int) -> List<(List<Bool>, List<Bool>)> {
+  if a + b == 0 { return [([], [])] }
+  var paths = List<(List<Bool>, List<Bool>)>()
+  for (uses_a, uses_b) in [(true, true), (true, false), (false, true)] {
+    if (uses_a and a == 0) or (uses_b and b == 0) { continue }
+    for (left, right) in every_path(a - Int(uses_a), b - Int(uses_b)) {
+      paths.push((left + [uses_a], right + [uses_b]))
+    }
+  }
+
+  paths
+}
+
+// Two rows with margins, and with no empty column between those.
+fn group_from(cells: [[Cell; 7]; 2]) -> Rows {
+  rows = cells.map(row => row.map(cell => cell.letter))
+  occupied = score.occupied_columns(rows)
+  score.keep_columns(rows, List.filled_by(7, at => at < 2 or at >= 5 or occupied[at]))
+}
+
+test "no other way to line up the two groups scores higher" (a: [[Cell; 7]; 2], b: [[Cell; 7]; 2]) {
+  // An empty column beside the block would be skipped by the score, so one extra row fills both.
+  first = group_from(a)
+  var second = group_from(b)
+  second.push(List.filled(second[0].size, 'W'))
+
+  (n, m) = (inner_width(first), inner_width(second))
+  best = every_path(n, m)
+    .map(((left, right)) => {
+      score.total(first.map(row => spread(row, left)) + second.map(row => spread(row, right)))
+    })
+    .max()
+
+  expect score.total(merge(first, second, diagonal(n, m), true)) == best
+}
