@@ -22,6 +22,20 @@ pub fn residue_count(cells: [u8]) -> Int {
   cells.count(cell => cell != gap)
 }
 
+pub fn locked_cells(cells: [u8], locks: [Bool]) -> List<u8> {
+  require cells.size == locks.size
+  claim result == locked_in(cells, locks)
+
+  var found = List<u8>()
+  for at, cell in cells {
+    invariant found == locked_in(cells[..at], locks[..at])
+
+    if locks[at] { found.push(cell) }
+  }
+
+  found
+}
+
 // Returns the row with the gap at `from` moved to `to`. The cells between them shift by one.
 pub fn with_gap_moved(cells: [u8], from: Int, to: Int) -> List<u8> {
   require 0 <= from < cells.size, 0 <= to < cells.size, cells[from] == gap
