@@ -1,9 +1,14 @@
 // The state of the interface, and what each command does to it.
 import ./alignment { Direction }
+import ./comparison { Comparison }
 import ./edits { Edit }
 import ./layout { Layout }
 import ./motif
+import ./search { Search }
 import ./workspace { Selecting, Workspace }
+
+// How much of a search is done between two looks at the keyboard, in cells.
+const search_slice = 500_000
 
 pub type Motion =
   | step(lines: Int, columns: Int)
@@ -20,6 +25,7 @@ pub type Command =
   | find
   | next_match(Direction)
   | go_to_column
+  | realign
   | quit
 
 pub table Question | label: Str     | example: Str {
@@ -28,7 +34,11 @@ pub table Question | label: Str     | example: Str {
 }
 
 // What the keys are talking to.
-pub type Mode = editing | asking(Question, typed: Text)
+pub type Mode =
+  | editing
+  | asking(Question, typed: Text)
+  | searching(Frozen<Search>)
+  | comparing(Comparison)
 
 // A message, which stays until the next key.
 pub type Notice = info(Text) | warning(Text)
@@ -47,7 +57,12 @@ pub data App {
 
 pub fn App.fit_to(edit self, layout: Layout) {
   (@page_lines, @page_columns) = (layout.lines, layout.columns * layout.bands)
-  @work.scroll_to_cursor(@page_lines, @page_columns)
+  if edit @mode is :comparing(comparison) {
+    @page_columns = layout.columns  // The bands are for before and after.
+    comparison.after.scroll_to_cursor(@page_lines, @page_columns)
+  } else {
+    @work.scroll_to_cursor(@page_lines, @page_columns)
+  }
 }
 
 pub fn App.run(edit self, command: Command) {
@@ -71,6 +86,7 @@ pub fn App.run(edit self, command: Command) {
     :find => @mode = :asking(:motif, "")
     :next_match(direction) => @go_to_match(direction, may_stay: false)
     :go_to_column => @mode = :asking(:column, "")
+    :realign => @start_search()
     :quit => @has_quit = true
   }
 }
@@ -83,13 +99,14 @@ fn App.change(edit self, attempt: fn(edit Workspace) -> Notice?) {
 }
 
 fn App.move(edit self, motion: Motion) {
-  (line, column) = (@work.line(), @work.focus.column)
+  edit work = if edit @mode is :comparing(comparison) { comparison.after } else { @work }
+  (line, column) = (work.line(), work.focus.column)
   match motion {
-    :step(lines, columns) => @work.move_to(line + lines, column + columns)
+    :step(lines, columns) => work.move_to(line + lines, column + columns)
     :page(lines, columns) =>
-      @work.move_to(line + lines * @page_lines, column + columns * @page_columns)
-    :first_column => @work.move_to(line, 0)
-    :last_column => @work.move_to(line, @work.sheet().width() - 1)
+      work.move_to(line + lines * @page_lines, column + columns * @page_columns)
+    :first_column => work.move_to(line, 0)
+    :last_column => work.move_to(line, work.sheet().width() - 1)
   }
 }
 
@@ -119,4 +136,52 @@ fn App.go_to_match(edit self, direction: Direction, may_stay: Bool) {
   (number, count) =
     @work.go_to_match(direction, may_stay) else return @warn("No sequence has {text}.")
   @notice = :info("{text}: match {number} of {count}. Press n for the next, or N to go back.")
+}
+
+fn App.start_search(edit self) {
+  block = @work.selected_block()
+    else return @warn("Select what to realign: v for a block, c for columns or a for all.")
+  search = Search(@work.sheet(), block)
+  if search.is_done() { return @warn("Those columns are all locked.") }
+  @work.focus.anchor = none
+  @mode = :searching(Frozen.of(search))
+  @continue_search()
+}
+
+pub fn App.continue_search(edit self) {
+  if edit @mode is :searching(search) {
+    search.edit_value(running => running.advance(search_slice))
+    if search.is_done() { @finish_search() }
+  }
+}
+
+// Offers the best that has been found, even if the search isn't done.
+pub fn App.finish_search(edit self) {
+  :searching(search) = @mode else return
+  if search.offer(@work.document.value) is some(offer) {
+    @mode = :comparing(Comparison(@work, offer))
+  } else {
+    @back_to_editing("The realignment found nothing that scores better, so nothing has changed.")
+  }
+}
+
+pub fn App.accept(edit self, comparison: Comparison) {
+  @change(work => {
+    work = comparison.after
+    none
+  })
+
+  sheet = @work.sheet()
+  has_empty = any column in 0..sheet.width() {
+    not sheet.locks[column] and sheet.is_empty_column(column)
+  }
+
+  @back_to_editing(
+    "Realigned. Press u to undo{if has_empty { ", or z to remove the empty columns" } else { "" }}."
+  )
+}
+
+pub fn App.back_to_editing(edit self, message: Str) {
+  @mode = :editing
+  @notice = :info(message)
 }

@@ -3,6 +3,7 @@
 import extra/tui { Frame, Style }
 import ./alignment { Alignment }
 import ./analysis { Analysis }
+import ./comparison { Moved }
 import ./dendrogram
 import ./focus { Focus }
 import ./layout { Layout }
@@ -18,6 +19,7 @@ pub data Band {
   analysis: read Analysis,
   focus: read Focus,
   motif: read Motif?,
+  moved: read Moved? = none,  // Only when a realignment is being compared.
   layout: Layout,
   scroll: Scroll,
   top: Int,
@@ -130,6 +132,8 @@ fn Band.cell_style(self, sequence: Int, column: Int, is_match: Bool) -> Style {
   cell = @sheet.rows[sequence][column]
   style = if sequence == @focus.sequence and column == @focus.column {
     palette.cursor
+  } else if @moved is some(marks) {
+    return if marks[sequence][column] { palette.moved(cell) } else { palette.unmoved(cell) }
   } else if @focus.is_in_block(sequence, column) {
     palette.selected(cell)
   } else if is_match {

@@ -1,6 +1,7 @@
 // What each key does.
 import extra/tui { Event, Key, Mods }
 import ./app { App, Command, Motion, Question }
+import ./comparison { Comparison }
 
 table motion_for(key: Key) -> Motion? {
   :left or :char('h')  => :step(0, -1)
@@ -40,6 +41,7 @@ table command_for(key: Key, mods: Mods) -> Command? {
   :char('n')               | :plain => :next_match(:right)
   :char('N')               | :plain => :next_match(:left)
   :char('g')               | :plain => :go_to_column
+  :char('r')               | :plain => :realign
   :char('q')               | :plain => :quit
   _                        | _      => none
 }
@@ -52,6 +54,8 @@ pub fn handle(edit app: App, event: Event) -> Bool {
   match app.mode {
     :editing => while_editing(edit app, event)
     :asking(question, typed) => while_asking(edit app, question, typed, event)
+    :searching(_) => while_searching(edit app, event)
+    :comparing(comparison) => while_comparing(edit app, comparison, event)
   }
 
   true
@@ -78,4 +82,21 @@ fn while_asking(edit app: App, question: Question, take typed: Text, event: Even
   }
 
   app.mode = :asking(question, typed)
+}
+
+fn while_searching(edit app: App, event: Event) {
+  if event is :key(:enter, _) { app.finish_search() }
+  if event is :key(:escape, _) { app.back_to_editing("The realignment was canceled.") }
+}
+
+fn while_comparing(edit app: App, comparison: Comparison, event: Event) {
+  :key(key, :plain) = event else return
+  match key {
+    :enter | :char('y') => app.accept(comparison)
+    :escape | :char('n') =>
+      app.back_to_editing("The realignment was rejected, so nothing has changed.")
+    :tab =>
+      app.mode = :comparing(Comparison { ..comparison, shows_before: not comparison.shows_before })
+    else => if motion_for(key) is some(motion) { app.run(:move(motion)) }
+  }
 }

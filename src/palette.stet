@@ -41,6 +41,12 @@ pub fn selected(cell: u8) -> Style {
   Style { color: :numbered(18), background: color_of(amino.chemistry(cell)), reverse: true }
 }
 
+pub fn moved(cell: u8) -> Style { Style { ..residue(cell), underline: true } }
+
+pub fn unmoved(cell: u8) -> Style {
+  if cell == amino.gap { faint } else { Style { color: color_of(amino.chemistry(cell)) } }
+}
+
 pub table grade(level: Grade) -> Style {
   :high        => Style { color: :numbered(35), bold: true }
   :moderate    => Style { color: :numbered(178) }

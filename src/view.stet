@@ -2,9 +2,11 @@
 import extra/term_ui as ui
 import extra/tui { Frame }
 import ./amino { gap }
-import ./app { App }
+import ./app { App, Question }
 import ./band { Band }
 import ./cells
+import ./comparison { Comparison }
+import ./focus { Focus }
 import ./keys
 import ./layout { Layout }
 import ./palette
@@ -12,6 +14,7 @@ import ./workspace { Scroll, Workspace }
 
 pub fn show(edit app: App) {
   ui.intercept_keys(event => keys.handle(edit app, event))
+  if app.mode is :searching(_) and ui.every("search", 1ms) { app.continue_search() }
   if app.has_quit { ui.quit() }
   ui.canvas((edit frame) => draw(edit frame, edit app))
 }
@@ -22,14 +25,41 @@ fn draw(edit frame: Frame, edit app: App) {
 
   app.fit_to(plan)
   draw_title(edit frame, app)
-  draw_bands(edit frame, app.work, plan)
+  if app.mode is :comparing(comparison) {
+    draw_comparison(edit frame, app.work, comparison, plan)
+  } else {
+    draw_bands(edit frame, app.work, plan)
+  }
+
   draw_status(edit frame, app)
   draw_prompt(edit frame, app)
 }
 
 fn draw_status(edit frame: Frame, app: App) {
   y = frame.rows - 2
-  :asking(question, typed) = app.mode else return frame.put(1, y, position(app.work), palette.plain)
+  match app.mode {
+    :editing => frame.put(1, y, position(app.work), palette.plain)
+    :asking(question, typed) => draw_question(edit frame, y, question, typed)
+    :searching(search) => frame.put(
+      1,
+      y,
+      "Realigning: {search.activity()}, {signed(search.gain())} so far…",
+      palette.strong,
+    )
+    :comparing(comparison) => {
+      (before, after) = (app.work.document.analysis.score, comparison.after.document.analysis.score)
+      frame.put(
+        1,
+        y,
+        "Score {before.with_commas()} → {after.with_commas()} ({signed(after - before)})",
+        palette.grade(:high),
+      )
+      frame.append("  Underlined residues move.", palette.faint)
+    }
+  }
+}
+
+fn draw_question(edit frame: Frame, y: Int, question: Question, typed: Str) {
   frame.put(1, y, "{question.label}: ", palette.strong)
   frame.append(typed.last_bytes(frame.columns - question.label.size - 4), palette.plain)
   frame.cursor = frame.write_position()
@@ -44,7 +74,7 @@ fn draw_prompt(edit frame: Frame, app: App) {
     some(:warning(text)) => frame.put(1, y, text, palette.warning)
     none => {
       frame.put(0, y, " ", palette.plain)
-      if app.work.focus.has_selection() {
+      if app.mode is :editing and app.work.focus.has_selection() {
         frame.append("{selection_size(app.work)}  ", palette.member)
       }
 
@@ -61,11 +91,16 @@ fn selection_size(work: Workspace) -> Text {
 
 // Each hint is a key, a colon and what the key does.
 fn hints(app: App) -> Str {
-  if app.mode is :asking(_, _) { return "enter:go  esc:cancel" }
-  focus = app.work.focus
-  if focus.anchor is not none { return "v:finish  < >:slide  L:lock  esc:clear" }
-  if focus.has_selection() { return "space:gap  < >:slide  L:lock  esc:clear" }
-  "space:gap  x:close  < >:slide  v:select  /:find  u:undo  q:quit"
+  match app.mode {
+    :editing if app.work.focus.anchor is not none =>
+      "v:finish  r:realign  < >:slide  L:lock  esc:clear"
+    :editing if app.work.focus.has_selection() =>
+      "r:realign  space:gap  < >:slide  L:lock  esc:clear"
+    :editing => "space:gap  x:close  < >:slide  v:select  /:find  u:undo  q:quit"
+    :asking(_, _) => "enter:go  esc:cancel"
+    :searching(_) => "enter:stop and compare  esc:cancel"
+    :comparing(_) => "enter:accept  esc:reject  tab:before/after  arrows:look around"
+  }
 }
 
 fn append_hints(edit frame: Frame, list: Str) {
@@ -109,6 +144,41 @@ fn draw_bands(edit frame: Frame, work: Workspace, plan: Layout) {
     }
 
     band.draw(edit frame)
+  }
+}
+
+// Before goes above after if there's room for both, and otherwise they take turns.
+fn draw_comparison(edit frame: Frame, before: Workspace, comparison: Comparison, plan: Layout) {
+  sides: List<Bool> = if plan.bands < 2 {
+    [comparison.shows_before]
+  } else {
+    [not comparison.shows_before, comparison.shows_before]
+  }
+
+  cursor = comparison.after.focus
+  for index, is_before in sides {
+    work = if is_before { before } else { comparison.after }
+    focus = Focus {
+      sequence: cursor.sequence,
+      column: cursor.column,
+      group: copy cursor.group,
+      span: work.focus.span,
+    }
+
+    band = Band {
+      sheet: work.document.sheet,
+      analysis: work.document.analysis,
+      focus,
+      motif: none,
+      moved: if is_before { comparison.moved_before.value } else { comparison.moved_after.value },
+      layout: plan,
+      scroll: comparison.after.scroll,
+      top: plan.band_top(index),
+    }
+
+    band.draw(edit frame)
+    frame.put(0, band.top, if is_before { " BEFORE " } else { " AFTER " }, palette.title)
+    frame.append(" {work.document.analysis.score.with_commas()}", palette.strong)
   }
 }
 

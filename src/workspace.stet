@@ -4,6 +4,7 @@ import ./document { Document }
 import ./edits { Edit }
 import ./focus { Focus }
 import ./motif { Motif }
+import ./proposal { Block, Proposal }
 
 // The first line of the tree, and the first column, that are on the screen.
 pub data Scroll { line: Size = 0, column: Size = 0 }
@@ -69,6 +70,20 @@ pub fn Workspace.go_to_match(edit self, direction: Direction, may_stay: Bool) ->
 pub fn Workspace.apply(edit self, kind: Edit) {
   (sheet, focus) = edits.apply(kind, @document.sheet, @focus)
   @document.edit_value(document => document.change(kind.title, sheet, @focus, focus))
+  @focus = focus
+}
+
+// A group with no columns selected is realigned along its whole length.
+pub fn Workspace.selected_block(self) -> Block? {
+  if not @focus.has_selection() { return none }
+  Block { group: @focus.targets(@sheet()), span: @focus.span else @sheet().all_columns() }
+}
+
+pub fn Workspace.accept(edit self, offer: Proposal) {
+  sheet = @sheet().rearranged(offer.sheet.rows, offer.sheet.locks)
+    else panic("the offer is for other sequences")
+  focus = Focus { ..@focus, span: @focus.span.map(_ => offer.span), anchor: none }
+  @document.edit_value(document => document.change("a realignment", sheet, @focus, focus))
   @focus = focus
 }
 

@@ -1,0 +1,71 @@
+import ./driver { Driver, editing, escape }
+import ./practice
+import ./samples { aligned }
+
+test "only the residues that leave their column's others are marked" {
+  marks = moved(aligned(["MK-W", "MK-W", "M-KW"]), aligned(["-MK-W", "-MK-W", "-MK-W"]))
+  expect marks.map(row => row.count(is_moved => is_moved)) == [0, 0, 0]
+  expect moved(aligned(["MK-W", "MK-W", "MK-W"]), aligned(["-MK-W", "-MK-W", "-M-KW"]))[2]
+    == [false, true, false, false]
+}
+
+fn offered() -> Driver {
+  var user = editing(["MW-CH", "MAWCH"])
+  user.press("ar")
+  user
+}
+
+test "an offer shows both alignments and their scores, and changes nothing yet" {
+  var user = offered()
+  screen = user.screen()
+  expect screen.contains("BEFORE") and screen.contains("MW-CH")
+  expect screen.contains("AFTER") and screen.contains("-MWCH")
+  expect screen.contains("Score 8 → 26 (+18)")
+  user.press(" x<u{escape}")
+  expect user.rows() == ["MW-CH", "MAWCH"] and user.app.work.document.past.is_empty()
+}
+
+test "accepting gives the score that was promised, and is one step to undo" {
+  var user = offered()
+  user.press("\r")
+  expect user.rows() == ["-MWCH", "MAWCH"] and user.screen().contains("score 26 (+18)")
+  user.press("r")
+  expect user.screen().contains("nothing that scores better")
+  user.press("u")
+  expect user.rows() == ["MW-CH", "MAWCH"]
+}
+
+test "on a short screen, Tab flips between the two" {
+  var user = offered()
+  user.session.resize((80, 10))
+  expect user.screen().contains("-MWCH") and not user.screen().contains("MW-CH")
+  user.press("\t")
+  expect user.screen().contains("MW-CH") and not user.screen().contains("-MWCH")
+}
+
+test "realigning needs a selection that isn't all locked" {
+  var user = editing(["MW-CH", "MAWCH"])
+  user.press("r")
+  expect user.screen().contains("Select")
+  user.press("aLar")
+  expect user.screen().contains("all locked")
+}
+
+test "a long search goes on between keys, and can be canceled or cut short" {
+  set_time_limit(120s)
+  original = practice.family(1).ragged
+  var user = Driver(Workspace(original))
+  user.press("ar")
+  expect user.screen().contains("Realigning")
+  user.press(escape)
+  expect user.app.mode is :editing and user.app.work.sheet() == original
+
+  user.press("r")
+  while user.app.mode is :searching(search) and search.gain() == 0 {
+    user.session.advance(10ms)
+    _ = user.frame()
+  }
+
+  user.press("\r")
+  expect user.screen().contains("AFTER") and user.app.work.sheet() == original
+}
