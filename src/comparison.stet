@@ -4,7 +4,7 @@ import ./amino { gap }
 import ./proposal { Proposal }
 import ./workspace { Workspace }
 
-// For each row and column, whether the residue there has other neighbors in the other alignment.
+// For each row and column, whether the residue there is one that the realignment moves.
 pub type Moved = List<List<Bool>>
 
 pub data Comparison {
@@ -17,32 +17,33 @@ pub data Comparison {
 pub fn Comparison.new(before: Workspace, offer: Proposal) -> Comparison {
   var after = copy before
   after.accept(offer)
-  Comparison {
-    moved_before: Frozen.of(moved(before.sheet(), offer.sheet)),
-    moved_after: Frozen.of(moved(offer.sheet, before.sheet())),
-    after,
-  }
+  (moved_before, moved_after) = moved(before.sheet(), offer.sheet)
+  Comparison { after, moved_before: Frozen.of(moved_before), moved_after: Frozen.of(moved_after) }
 }
 
-// A residue has moved if it doesn't go where most of its column goes. So one new column doesn't
-// mark everything to its right.
-fn moved(from: Alignment, to: Alignment) -> Moved {
-  shifts = List.filled_by(from.rows.size, i => shifts_between(from.rows[i], to.rows[i]))
-  usual = List.filled_by(from.width(), column => {
+// Marks the same residues in both alignments. One has moved if it doesn't go where most of its
+// column goes, so that a new column doesn't mark everything to its right.
+fn moved(from: Alignment, to: Alignment) -> (Moved, Moved) {
+  height = from.rows.size
+  shifts = List.filled_by(height, i => shifts_between(from.rows[i], to.rows[i]))
+  var departures = List.filled(height, List.filled(from.width(), false))
+  var arrivals = List.filled(height, List.filled(to.width(), false))
+  for column in 0..from.width() {
     var counts = Map<Int, Int>()
     for row in shifts {
       if row[column] is some(shift) { counts.increment(shift) }
     }
 
-    counts.keys().min_by(shift => (-counts[shift], shift.abs())).map(shift => shift)
-  })
+    usual = counts.keys().min_by(shift => (-counts[shift], shift.abs())) else continue
+    for i, row in shifts {
+      if row[column] is some(shift) and shift != usual {
+        departures[i][column] = true
+        arrivals[i][column + shift] = true
+      }
+    }
+  }
 
-  shifts.map(
-    row => List.filled_by(
-      row.size,
-      column => row[column] is not none and row[column] != usual[column],
-    )
-  )
+  (departures, arrivals)
 }
 
 // How far each residue goes. A gap has none.

@@ -3,10 +3,10 @@ import ./practice
 import ./samples { aligned }
 
 test "only the residues that leave their column's others are marked" {
-  marks = moved(aligned(["MK-W", "MK-W", "M-KW"]), aligned(["-MK-W", "-MK-W", "-MK-W"]))
-  expect marks.map(row => row.count(is_moved => is_moved)) == [0, 0, 0]
-  expect moved(aligned(["MK-W", "MK-W", "MK-W"]), aligned(["-MK-W", "-MK-W", "-M-KW"]))[2]
-    == [false, true, false, false]
+  (before, after) = moved(aligned(["MK-W", "MK-W", "MK-W"]), aligned(["-MK-W", "-MK-W", "-M-KW"]))
+  expect before.map(row => row.find(true)) == [none, none, 1]
+  expect after.map(row => row.find(true)) == [none, none, 3]
+  expect (before + after).flatten().count(is_moved => is_moved) == 2
 }
 
 fn offered() -> Driver {
