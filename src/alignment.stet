@@ -77,7 +77,7 @@ pub fn Alignment.rearranged(self, take rows: List<List<u8>>, take locks: List<Bo
     if row != @rows[i] and cells.residues(row) != cells.residues(@rows[i]) { return none }
   }
 
-  Alignment.of(@names, rows, locks)
+  Alignment.of(copy @names, rows, locks)
 }
 
 pub fn Alignment.width(self) -> Size { @locks.size }

@@ -25,6 +25,33 @@ pub fn Document.new(take sheet: Alignment) -> Document {
   Document { analysis: analysis.of_rows(sheet.rows), sheet }
 }
 
+// Returns none unless every step can be taken, so that a damaged history is found now and not at an
+// undo.
+pub fn Document.restored(
+  take sheet: Alignment,
+  take past: List<Frozen<Step>>,
+  take future: List<Frozen<Step>>,
+) -> Document? {
+  _ = try far_end(sheet, past)
+  _ = try far_end(sheet, future)
+  Document { ..Document(sheet), past, future }
+}
+
+// The alignment as it was before any change.
+pub fn Document.origin(self) -> Alignment {
+  far_end(@sheet, @past) else panic("the history doesn't fit its alignment")
+}
+
+fn far_end(take sheet: Alignment, steps: [Frozen<Step>]) -> Alignment? {
+  for step in reverse steps {
+    if not step.here.fits(sheet) { return none }
+    sheet = step.patch.applied_to(sheet) catch _ { return none }
+    if not step.there.fits(sheet) { return none }
+  }
+
+  sheet
+}
+
 pub fn Document.change(edit self, title: Str, take sheet: Alignment, before: Focus, after: Focus) {
   proved require has_same_sequences(@sheet, sheet)
 

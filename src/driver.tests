@@ -32,3 +32,13 @@ pub fn Driver.press(edit self, keys: Str) {
 }
 
 pub fn Driver.rows(self) -> List<Text> { samples.shown(@app.work.sheet()) }
+
+// Each of these leaves the keys talking to the editor. The last realigns, and accepts any offer.
+const editing_keys = [
+  "h", "j", "k", "l", "w", "0", "$", " ", "x", "\x7f", "<", ">", "i", "z", "L", "v", "c", "a", "m",
+  "t", "u", "U", "\x1b", "r\r\r",
+]
+
+pub fn some_keys(choices: [u8]) -> List<Text> {
+  choices.map(choice => copy editing_keys[choice % editing_keys.size])
+}

@@ -1,4 +1,4 @@
-import ./driver { Driver, editing, escape }
+import ./driver { Driver, editing, escape, some_keys }
 import ./samples { Sample, locked_columns, sequences, shown_locks }
 import ./workspace { Workspace }
 
@@ -117,21 +117,18 @@ test "a bad answer can be corrected, and typing it edits nothing" {
   expect user.screen().contains("a V3") and user.rows() == ["M-KV"]
 }
 
-const editing_keys = "hjklw0$ x\x7f<>izLvcamtuU\x1b"
-
 test "whatever is pressed, the residues stay, locks hold, and it can all be undone" (
   sample: Sample,
   choices: List<u8>,
 ) {
   original = sample.alignment()
   var user = Driver(Workspace(original), (40, 10))
-  for choice in choices {
-    key = "{Char(editing_keys[choice % editing_keys.size])}"
+  for key in some_keys(choices) {
     locked = locked_columns(user.app.work.sheet())
     user.press(key)
     expect sequences(user.app.work.sheet()) == sequences(original)
     expect user.app.work.focus.fits(user.app.work.sheet())
-    if not "LuU".contains(key) { expect locked_columns(user.app.work.sheet()) == locked }
+    if not ["L", "u", "U"].has(key) { expect locked_columns(user.app.work.sheet()) == locked }
   }
 
   user.press("u".repeat(choices.size))
