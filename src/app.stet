@@ -26,6 +26,7 @@ pub type Command =
   | next_match(Direction)
   | go_to_column
   | realign
+  | write(Output)
   | quit
 
 pub table Question | label: Str     | example: Str {
@@ -33,12 +34,19 @@ pub table Question | label: Str     | example: Str {
   column           | "Go to column" | "a number"
 }
 
+pub type Output = work | fasta
+
+// A file for storage.stet to write, which then calls `written`, `write_failed` or `ask_to_replace`.
+pub data Request { output: Output, may_replace: Bool = false, then_quit: Bool = false }
+
 // What the keys are talking to.
 pub type Mode =
   | editing
   | asking(Question, typed: Text)
   | searching(Frozen<Search>)
   | comparing(Comparison)
+  | confirming_quit
+  | confirming_replace(Request, name: Text)
 
 // A message, which stays until the next key.
 pub type Notice = info(Text) | warning(Text)
@@ -52,6 +60,8 @@ pub data App {
   // How many sequences and columns the screen shows.
   page_lines: Int = 1,
   page_columns: Int = 1,
+  has_unsaved_edits: Bool = false,
+  request: Request? = none,
   has_quit: Bool = false,
 }
 
@@ -87,7 +97,8 @@ pub fn App.run(edit self, command: Command) {
     :next_match(direction) => @go_to_match(direction, may_stay: false)
     :go_to_column => @mode = :asking(:column, "")
     :realign => @start_search()
-    :quit => @has_quit = true
+    :write(output) => @request = Request { output }
+    :quit => if @has_unsaved_edits { @mode = :confirming_quit } else { @has_quit = true }
   }
 }
 
@@ -95,7 +106,9 @@ pub fn App.run(edit self, command: Command) {
 fn App.change(edit self, attempt: fn(edit Workspace) -> Notice?) {
   before = @work.document.analysis.score
   @notice = attempt(edit @work)
-  if @notice is not some(:warning(_)) { @score_change = @work.document.analysis.score - before }
+  if @notice is some(:warning(_)) { return }
+  @score_change = @work.document.analysis.score - before
+  @has_unsaved_edits = true
 }
 
 fn App.move(edit self, motion: Motion) {
@@ -184,4 +197,19 @@ pub fn App.accept(edit self, comparison: Comparison) {
 pub fn App.back_to_editing(edit self, message: Str) {
   @mode = :editing
   @notice = :info(message)
+}
+
+pub fn App.written(edit self, request: Request, name: Str) {
+  if request.output == :work { @has_unsaved_edits = false }
+  @has_quit = request.then_quit
+  @back_to_editing("{if request.output == :work { "Saved" } else { "Exported" }} to {name}")
+}
+
+pub fn App.write_failed(edit self, message: Str) {
+  @mode = :editing
+  @warn(message)
+}
+
+pub fn App.ask_to_replace(edit self, request: Request, name: Str) {
+  @mode = :confirming_replace(request, name)
 }

@@ -21,7 +21,9 @@ pub fn editing(rows: [Str], locks: Str = "") -> Driver {
 }
 
 pub fn Driver.frame(edit self) -> Frame {
-  @session.render((edit provider) => with ui.View = edit provider { view.show(edit @app) })
+  @session.render((edit provider) => with ui.View = edit provider {
+    view.show(edit @app, (_, edit _) => {})
+  })
 }
 
 pub fn Driver.screen(edit self) -> Text { @frame().text() }

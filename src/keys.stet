@@ -1,6 +1,6 @@
 // What each key does.
 import extra/tui { Event, Key, Mods }
-import ./app { App, Command, Motion, Question }
+import ./app { App, Command, Motion, Question, Request }
 import ./comparison { Comparison }
 
 table motion_for(key: Key) -> Motion? {
@@ -20,42 +20,53 @@ table motion_for(key: Key) -> Motion? {
 }
 
 table command_for(key: Key, mods: Mods) -> Command? {
-  :char(' ') or :char('-') | :plain => :change(:open_gap)
-  :delete or :char('x')    | :plain => :change(:close_gap)
-  :backspace               | :plain => :change(:close_gap_before)
-  :char(',') or :char('<') | :plain => :change(:slide_left)
-  :char('.') or :char('>') | :plain => :change(:slide_right)
-  :char('i')               | :plain => :change(:insert_column)
-  :char('z')               | :plain => :change(:remove_empty_columns)
-  :char('L')               | :plain => :change(:toggle_lock)
-  :char('v')               | :plain => :select(:block)
-  :char('c')               | :plain => :select(:columns)
-  :char('a')               | :plain => :select(:everything)
-  :char('m')               | :plain => :select(:member)
-  :char('t')               | :plain => :select(:relatives)
-  :escape                  | :plain => :select(:nothing)
-  :char('u')               | :plain => :undo
-  :char('U')               | :plain => :redo
-  :char('r')               | :ctrl  => :redo
-  :char('/')               | :plain => :find
-  :char('n')               | :plain => :next_match(:right)
-  :char('N')               | :plain => :next_match(:left)
-  :char('g')               | :plain => :go_to_column
-  :char('r')               | :plain => :realign
-  :char('q')               | :plain => :quit
-  _                        | _      => none
+  :char(' ') or :char('-') | :plain          => :change(:open_gap)
+  :delete or :char('x')    | :plain          => :change(:close_gap)
+  :backspace               | :plain          => :change(:close_gap_before)
+  :char(',') or :char('<') | :plain          => :change(:slide_left)
+  :char('.') or :char('>') | :plain          => :change(:slide_right)
+  :char('i')               | :plain          => :change(:insert_column)
+  :char('z')               | :plain          => :change(:remove_empty_columns)
+  :char('L')               | :plain          => :change(:toggle_lock)
+  :char('v')               | :plain          => :select(:block)
+  :char('c')               | :plain          => :select(:columns)
+  :char('a')               | :plain          => :select(:everything)
+  :char('m')               | :plain          => :select(:member)
+  :char('t')               | :plain          => :select(:relatives)
+  :escape                  | :plain          => :select(:nothing)
+  :char('u')               | :plain          => :undo
+  :char('U')               | :plain          => :redo
+  :char('r')               | :ctrl           => :redo
+  :char('/')               | :plain          => :find
+  :char('n')               | :plain          => :next_match(:right)
+  :char('N')               | :plain          => :next_match(:left)
+  :char('g')               | :plain          => :go_to_column
+  :char('r')               | :plain          => :realign
+  :char('s')               | :plain or :ctrl => :write(:work)
+  :char('e')               | :plain          => :write(:fasta)
+  :char('c')               | :ctrl           => :quit
+  :char('q')               | :plain          => :quit
+  _                        | _               => none
 }
 
-// Returns false for an event that's left to the terminal library, which suspends at Ctrl-Z and
-// redraws at Ctrl-L.
+// Returns false for an event that's left to the terminal library, which suspends at Ctrl-Z,
+// redraws at Ctrl-L and ends the program at Ctrl-C.
 pub fn handle(edit app: App, event: Event) -> Bool {
-  if event is :key(:char('z' | 'l' | 'c'), :ctrl) { return false }
+  if event is :key(:char('z' | 'l'), :ctrl) { return false }
+  if app.has_quit { return true }  // Keys that were typed ahead mustn't change what was just saved.
+  if event is :key(:char('c'), :ctrl) {
+    if app.mode is not :editing { return handle(edit app, :key(:escape, :plain)) }
+    if not app.has_unsaved_edits { return false }
+  }
+
   app.notice = none
   match app.mode {
     :editing => while_editing(edit app, event)
     :asking(question, typed) => while_asking(edit app, question, typed, event)
     :searching(_) => while_searching(edit app, event)
     :comparing(comparison) => while_comparing(edit app, comparison, event)
+    :confirming_quit => while_confirming_quit(edit app, event)
+    :confirming_replace(request, _) => while_confirming_replace(edit app, request, event)
   }
 
   true
@@ -98,5 +109,22 @@ fn while_comparing(edit app: App, comparison: Comparison, event: Event) {
     :tab =>
       app.mode = :comparing(Comparison { ..comparison, shows_before: not comparison.shows_before })
     else => if motion_for(key) is some(motion) { app.run(:move(motion)) }
+  }
+}
+
+fn while_confirming_quit(edit app: App, event: Event) {
+  match event {
+    :key(:char('s'), :plain) => app.request = Request { output: :work, then_quit: true }
+    :key(:char('d'), :plain) => app.has_quit = true
+    :key(:escape, _) => app.mode = :editing
+    else => {}
+  }
+}
+
+fn while_confirming_replace(edit app: App, request: Request, event: Event) {
+  match event {
+    :key(:char('y'), :plain) => app.request = Request { ..request, may_replace: true }
+    :key(:char('n') | :escape, _) => app.back_to_editing("Nothing was written.")
+    else => {}
   }
 }

@@ -7,17 +7,20 @@ import screen_io { ScreenIo }
 import system
 import terminal
 import extra/term_ui as ui
-import ./alignment { Alignment }
-import ./app { App }
+import ./app { App, Request }
 import ./formats
 import ./practice
+import ./saved
+import ./storage { Failure, Known, Places }
 import ./view
 import ./workspace { Workspace }
 
 // Edits an alignment of protein sequences. With no FILE, it invents a family to practice on.
 data Options {
-  file: cli.File?,  // a FASTA, Clustal or Stockholm file
-  seed: Size?,      // which practice family to invent (default 1)
+  file: cli.File?,    // a FASTA, Clustal or Stockholm file, or saved work
+  seed: Size?,        // which practice family to invent (default 1)
+  work: cli.File?,    // where work is saved and resumed from (default NAME.paw)
+  export: cli.File?,  // where FASTA is exported (default NAME.edited.fasta)
 } where file is none or seed is none, "--seed is for a practice family, so it can't go with a FILE"
 
 Options is cli.Cli { file as "FILE" }
@@ -25,30 +28,63 @@ Options is cli.Cli { file as "FILE" }
 // How long the program has to finish after a signal such as SIGTERM.
 const time_to_stop = 5s
 
-type Failure { message: LogLine }
+data State { app: App, known: Known }
 
-fn file_name(file: cli.File) -> Str { file.text().split('/').last() else file.text() }
+// The name that the default files are given, which is FILE's without its folder or extension.
+fn base_name(options: Options) -> Text {
+  file = options.file else return "practice-{options.seed else 1}"
+  name = file.text().split('/').last() else file.text()
+  stem = name.cut_last('.').0
+  if stem.is_empty() { name } else { stem }
+}
 
-fn open(options: Options) -> App {
-  file = options.file else {
-    seed = options.seed else 1
-    return App { title: "practice-{seed}", work: Workspace(practice.family(seed).ragged) }
+fn open(options: Options) -> (State, Places) {
+  name = base_name(options)
+  work_path: Path = if options.work is some(chosen) { chosen.path() } else { "./{name}.paw" }
+  export: Path = if options.export is some(chosen) {
+    chosen.path()
+  } else {
+    "./{name}.edited.fasta"
   }
 
-  contents = io.read(file.path()) catch e { fail Failure { message: "{e}" } }
-  sheet = formats.parse(contents) catch e {
-    fail Failure { message: "can't open {file}: {system.unquoted_line(e.message())}" }
+  var known: Known = Map()
+
+  sheet = if options.file is some(file) {
+    contents = io.read(file.path()) catch e { fail Failure { message: "{e}" } }
+    if saved.is_work_file(contents) {
+      if options.work is not none {
+        fail Failure { message: "{file} is already saved work, so leave out --work" }
+      }
+
+      app = App { title: name, work: storage.open_work(file.path(), contents, edit known) }
+      return (State { app, known }, Places { source: none, work: file.path(), export })
+    }
+
+    formats.parse(contents) catch e {
+      fail Failure { message: "can't open {file}: {system.unquoted_line(e.message())}" }
+    }
+  } else {
+    practice.family(options.seed else 1).ragged
   }
 
-  App { title: file_name(file), work: Workspace(sheet) }
+  app = if storage.resume(sheet, work_path, edit known) is some(work) {
+    App { title: name, work, notice: :info("Resumed the work in {work_path.display()}") }
+  } else {
+    App { title: name, work: Workspace(sheet) }
+  }
+
+  (State { app, known }, Places { source: options.file?.path(), work: work_path, export })
 }
 
 // Takes over the terminal, runs the view until it ends, and then puts the terminal back.
-fn run_on_screen(edit app: App) -> ui.Ending {
+fn run_on_screen(edit state: State, places: Places) -> ui.Ending {
   options = ui.Options { uses_mouse: false, uses_alt: false }
   (ending, received) = terminal.full_screen(time_to_stop, screen => with ScreenIo = screen.io() {
-    ui.run(edit app, options, (edit draft, edit provider) => with ui.View = edit provider {
-      view.show(edit draft)
+    ui.run(edit state, options, (edit draft, edit provider) => with ui.View = edit provider {
+      view.show(
+        edit draft.app,
+        (request, edit app) => storage.serve(request, places, edit draft.known, edit app),
+      )
     })
   }) catch e {
     fail Failure { message: "can't use the terminal: {e}" }
@@ -59,12 +95,25 @@ fn run_on_screen(edit app: App) -> ui.Ending {
   ending
 }
 
-fn run(options: Options) -> u8 {
-  var app = open(options)
-  match run_on_screen(edit app) {
-    :quit => 0
-    :interrupted => 130  // as a shell reports Ctrl-C
+// After a hangup or a signal there's nobody to ask. Saving loses nothing, since it keeps the
+// history.
+fn rescue(edit state: State, places: Places) {
+  if not state.app.has_unsaved_edits { return }
+  storage.serve(Request { output: :work }, places, edit state.known, edit state.app)
+  if state.app.has_unsaved_edits {
+    fail Failure {
+      message: "interrupted, and the edits couldn't be saved to {places.work.display()}",
+    }
   }
+
+  Log.line("paw: interrupted, so the edits were saved to {places.work.display()}")
+}
+
+fn run(options: Options) -> u8 {
+  var (state, places) = open(options)
+  if run_on_screen(edit state, places) is :quit { return 0 }
+  rescue(edit state, places)
+  130  // as a shell reports Ctrl-C
 }
 
 fn main() -> u8 {

@@ -2,14 +2,28 @@
 import sockets { FakeSignals }
 import system { FakeDisk, FakeEnv, FakeLog, FakeStdin, FakeStdout }
 import unix { FakeTerminal }
+import ./samples
 
 with Env = FakeEnv.new(),
-  Fs, Disk = FakeDisk.new(),
+  Fs, Disk, FileInfo, FileControl = FakeDisk.new(),
   Log = FakeLog.new(),
   Signals = FakeSignals.new(),
   Stdin = FakeStdin { input: [], stays_open: true },
   Stdout, Console = FakeStdout.new(),
   Terminal = FakeTerminal.new()
+
+const family = ">one\nMKV\n>two\nMAK\n"
+
+// Runs the program on family.fa, or with these arguments, and types the keys.
+fn session(keys: Str, arguments: [Str] = ["family.fa"]) -> u8 {
+  run_as_written()
+  if not Fs.files.has("family.fa") { Fs.files["family.fa"] = copy family.bytes }
+  Env.arguments = arguments.map(argument => copy argument)
+  Stdin.after(1s, keys)
+  main()
+}
+
+fn saved_rows() -> List<Text> { samples.shown(saved.decode(Fs.files["family.paw"]).sheet()) }
 
 test "q quits, and the terminal is put back" {
   // If the q were lost, the program would rightly keep running.
@@ -43,4 +57,59 @@ test "a file that can't be opened is reported" {
   expect main() == 1 and Log.lines.any(line => line.contains("no such file"))
   Fs.files["bad.fa"] = copy ">a\nM7".bytes
   expect main() == 1 and Log.lines.any(line => line.contains("line 2 has a character"))
+}
+
+test "saved work is resumed, by either name, with its history" {
+  expect session("l sq") == 0 and saved_rows() == ["M-KV", "MAK-"]
+  expect session("usq", [each("family.fa", "family.paw")]) == 0 and saved_rows() == ["MKV", "MAK"]
+  expect Fs.files["family.fa"] == family
+}
+
+test "opening and saving again changes nothing" {
+  expect session("l Lu/K\rvjsq") == 0
+  first = copy Fs.files["family.paw"]
+  expect session("sq") == 0 and Fs.files["family.paw"] == first
+}
+
+test "quitting with unsaved edits asks first" {
+  expect session(" qd") == 0 and not Fs.files.has("family.paw")
+  expect session(each(" qs", " \x03s")) == 0 and saved_rows() == ["-MKV", "MAK-"]
+}
+
+test "a save that fails doesn't quit" {
+  Fs.files["family.fa"] = copy family.bytes
+  Fs.free_bytes = 0
+  Stdin.after(2s, "qd")
+  expect session(" qs") == 0
+  expect Stdout.out.contains("Not written") and not Fs.files.has("family.paw")
+}
+
+test "a hangup saves the edits" {
+  Signals.after(2s, :hup)
+  _ = session(" ")
+  expect saved_rows() == ["-MKV", "MAK-"]
+}
+
+test "exporting asks before it replaces someone else's file, but not its own" {
+  Fs.files["family.edited.fasta"] = copy "precious".bytes
+  expect session("enq") == 0 and Fs.files["family.edited.fasta"] == "precious"
+  expect session("ey eqd") == 0 and Fs.files["family.edited.fasta"] == ">one\n-MKV\n>two\nMAK-\n"
+}
+
+test "the sequence file is never written" {
+  expect session(" eyqd", ["family.fa", "--export", "./family.fa"]) == 0
+  expect session("", ["family.fa", "--work", "family.fa"]) == 1
+  expect Fs.files["family.fa"] == family
+}
+
+test "work on other sequences, or damaged work, is left alone" {
+  expect session(" sq") == 0
+  if each(true, false) {
+    Fs.files["family.fa"] = copy ">one\nWWW\n".bytes
+  } else {
+    Fs.files["family.paw"].truncate(30)
+  }
+
+  before = copy Fs.files["family.paw"]
+  expect session("sq") == 1 and Fs.files["family.paw"] == before
 }

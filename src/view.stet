@@ -2,7 +2,7 @@
 import extra/term_ui as ui
 import extra/tui { Frame }
 import ./amino { gap }
-import ./app { App, Question }
+import ./app { App, Question, Request }
 import ./band { Band }
 import ./cells
 import ./comparison { Comparison }
@@ -12,8 +12,14 @@ import ./layout { Layout }
 import ./palette
 import ./workspace { Scroll, Workspace }
 
-pub fn show(edit app: App) {
-  ui.intercept_keys(event => keys.handle(edit app, event))
+// `serve` writes the files that the user asks for.
+pub fn show(edit app: App, serve: fn(Request, edit App)) {
+  ui.intercept_keys(event => {
+    is_handled = keys.handle(edit app, event)
+    if app.request.take() is some(request) { serve(request, edit app) }
+    is_handled
+  })
+
   if app.mode is :searching(_) and ui.every("search", 1ms) { app.continue_search() }
   if app.has_quit { ui.quit() }
   ui.canvas((edit frame) => draw(edit frame, edit app))
@@ -39,6 +45,9 @@ fn draw_status(edit frame: Frame, app: App) {
   y = frame.rows - 2
   match app.mode {
     :editing => frame.put(1, y, position(app.work), palette.plain)
+    :confirming_quit => frame.put(1, y, "There are edits that haven't been saved.", palette.warning)
+    :confirming_replace(_, name) =>
+      frame.put(1, y, "Replace what something else wrote to {name}?", palette.warning)
     :asking(question, typed) => draw_question(edit frame, y, question, typed)
     :searching(search) => frame.put(
       1,
@@ -96,7 +105,9 @@ fn hints(app: App) -> Str {
       "v:finish  r:realign  < >:slide  L:lock  esc:clear"
     :editing if app.work.focus.has_selection() =>
       "r:realign  space:gap  < >:slide  L:lock  esc:clear"
-    :editing => "space:gap  x:close  < >:slide  v:select  /:find  u:undo  q:quit"
+    :editing => "space:gap  x:close  < >:slide  v:select  /:find  u:undo  s:save  q:quit"
+    :confirming_quit => "s:save and quit  d:discard them  esc:keep editing"
+    :confirming_replace(_, _) => "y:replace it  n:leave it"
     :asking(_, _) => "enter:go  esc:cancel"
     :searching(_) => "enter:stop and compare  esc:cancel"
     :comparing(_) => "enter:accept  esc:reject  tab:before/after  arrows:look around"
@@ -115,6 +126,7 @@ fn signed(number: Int) -> Text { "{if number < 0 { "" } else { "+" }}{number.wit
 
 fn draw_title(edit frame: Frame, app: App) {
   sheet = app.work.sheet()
+  unsaved = if app.has_unsaved_edits { " (unsaved)" } else { "" }
   var score = "score {app.work.document.analysis.score.with_commas()}"
   if app.score_change != 0 { score.add(" ({signed(app.score_change)})") }
   size = "{sheet.rows.size.with_noun("sequence", "sequences")} × {sheet.width().with_noun("column", "columns")}"
@@ -122,7 +134,7 @@ fn draw_title(edit frame: Frame, app: App) {
   frame.put(
     1,
     0,
-    tui.truncate("{app.title}  {size}", max(0, frame.columns - score.size - 4)),
+    tui.truncate("{app.title}{unsaved}  {size}", max(0, frame.columns - score.size - 4)),
     palette.title,
   )
   frame.put(frame.columns - score.size - 1, 0, score, tui.Style { ..palette.title, bold: true })

@@ -1,0 +1,80 @@
+// Opens, saves and exports. No file is replaced without asking, unless it still holds what this run
+// read from it or wrote to it.
+import io
+import system
+import ./alignment { Alignment }
+import ./app { App, Output, Request }
+import ./formats
+import ./saved
+import ./workspace { Workspace }
+
+pub data Failure { message: LogLine }
+
+// `source` is the sequence file, which is never written.
+pub data Places { source: Path?, work: Path, export: Path }
+
+// What each output held when this run last saw it.
+pub type Known = Map<Output, Frozen<List<u8>>>
+
+pub fn open_work(path: Path, contents: [u8], edit known: Known) -> Workspace {
+  work = saved.decode(contents) catch e {
+    fail Failure {
+      message: "{path.display()} isn't valid saved work: {system.unquoted_line(e.reason)}",
+    }
+  }
+
+  known[:work] = Frozen.of(copy contents)
+  work
+}
+
+// Returns the work that was saved for this alignment, or none if there isn't any yet.
+pub fn resume(sheet: Alignment, path: Path, edit known: Known) -> Workspace? {
+  contents = io.read(path) catch e {
+    if e.reason is :missing { return none }
+    fail Failure { message: "can't read the saved work: {e}" }
+  }
+
+  work = open_work(path, contents, edit known)
+  if work.document.origin() != sheet {
+    fail Failure {
+      message: "{path.display()} holds work on another alignment. Open that file, or choose a new one with --work",
+    }
+  }
+
+  work
+}
+
+data Unfamiliar {}
+
+fn write(path: Path, contents: [u8], expected: [u8]?, may_replace: Bool) {
+  io.update(path, found => {
+    if found is not none and found != expected and not may_replace { fail Unfamiliar {} }
+    copy contents
+  })
+}
+
+// Tells the app how it went.
+pub fn serve(request: Request, places: Places, edit known: Known, edit app: App) {
+  (path, other, contents) = match request.output {
+    :work => (places.work, places.export, saved.encode(app.work))
+    :fasta => (places.export, places.work, formats.to_fasta(app.work.sheet()))
+  }
+
+  name = "{path.display()}"
+  {
+    if io.is_same_file(path, other)
+        or (places.source is some(source) and io.is_same_file(path, source)) {
+      return app.write_failed("Not written, since {name} is in use for something else.")
+    }
+
+    write(path, contents, known.get(request.output)?.value, request.may_replace)
+  } catch e {
+    return match e {
+      Unfamiliar(_) => app.ask_to_replace(request, name)
+      io.Error(problem) => app.write_failed("Not written: {problem.unquoted()}")
+    }
+  }
+
+  known[request.output] = Frozen.of(contents)
+  app.written(request, name)
+}
