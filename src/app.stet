@@ -27,6 +27,7 @@ pub type Command =
   | go_to_column
   | realign
   | write(Output)
+  | help
   | quit
 
 pub table Question | label: Str     | example: Str {
@@ -45,6 +46,7 @@ pub type Mode =
   | asking(Question, typed: Text)
   | searching(Frozen<Search>)
   | comparing(Comparison)
+  | reading_help
   | confirming_quit
   | confirming_replace(Request, name: Text)
 
@@ -98,6 +100,7 @@ pub fn App.run(edit self, command: Command) {
     :go_to_column => @mode = :asking(:column, "")
     :realign => @start_search()
     :write(output) => @request = Request { output }
+    :help => @mode = :reading_help
     :quit => if @has_unsaved_edits { @mode = :confirming_quit } else { @has_quit = true }
   }
 }

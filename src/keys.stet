@@ -20,33 +20,34 @@ table motion_for(key: Key) -> Motion? {
 }
 
 table command_for(key: Key, mods: Mods) -> Command? {
-  :char(' ') or :char('-') | :plain          => :change(:open_gap)
-  :delete or :char('x')    | :plain          => :change(:close_gap)
-  :backspace               | :plain          => :change(:close_gap_before)
-  :char(',') or :char('<') | :plain          => :change(:slide_left)
-  :char('.') or :char('>') | :plain          => :change(:slide_right)
-  :char('i')               | :plain          => :change(:insert_column)
-  :char('z')               | :plain          => :change(:remove_empty_columns)
-  :char('L')               | :plain          => :change(:toggle_lock)
-  :char('v')               | :plain          => :select(:block)
-  :char('c')               | :plain          => :select(:columns)
-  :char('a')               | :plain          => :select(:everything)
-  :char('m')               | :plain          => :select(:member)
-  :char('t')               | :plain          => :select(:relatives)
-  :escape                  | :plain          => :select(:nothing)
-  :char('u')               | :plain          => :undo
-  :char('U')               | :plain          => :redo
-  :char('r')               | :ctrl           => :redo
-  :char('/')               | :plain          => :find
-  :char('n')               | :plain          => :next_match(:right)
-  :char('N')               | :plain          => :next_match(:left)
-  :char('g')               | :plain          => :go_to_column
-  :char('r')               | :plain          => :realign
-  :char('s')               | :plain or :ctrl => :write(:work)
-  :char('e')               | :plain          => :write(:fasta)
-  :char('c')               | :ctrl           => :quit
-  :char('q')               | :plain          => :quit
-  _                        | _               => none
+  :char(' ') or :char('-')   | :plain          => :change(:open_gap)
+  :delete or :char('x')      | :plain          => :change(:close_gap)
+  :backspace                 | :plain          => :change(:close_gap_before)
+  :char(',') or :char('<')   | :plain          => :change(:slide_left)
+  :char('.') or :char('>')   | :plain          => :change(:slide_right)
+  :char('i')                 | :plain          => :change(:insert_column)
+  :char('z')                 | :plain          => :change(:remove_empty_columns)
+  :char('L')                 | :plain          => :change(:toggle_lock)
+  :char('v')                 | :plain          => :select(:block)
+  :char('c')                 | :plain          => :select(:columns)
+  :char('a')                 | :plain          => :select(:everything)
+  :char('m')                 | :plain          => :select(:member)
+  :char('t')                 | :plain          => :select(:relatives)
+  :escape                    | :plain          => :select(:nothing)
+  :char('u')                 | :plain          => :undo
+  :char('U')                 | :plain          => :redo
+  :char('r')                 | :ctrl           => :redo
+  :char('/')                 | :plain          => :find
+  :char('n')                 | :plain          => :next_match(:right)
+  :char('N')                 | :plain          => :next_match(:left)
+  :char('g')                 | :plain          => :go_to_column
+  :char('r')                 | :plain          => :realign
+  :char('s')                 | :plain or :ctrl => :write(:work)
+  :char('e')                 | :plain          => :write(:fasta)
+  :char('c')                 | :ctrl           => :quit
+  :char('?') or :function(1) | :plain          => :help
+  :char('q')                 | :plain          => :quit
+  _                          | _               => none
 }
 
 // Returns false for an event that's left to the terminal library, which suspends at Ctrl-Z,
@@ -65,6 +66,11 @@ pub fn handle(edit app: App, event: Event) -> Bool {
     :asking(question, typed) => while_asking(edit app, question, typed, event)
     :searching(_) => while_searching(edit app, event)
     :comparing(comparison) => while_comparing(edit app, comparison, event)
+    :reading_help => {
+      // The help scrolls itself.
+      if event is not :key(:escape | :char('q' | '?'), _) { return false }
+      app.mode = :editing
+    }
     :confirming_quit => while_confirming_quit(edit app, event)
     :confirming_replace(request, _) => while_confirming_replace(edit app, request, event)
   }

@@ -7,6 +7,7 @@ import ./band { Band }
 import ./cells
 import ./comparison { Comparison }
 import ./focus { Focus }
+import ./help
 import ./keys
 import ./layout { Layout }
 import ./palette
@@ -22,7 +23,12 @@ pub fn show(edit app: App, serve: fn(Request, edit App)) {
 
   if app.mode is :searching(_) and ui.every("search", 1ms) { app.continue_search() }
   if app.has_quit { ui.quit() }
-  ui.canvas((edit frame) => draw(edit frame, edit app))
+  if app.mode is :reading_help {
+    help.show()
+    ui.canvas(height: :fixed(1), (edit frame) => draw_prompt(edit frame, app))
+  } else {
+    ui.canvas((edit frame) => draw(edit frame, edit app))
+  }
 }
 
 fn draw(edit frame: Frame, edit app: App) {
@@ -44,7 +50,7 @@ fn draw(edit frame: Frame, edit app: App) {
 fn draw_status(edit frame: Frame, app: App) {
   y = frame.rows - 2
   match app.mode {
-    :editing => frame.put(1, y, position(app.work), palette.plain)
+    :editing | :reading_help => frame.put(1, y, position(app.work), palette.plain)
     :confirming_quit => frame.put(1, y, "There are edits that haven't been saved.", palette.warning)
     :confirming_replace(_, name) =>
       frame.put(1, y, "Replace what something else wrote to {name}?", palette.warning)
@@ -105,9 +111,10 @@ fn hints(app: App) -> Str {
       "v:finish  r:realign  < >:slide  L:lock  esc:clear"
     :editing if app.work.focus.has_selection() =>
       "r:realign  space:gap  < >:slide  L:lock  esc:clear"
-    :editing => "space:gap  x:close  < >:slide  v:select  /:find  u:undo  s:save  q:quit"
+    :editing => "?:help  space:gap  x:close  < >:slide  v:select  u:undo  s:save  q:quit"
     :confirming_quit => "s:save and quit  d:discard them  esc:keep editing"
     :confirming_replace(_, _) => "y:replace it  n:leave it"
+    :reading_help => "↑ ↓ pgup pgdn:scroll  esc:back"
     :asking(_, _) => "enter:go  esc:cancel"
     :searching(_) => "enter:stop and compare  esc:cancel"
     :comparing(_) => "enter:accept  esc:reject  tab:before/after  arrows:look around"
