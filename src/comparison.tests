@@ -66,6 +66,6 @@ test "a long search goes on between keys, and can be canceled or cut short" {
     _ = user.frame()
   }
 
-  user.press("\r")
+  user.press("\t")
   expect user.screen().contains("AFTER") and user.app.work.sheet() == original
 }

@@ -38,7 +38,7 @@ pub fn Driver.rows(self) -> List<Text> { samples.shown(@app.work.sheet()) }
 // Each of these leaves the keys talking to the editor. The last realigns, and accepts any offer.
 const editing_keys = [
   "h", "j", "k", "l", "w", "0", "$", " ", "x", "\x7f", "<", ">", "i", "z", "L", "v", "c", "a", "m",
-  "t", "u", "U", "\x1b", "r\r\r",
+  "t", "u", "U", "\x1b", "r\t\r",
 ]
 
 pub fn some_keys(choices: [u8]) -> List<Text> {

@@ -43,7 +43,7 @@ fn editing_keys() {
     key("L", "Lock or unlock the selected columns, or the cursor's. They're marked #.")
     key(
       "r",
-      "Realign the selection. Tab flips between before and after, Enter accepts and Esc rejects.",
+      "Realign the selection. Tab cuts a long search short, and then flips between before and after, Enter accepts and Esc rejects.",
     )
     key("u  U", "Undo. Redo.")
   })

@@ -102,7 +102,8 @@ fn while_asking(edit app: App, question: Question, take typed: Text, event: Even
 }
 
 fn while_searching(edit app: App, event: Event) {
-  if event is :key(:enter, _) { app.finish_search() }
+  // Enter would accept an offer unseen, if the search happened to end just before it.
+  if event is :key(:tab, _) { app.finish_search() }
   if event is :key(:escape, _) { app.back_to_editing("The realignment was canceled.") }
 }
 

@@ -116,7 +116,7 @@ fn hints(app: App) -> Str {
     :confirming_replace(_, _) => "y:replace it  n:leave it"
     :reading_help => "↑ ↓ pgup pgdn:scroll  esc:back"
     :asking(_, _) => "enter:go  esc:cancel"
-    :searching(_) => "enter:stop and compare  esc:cancel"
+    :searching(_) => "tab:stop and compare  esc:cancel"
     :comparing(_) => "enter:accept  esc:reject  tab:before/after  arrows:look around"
   }
 }
