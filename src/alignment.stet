@@ -26,6 +26,7 @@ pub table Refusal | message: Str {
   no_residue      | "There's no residue here to slide."
   no_room         | "There's no gap to slide into before the locked column."
   no_empty_column | "There's no empty column to remove."
+  no_effect       | "That would move only gaps, so nothing has changed."
 }
 
 pub type Alignment {

@@ -38,6 +38,7 @@ pub fn apply(kind: Edit, original: Alignment, take at: Focus) -> (Alignment, Foc
     :toggle_lock => toggle_lock(edit sheet, edit at)
   }
 
+  if sheet == original { fail Refusal.no_effect }
   at.finish_edit(sheet.width())
   (sheet, at)
 }

@@ -49,6 +49,13 @@ test "removing empty columns leaves the cursor on its residue" {
   expect user.screen().contains("no empty column")
 }
 
+test "an edit that would change nothing isn't added to the history" {
+  var user = editing(["M---", "MAKV"])
+  user.press(each("l ", "lx"))
+  expect user.screen().contains("nothing has changed")
+  expect user.app.work.document.past.is_empty() and not user.app.has_unsaved_edits
+}
+
 test "undo and redo say what they did, and bring the cursor back" {
   var user = editing(["MKV", "MAK"])
   user.press("l j$u")
