@@ -163,6 +163,10 @@ fn draw_bands(edit frame: Frame, work: Workspace, plan: Layout) {
     }
 
     band.draw(edit frame)
+    if plan.lines < work.sheet().rows.size {
+      first = work.scroll.line + 1
+      frame.put(0, band.top, "rows {first}–{first + plan.lines - 1}", palette.faint)
+    }
   }
 }
 

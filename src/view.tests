@@ -22,6 +22,13 @@ test "the view scrolls to follow the cursor" {
   expect not user.screen().contains("WHY")
 }
 
+test "a short screen says which rows it shows" {
+  var user = practicing((80, 14))
+  expect user.screen().contains("rows 1–6")
+  user.press("j".repeat(14))
+  expect user.screen().contains("rows 10–15")
+}
+
 test "a tall screen continues the alignment in more bands" {
   expect practicing((80, 24)).screen().count("Kraken") == 1
   expect practicing((80, 50)).screen().count("Kraken") == 2
