@@ -35,12 +35,13 @@ pub fn parse(file: [u8]) -> Alignment {
     .replace("\r", "\n")
     .lines()
     .map(line => copy line.trim())
-  first = lines.first_where(line => not line.is_empty() and not line.starts_with(";"))
+  start = lines.find_where(line => not line.is_empty() and not line.starts_with(";"))
     else fail Problem.no_residues
+  first = lines[start]
   var entries = if first.starts_with(">") {
     fasta_entries(lines)
   } else if ["CLUSTAL", "MUSCLE", "# STOCKHOLM"].any(heading => first.starts_with(heading)) {
-    interleaved_entries(lines)
+    interleaved_entries(lines, start)
   } else {
     fail Problem.unknown_format
   }
@@ -83,8 +84,7 @@ fn fasta_entries(lines: [Text]) -> List<Entry> {
 }
 
 // Clustal and Stockholm both have a heading, and then blocks with a line for each sequence.
-fn interleaved_entries(lines: [Text]) -> List<Entry> {
-  heading = lines.find_where(line => not line.is_empty()) else fail Problem.unknown_format
+fn interleaved_entries(lines: [Text], heading: Int) -> List<Entry> {
   var entries = Map<Text, Entry>(), names_in_block = Set<Text>(), has_ended = false
   for index in heading + 1..lines.size {
     line = lines[index]

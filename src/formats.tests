@@ -11,6 +11,10 @@ test "Clustal's blocks are joined" {
   expect sheet.names == ["one", "two"] and shown(sheet) == ["MK-VW", "MAKVF"]
 }
 
+test "a heading after a comment isn't taken for a sequence" {
+  expect parse("; a comment\nCLUSTAL W\n\none M\n").names == ["one"]
+}
+
 test "Stockholm's annotations are skipped" {
   sheet = parse("# STOCKHOLM 1.0\n#=GF ID demo\none/1-3 MK.V\ntwo MAKV\n#=GC SS_cons HHHH\n//\n")
   expect sheet.names == ["one/1-3", "two"] and shown(sheet) == ["MK-V", "MAKV"]
