@@ -111,7 +111,12 @@ fn rescue(edit state: State, places: Places) {
 
 fn run(options: Options) -> u8 {
   var (state, places) = open(options)
-  if run_on_screen(edit state, places) is :quit { return 0 }
+  ending = run_on_screen(edit state, places) catch failure {
+    rescue(edit state, places)
+    fail failure
+  }
+
+  if ending is :quit { return 0 }
   rescue(edit state, places)
   130  // as a shell reports Ctrl-C
 }
