@@ -14,3 +14,23 @@
 5. Shared gaps never make two sequences close relatives.
 6. Undo takes me back through every change, exactly, and redo brings each one back.
 7. Saved work reopens exactly as I left it, and saving never writes over my sequence file.
+
+## Other rules that a user would notice
+The help, in src/help.stet, gives the keys and the methods.
+- Letters keep their case, and are scored alike in either. `.` and `~` are read as gaps and exported
+  as `-`. Any other character that isn't a letter or `*` makes the file fail to open, by line number.
+- Rows are shown in the tree's order, but exported in the file's. The cursor and the group stay with
+  their sequences when the order changes.
+- A slide is refused if a lock is in its way, and widens the alignment at either end.
+- A realignment that needs fewer columns leaves the spare ones empty, for `z` to remove.
+- Merging very long rows only tries paths near the diagonal, so it can miss a huge insertion there.
+- Undo covers gaps, slides, columns, locks and realignments, and puts back the cursor and selection
+  of that moment. Moving, selecting and searching aren't steps, and don't count as unsaved edits.
+  A new edit after an undo drops what could have been redone.
+- Work can't be saved while a realignment is running or on offer.
+- Saved work is resumed only if it began from exactly the alignment that's being opened. Otherwise the
+  program stops, and says to open the work file itself or to choose another.
+- A save or an export asks first if its file holds anything that this run didn't read or write.
+- Quitting asks about unsaved edits. After a hangup or a signal, they're saved without asking, unless
+  that would replace something else's file.
+- The window has to be at least 40 columns by 8 rows.
