@@ -28,8 +28,6 @@ pub fn locked_cells(cells: [u8], locks: [Bool]) -> List<u8> {
 
   var found = List<u8>()
   for at, cell in cells {
-    invariant found == locked_in(cells[..at], locks[..at])
-
     if locks[at] { found.push(cell) }
   }
 

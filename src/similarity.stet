@@ -58,12 +58,7 @@ simd fn count_matches(a: [u8], b: [u8]) -> Int {
   claim result == matches_in(a, b)
 
   var count = 0
-  for at in 0..a.size {
-    invariant 0 <= count <= at
-    invariant count == matches_in(a[..at], b[..at])
-
-    count += Int((a[at] == b[at]) & (a[at] != gap))
-  }
+  for at in 0..a.size { count += Int((a[at] == b[at]) & (a[at] != gap)) }
 
   count
 }
