@@ -64,6 +64,7 @@ simd fn count_matches(a: [u8], b: [u8]) -> Int {
 }
 
 pub fn between(a: Comparable, b: Comparable) -> Similarity {
+  require a.cells.size == b.cells.size
   claim result == identity(a.cells, b.cells)
 
   share(count_matches(a.cells, b.cells), min(a.length, b.length))
