@@ -7,7 +7,8 @@
 
 ## Rules that must always hold
 1. No edit adds, drops or reorders a sequence's residues.
-2. A locked column keeps its contents, whatever I edit or realign.
+2. A locked column keeps the very residues that it has, and no other enters or crosses it, whatever I
+   edit or realign.
 3. Realignment changes nothing outside my selection, and is offered only if it raises the score
    that's on the screen.
 4. A column that is mostly gaps never passes for well conserved.

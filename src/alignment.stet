@@ -40,7 +40,7 @@ pub type Alignment {
   // No edit adds, drops or reorders a sequence's residues.
   claim every method { has_same_sequences(old self, self) }
 
-  // No edit changes what the locked columns hold.
+  // Each locked column keeps the very residues that it had, and no other enters or crosses it.
   claim every method except [set_locks] { has_same_locked_cells(old self, self) }
 
 pub spec fn has_same_sequences(a: Alignment, b: Alignment) -> Bool {
@@ -130,7 +130,7 @@ pub fn Alignment.insert_column(edit self, at: Int) {
   locks.insert(at, false)
   rows = @rows.map(row => cells.with_gap(row, at))
   prove every i in 0..rows.size { locked_in(rows[i], locks) == locked_in(@rows[i], @locks) } by {
-    cells.unlocked_is_ignored(rows[i], locks, at)
+    cells.unlocked_gap_is_ignored(rows[i], locks, at)
   }
 
   self = Alignment { names: @names, rows, locks }
@@ -147,7 +147,7 @@ fn Alignment.remove_column(edit self, at: Int) {
   locks.remove(at)
   rows = @rows.map(row => cells.without_gap(row, at))
   prove every i in 0..rows.size { locked_in(rows[i], locks) == locked_in(@rows[i], @locks) } by {
-    cells.unlocked_is_ignored(@rows[i], @locks, at)
+    cells.unlocked_gap_is_ignored(@rows[i], @locks, at)
   }
 
   self = Alignment { names: @names, rows, locks }
@@ -161,9 +161,17 @@ fn Alignment.move_gaps(edit self, within: Span, sources: [Int?], to: Int) {
     if sources[i] is some(from) { within.start <= from < within.end and @rows[i][from] == gap }
   }
 
-  @rows = List.filled_by(@rows.size, i => {
+  rows = List.filled_by(@rows.size, i => {
     if sources[i] is some(from) { cells.with_gap_moved(@rows[i], from, to) } else { copy @rows[i] }
   })
+
+  prove every i in 0..rows.size { locked_in(rows[i], @locks) == locked_in(@rows[i], @locks) } by {
+    if sources[i] is some(from) {
+      cells.moved_gap_is_ignored(@rows[i], rows[i], @locks, from, to)
+    }
+  }
+
+  @rows = rows
 }
 
 fn Alignment.same_source(self, group: Group, column: Int) -> List<Int?> {

@@ -3,11 +3,15 @@ import ./amino { gap }
 
 pub spec fn residues_in(cells: [u8]) -> [u8] { cells.filter(cell => cell != gap) }
 
-// What a row has in the locked columns, from left to right.
-pub spec fn locked_in(cells: [u8], locks: [Bool]) -> [u8] {
+// For each locked column from left to right, how many of the row's residues come before it, and the
+// cell that's in it. The count tells one residue from another of the same letter, and changes if a
+// residue crosses the column.
+pub spec fn locked_in(cells: [u8], locks: [Bool]) -> [(Int, u8)] {
   if cells.size == 0 or locks.size == 0 { return [] }
-  earlier = locked_in(cells[..cells.size - 1], locks[..locks.size - 1])
-  if locks[locks.size - 1] { earlier + [cells[cells.size - 1]] } else { earlier }
+  before = cells[..cells.size - 1]
+  earlier = locked_in(before, locks[..locks.size - 1])
+  if not locks[locks.size - 1] { return earlier }
+  earlier + [(residues_in(before).size, cells[cells.size - 1])]
 }
 
 pub fn residues(cells: [u8]) -> List<u8> {
@@ -22,13 +26,17 @@ pub fn residue_count(cells: [u8]) -> Int {
   cells.count(cell => cell != gap)
 }
 
-pub fn locked_cells(cells: [u8], locks: [Bool]) -> List<u8> {
+pub fn locked_cells(cells: [u8], locks: [Bool]) -> List<(Int, u8)> {
   require cells.size == locks.size
   claim result == locked_in(cells, locks)
 
-  var found = List<u8>()
+  var found = List<(Int, u8)>(), passed = 0
   for at, cell in cells {
-    if locks[at] { found.push(cell) }
+    invariant passed == residues_in(cells[..at]).size
+    invariant found == locked_in(cells[..at], locks[..at])
+
+    if locks[at] { found.push((passed, cell)) }
+    passed += Int(cell != gap)
   }
 
   found
@@ -41,6 +49,8 @@ pub fn with_gap_moved(cells: [u8], from: Int, to: Int) -> List<u8> {
   claim every at in 0..cells.size {
     if at < min(from, to) or at > max(from, to) { result[at] == cells[at] }
   }
+
+  claim result[to] == gap and result.without(to) == cells.without(from)
 
   with_gap(without_gap(cells, from), to)
 }
@@ -65,23 +75,28 @@ pub fn without_gap(cells: [u8], at: Int) -> List<u8> {
   shorter
 }
 
-// Two rows that differ only in unlocked columns have the same locked cells.
-pub proof fn same_where_locked(a: [u8], b: [u8], locks: [Bool]) {
-  require a.size == locks.size, b.size == locks.size
-  require every at in 0..locks.size {
-    if locks[at] { a[at] == b[at] }
-  }
-
-  claim locked_in(a, locks) == locked_in(b, locks)
-}
-
-// An unlocked column can come or go without changing the locked cells.
-pub proof fn unlocked_is_ignored(cells: [u8], locks: [Bool], at: Int) {
-  require cells.size == locks.size, 0 <= at < locks.size, not locks[at]
+// An unlocked gap can come or go without changing the locked cells.
+pub proof fn unlocked_gap_is_ignored(cells: [u8], locks: [Bool], at: Int) {
+  require cells.size == locks.size, 0 <= at < locks.size, not locks[at], cells[at] == gap
   claim locked_in(cells[..at] + cells[at + 1..], locks[..at] + locks[at + 1..])
     == locked_in(cells, locks)
 
   if at < locks.size - 1 {
-    unlocked_is_ignored(cells[..cells.size - 1], locks[..locks.size - 1], at)
+    unlocked_gap_is_ignored(cells[..cells.size - 1], locks[..locks.size - 1], at)
+    prove residues_in(cells[..at] + cells[at + 1..cells.size - 1])
+      == residues_in(cells[..cells.size - 1])
   }
+}
+
+// So it can move too, as long as it passes no lock.
+pub proof fn moved_gap_is_ignored(before: [u8], after: [u8], locks: [Bool], from: Int, to: Int) {
+  require before.size == locks.size, after.size == locks.size
+  require 0 <= from < locks.size, 0 <= to < locks.size, before[from] == gap, after[to] == gap
+  require after.without(to) == before.without(from)
+  require every at in min(from, to)..max(from, to) + 1 { not locks[at] }
+  claim locked_in(after, locks) == locked_in(before, locks)
+
+  unlocked_gap_is_ignored(before, locks, from)
+  unlocked_gap_is_ignored(after, locks, to)
+  prove locks[..from] + locks[from + 1..] == locks[..to] + locks[to + 1..]
 }

@@ -15,6 +15,21 @@ test "the check allows a change inside the block, and nothing else" {
   expect not is_allowed(["-MK--W-C-", "-MK--W-C-"], ".....#...")
 }
 
+test "the check refuses a residue that crosses a lock, or takes another's place in one" {
+  block = Block { group: Set.of([0]), span: Span { start: 0, end: 3 } }
+  (before, after) = each(("W--", "--W"), ("--W", "W--"), ("AA-", "-AA"), ("-AA", "AA-"))
+  expect not stays_in_bounds(block, aligned([before], ".#."), aligned([after], ".#."))
+}
+
+test "the check refuses a lock that moves, even over gaps" {
+  block = Block { group: Set.of([0]), span: Span { start: 0, end: 3 } }
+  expect not stays_in_bounds(
+    block,
+    aligned(["W---"], ".#.."),
+    aligned(["W---"], each("..#.", "...#")),
+  )
+}
+
 test "an equal or lower score isn't offered" {
   document = Document(aligned(["W-W", "WW-"]))
   block = Block { group: Set.of([0, 1]), span: Span { start: 0, end: 3 } }

@@ -48,10 +48,11 @@ pub fn sequences(alignment: Alignment) -> List<Text> {
   shown(alignment).map(row => row.replace("-", ""))
 }
 
-// Each locked column, from top to bottom.
-pub fn locked_columns(alignment: Alignment) -> List<List<u8>> {
+// Each locked column, from top to bottom. A cell comes with all the residues to its left, so that a
+// residue can't cross the column or stand in for another of the same letter.
+pub fn locked_columns(alignment: Alignment) -> List<List<(Text, u8)>> {
   List
     .filled_by(alignment.locks.size, column => column)
     .filter(column => alignment.locks[column])
-    .map(column => alignment.rows.map(row => row[column]))
+    .map(column => shown(alignment).map(row => (row[..column].replace("-", ""), row[column])))
 }
