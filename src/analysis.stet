@@ -7,6 +7,8 @@ pub data Analysis { score: Int, conservation: List<Conservation>, tree: Tree }
 
 pub fn of_rows(rows: [List<u8>]) -> Analysis {
   claim result.score == score.total(rows)
+  claim result.conservation == conservation.of_rows(rows)
+  claim result.tree == tree.of_rows(rows)
 
   Analysis {
     score: score.total(rows),

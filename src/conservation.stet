@@ -76,5 +76,8 @@ fn commonest(counts: score.Counts) -> Char? {
 }
 
 pub fn of_rows(rows: [List<u8>]) -> List<Conservation> {
+  claim result.size == rows[0].size
+    and every at in 0..result.size { result[at] == of_column(rows, at) }
+
   List.filled_by(rows[0].size, at => of_column(rows, at))
 }

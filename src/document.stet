@@ -1,9 +1,11 @@
 // An alignment and the history of its changes.
 import ./alignment { Alignment, has_same_sequences }
 import ./analysis { Analysis }
+import ./conservation
 import ./focus { Focus }
 import ./patch { Patch }
 import ./score
+import ./tree
 
 // A change that can be undone or redone. `patch` leads to its other side, where the cursor was at
 // `there`. On this side it was at `here`.
@@ -15,8 +17,10 @@ pub type Document {
   pub readonly past: List<Frozen<Step>> = [],
   pub readonly future: List<Frozen<Step>> = [],
 }
-  // The score on the screen is never out of date.
+  // The score, the conservation bars and the tree are never out of date.
   claim @analysis.score == score.total(@sheet.rows)
+  claim @analysis.conservation == conservation.of_rows(@sheet.rows)
+  claim @analysis.tree == tree.of_rows(@sheet.rows)
 
   // Whatever is changed, undone or redone, each sequence keeps its residues, in order.
   claim every method { has_same_sequences((old self).sheet, @sheet) }

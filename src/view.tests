@@ -1,5 +1,8 @@
-import ./driver { Driver, editing }
+import ./document { Document }
+import ./driver { Driver, editing, some_keys }
 import ./practice
+import ./samples { Sample }
+import ./score
 
 fn practicing(size: (Int, Int)) -> Driver { Driver(Workspace(practice.family(1).ragged), size) }
 
@@ -53,4 +56,20 @@ test "the tree is beside the names, and the bars are under the columns" {
     "                   █▇▁",
     "         conserved ███▃",
   ]
+}
+
+test "after any keys, the screen is that of the same alignment opened afresh" (
+  sample: Sample,
+  choices: List<u8>,
+) {
+  var user = Driver(Workspace(sample.alignment()), (60, 14))
+  for key in some_keys(choices) {
+    user.press(key)
+    work = user.app.work
+    var afresh = Driver(Workspace { ..work, document: Frozen.of(Document(work.sheet())) }, (60, 14))
+
+    // The first and last lines also tell of the latest change.
+    expect user.screen().lines()[1..13] == afresh.screen().lines()[1..13]
+    expect user.screen().contains("score {score.total(work.sheet().rows).with_commas()}")
+  }
 }
