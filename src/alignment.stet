@@ -2,6 +2,7 @@
 // and all that it ever moves is gaps.
 import ./amino { gap }
 import ./cells { locked_in, residues_in }
+import ./columns
 
 // Some of the sequences, by their positions in the file.
 pub type Group = Set<Int>
@@ -53,6 +54,29 @@ pub spec fn has_same_locked_cells(a: Alignment, b: Alignment) -> Bool {
   b.rows.size == a.rows.size and every i in 0..a.rows.size {
     locked_in(b.rows[i], b.locks) == locked_in(a.rows[i], a.locks)
   }
+}
+
+// The sequences outside the group are as they were, except that they may all have gained a gap in
+// one new column, or all have lost one with a column that went.
+pub spec fn spares_others(group: Group, a: Alignment, b: Alignment) -> Bool {
+  others_are_same(group, a, b)
+    or (any at in 0..b.locks.size { others_gain_gap(group, a, b, at) })
+    or (any at in 0..a.locks.size { others_gain_gap(group, b, a, at) })
+}
+
+spec fn others_are_same(group: Group, a: Alignment, b: Alignment) -> Bool {
+  b.rows.size == a.rows.size
+    and b.locks == a.locks
+    and every i in 0..a.rows.size { group.has(i) or b.rows[i] == a.rows[i] }
+}
+
+spec fn others_gain_gap(group: Group, a: Alignment, b: Alignment, at: Int) -> Bool {
+  b.rows.size == a.rows.size
+    and 0 <= at <= a.locks.size
+    and b.locks == a.locks[..at] + [false] + a.locks[at..]
+    and every i in 0..a.rows.size {
+      group.has(i) or b.rows[i] == a.rows[i][..at] + [gap] + a.rows[i][at..]
+    }
 }
 
 // Returns none unless there's a name for each row and a lock for each column, and some of both.
@@ -117,7 +141,10 @@ fn Alignment.free_span(self, column: Int) -> Span {
 
 pub fn Alignment.set_locks(edit self, span: Span, is_locked: Bool) {
   require span.end <= @locks.size
-  claim @rows == old @rows
+  claim @rows == old @rows and @locks.size == old @locks.size
+  claim every at in 0..@locks.size {
+    @locks[at] == if span.has(at) { is_locked } else { (old @locks)[at] }
+  }
 
   for column in span.start..span.end { @locks[column] = is_locked }
 }
@@ -125,6 +152,11 @@ pub fn Alignment.set_locks(edit self, span: Span, is_locked: Bool) {
 // Adds a column of gaps before the one at this position.
 pub fn Alignment.insert_column(edit self, at: Int) {
   require 0 <= at <= @locks.size
+  claim @locks == (old @locks)[..at] + [false] + (old @locks)[at..]
+  claim columns.gains_empty(old @rows, @rows, at)
+  claim columns.have_same_filled(old @rows, @rows) by {
+    columns.empty_is_ignored(old @rows, @rows, at)
+  }
 
   var locks = copy @locks
   locks.insert(at, false)
@@ -142,6 +174,11 @@ fn Alignment.can_remove_column(self, at: Int) -> Bool {
 
 fn Alignment.remove_column(edit self, at: Int) {
   require 0 <= at < @locks.size, @can_remove_column(at)
+  claim old @locks == @locks[..at] + [false] + @locks[at..]
+  claim columns.gains_empty(@rows, old @rows, at)
+  claim columns.have_same_filled(old @rows, @rows) by {
+    columns.empty_is_ignored(@rows, old @rows, at)
+  }
 
   var locks = copy @locks
   locks.remove(at)
@@ -159,6 +196,10 @@ fn Alignment.move_gaps(edit self, within: Span, sources: [Int?], to: Int) {
   proved require every column in within.start..within.end { not @locks[column] }
   proved require every i in 0..@rows.size {
     if sources[i] is some(from) { within.start <= from < within.end and @rows[i][from] == gap }
+  }
+
+  claim @locks == old @locks and every i in 0..@rows.size {
+    if sources[i] is none { @rows[i] == (old @rows)[i] } else { @rows[i][to] == gap }
   }
 
   rows = List.filled_by(@rows.size, i => {
@@ -181,6 +222,10 @@ fn Alignment.same_source(self, group: Group, column: Int) -> List<Int?> {
 // Puts a gap in this column, and shifts the group's cells right, as far as the next lock. If that
 // leaves no room, the alignment gets another column there.
 pub fn Alignment.open_gap(edit self, group: Group, column: Int) {
+  claim fails == (old @locks)[column]
+  claim if succeeds { @is_gap(group, column) } else { self == old self }
+  claim spares_others(group, old self, self)
+
   var last = @free_span(column).end - 1
   if last == column or not @is_gap(group, last) {
     last += 1
@@ -192,6 +237,10 @@ pub fn Alignment.open_gap(edit self, group: Group, column: Int) {
 
 // The reverse of `open_gap`.
 pub fn Alignment.close_gap(edit self, group: Group, column: Int) {
+  claim fails == ((old @locks)[column] or not (old self).is_gap(group, column))
+  claim if fails { self == old self }
+  claim spares_others(group, old self, self)
+
   free = @free_span(column)
   if not @is_gap(group, column) { fail Refusal.no_gap }
   last = free.end - 1
@@ -202,8 +251,11 @@ pub fn Alignment.close_gap(edit self, group: Group, column: Int) {
 // Removes the span's unlocked columns that hold only gaps.
 pub fn Alignment.remove_empty_columns(edit self, span: Span) {
   require span.end <= @locks.size
+  claim columns.have_same_filled(old @rows, @rows)
 
   for column in reverse span.start..span.end {
+    invariant columns.have_same_filled(old @rows, @rows)
+
     if @can_remove_column(column) { @remove_column(column) }
   }
 }
@@ -231,7 +283,7 @@ fn Alignment.nearest_gaps(
   require 0 <= start <= end <= @locks.size
   claim if result is some(found) {
     found.size == @rows.size and every i in 0..@rows.size {
-      if found[i] is some(at) { start <= at < end and @rows[i][at] == gap }
+      if found[i] is some(at) { group.has(i) and start <= at < end and @rows[i][at] == gap }
     }
   }
 
@@ -252,17 +304,26 @@ fn Alignment.nearest_gaps(
 // Moves the group's cells in the span by one column, and returns where they now are. They push any
 // residues in their way into the nearest gap. At either end, the alignment grows to make room.
 pub fn Alignment.slide(edit self, group: Group, span: Span, direction: Direction) -> Span {
+  claim spares_others(group, old self, self)
+
   if @slide_into_gaps(group, span, direction) { return span.moved(direction.step) }
 
   free = @free_span(span.start)
   edge = if direction == :left { free.start } else { free.end }
   if 0 < edge < @locks.size { fail Refusal.no_room }
   @insert_column(edge)
-  @slide(group, if direction == :left { span.moved(1) } else { span }, direction)
+  stretch = if direction == :left { span.moved(1) } else { span }
+  if not @slide_into_gaps(group, stretch, direction) {
+    panic("the new column is a gap in every row")
+  }
+
+  stretch.moved(direction.step)
 }
 
 // Returns false, and changes nothing, unless each of the group has a gap to slide into.
 fn Alignment.slide_into_gaps(edit self, group: Group, span: Span, direction: Direction) -> Bool {
+  claim if succeeds and result { others_are_same(group, old self, self) } else { self == old self }
+
   free = @free_span(span.start)
   if span.end > free.end { fail Refusal.locked }
   (start, end, vacated) = match direction {

@@ -1,5 +1,6 @@
 // The edits that a key can make, in terms of the cursor and the selection.
 import ./alignment { Alignment, Direction, Group, Refusal, Span, has_same_sequences }
+import ./columns
 import ./focus { Focus }
 
 pub table Edit         | title: Str {
@@ -13,10 +14,29 @@ pub table Edit         | title: Str {
   toggle_lock          | "a change of locks"
 }
 
+// An edit leaves the sequences that it wasn't aimed at as they were, apart from whole columns of
+// gaps that come or go.
+pub spec fn keeps_to_its_aim(
+  kind: Edit,
+  targets: Group,
+  before: Alignment,
+  after: Alignment,
+) -> Bool {
+  match kind {
+    :open_gap | :close_gap | :close_gap_before | :slide_left | :slide_right =>
+      alignment.spares_others(targets, before, after)
+    :insert_column | :remove_empty_columns => columns.have_same_filled(before.rows, after.rows)
+    :toggle_lock => after.rows == before.rows
+  }
+}
+
 // Returns the edited alignment, and where the cursor goes.
 pub fn apply(kind: Edit, original: Alignment, take at: Focus) -> (Alignment, Focus) {
   claim if succeeds { has_same_sequences(original, result.0) }
   claim if succeeds and kind != :toggle_lock { alignment.has_same_locked_cells(original, result.0) }
+  claim if succeeds {
+    keeps_to_its_aim(kind, (old at).targets(original), original, result.0)
+  }
 
   var sheet = copy original
   group = at.targets(sheet)

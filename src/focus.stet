@@ -31,6 +31,11 @@ pub fn Focus.has_selection(self) -> Bool { not @group.is_empty() or @span is not
 
 // The sequences that an edit applies to. Columns that are selected with no group take in everyone.
 pub fn Focus.targets(self, sheet: Alignment) -> Group {
+  claim if not @group.is_empty() { result == @group }
+  claim if not @has_selection() {
+    every i: Int { result.has(i) == (i == @sequence) }
+  }
+
   if not @group.is_empty() { return @group }
   if @span is none { Set.of([@sequence]) } else { sheet.everyone() }
 }
