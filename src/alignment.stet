@@ -97,6 +97,11 @@ pub fn Alignment.rearranged(self, take rows: List<List<u8>>, take locks: List<Bo
     has_same_sequences(self, other) and other.rows == rows and other.locks == locks
   }
 
+  claim (result is not none)
+    == (rows.size == @rows.size and locks.size > 0 and every i in 0..rows.size {
+      rows[i].size == locks.size and residues_in(rows[i]) == residues_in(@rows[i])
+    })
+
   if rows.size != @rows.size { return none }
   for i, row in rows {
     if row != @rows[i] and cells.residues(row) != cells.residues(@rows[i]) { return none }

@@ -8,7 +8,7 @@ pub data Analysis { score: Int, conservation: List<Conservation>, tree: Tree }
 pub fn of_rows(rows: [List<u8>]) -> Analysis {
   claim result.score == score.total(rows)
   claim result.conservation == conservation.of_rows(rows)
-  claim result.tree == tree.of_rows(rows)
+  claim result.tree == tree.of_rows(rows) and result.tree.order.size == rows.size
 
   Analysis {
     score: score.total(rows),

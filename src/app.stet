@@ -159,7 +159,7 @@ fn App.start_search(edit self) {
     else return @warn("Select what to realign: v for a block, c for columns or a for all.")
   search = Search(@work.sheet(), block)
   if search.is_done() { return @warn("Those columns are all locked.") }
-  @work.focus.anchor = none
+  @work.finish_selecting()
   @mode = :searching(Frozen.of(search))
   @continue_search()
 }

@@ -3,7 +3,7 @@ import ./alignment { Alignment, has_same_sequences }
 import ./analysis { Analysis }
 import ./conservation
 import ./focus { Focus }
-import ./patch { Patch }
+import ./patch { Arrangement, Patch, arrangement }
 import ./score
 import ./tree
 
@@ -21,9 +21,27 @@ pub type Document {
   claim @analysis.score == score.total(@sheet.rows)
   claim @analysis.conservation == conservation.of_rows(@sheet.rows)
   claim @analysis.tree == tree.of_rows(@sheet.rows)
+    and @analysis.tree.order.size == @sheet.rows.size
+
+  // Every step can be undone or redone.
+  claim can_take_all(@past, arrangement(@sheet)) and can_take_all(@future, arrangement(@sheet))
 
   // Whatever is changed, undone or redone, each sequence keeps its residues, in order.
   claim every method { has_same_sequences((old self).sheet, @sheet) }
+
+pub spec fn is_in(focus: Focus, sheet: Arrangement) -> Bool {
+  focus.is_within(sheet.rows.size, sheet.locks.size)
+}
+
+// The steps can be taken from the last to the first, and the cursor fits on both sides of each.
+pub spec fn can_take_all(steps: [Frozen<Step>], from: Arrangement) -> Bool {
+  step = steps.last() else return true
+  to = step.patch.outcome(from)
+  step.patch.fits(from)
+    and is_in(step.here, from)
+    and is_in(step.there, to)
+    and can_take_all(steps[..steps.size - 1], to)
+}
 
 pub fn Document.new(take sheet: Alignment) -> Document {
   Document { analysis: analysis.of_rows(sheet.rows), sheet }
@@ -36,6 +54,9 @@ pub fn Document.restored(
   take past: List<Frozen<Step>>,
   take future: List<Frozen<Step>>,
 ) -> Document? {
+  claim (result is not none)
+    == (can_take_all(past, arrangement(sheet)) and can_take_all(future, arrangement(sheet)))
+
   _ = try far_end(sheet, past)
   _ = try far_end(sheet, future)
   Document { ..Document(sheet), past, future }
@@ -47,7 +68,12 @@ pub fn Document.origin(self) -> Alignment {
 }
 
 fn far_end(take sheet: Alignment, steps: [Frozen<Step>]) -> Alignment? {
-  for step in reverse steps {
+  claim (result is not none) == can_take_all(steps, arrangement(old sheet))
+
+  for done, step in reverse steps {
+    invariant can_take_all(steps[..done], arrangement(sheet))
+      == can_take_all(steps, arrangement(old sheet))
+
     if not step.here.fits(sheet) { return none }
     sheet = step.patch.applied_to(sheet) catch _ { return none }
     if not step.there.fits(sheet) { return none }
@@ -58,6 +84,7 @@ fn far_end(take sheet: Alignment, steps: [Frozen<Step>]) -> Alignment? {
 
 pub fn Document.change(edit self, title: Str, take sheet: Alignment, before: Focus, after: Focus) {
   proved require has_same_sequences(@sheet, sheet)
+  proved require is_in(before, arrangement(@sheet)) and is_in(after, arrangement(sheet))
 
   way_back = patch.between(sheet, @sheet)
   @past.push(Frozen.of(Step { title, patch: way_back, here: after, there: before }))
@@ -68,12 +95,24 @@ pub fn Document.change(edit self, title: Str, take sheet: Alignment, before: Foc
 
 // Returns the step that was undone, or none if there's nothing to undo.
 pub fn Document.undo(edit self) -> Frozen<Step>? {
+  claim if result is some(step) {
+    is_in(step.there, arrangement(@sheet))
+  } else {
+    identical(self, old self)
+  }
+
   step = try travel(edit @sheet, edit @past, edit @future)
   @analysis = analysis.of_rows(@sheet.rows)
   step
 }
 
 pub fn Document.redo(edit self) -> Frozen<Step>? {
+  claim if result is some(step) {
+    is_in(step.there, arrangement(@sheet))
+  } else {
+    identical(self, old self)
+  }
+
   step = try travel(edit @sheet, edit @future, edit @past)
   @analysis = analysis.of_rows(@sheet.rows)
   step

@@ -38,6 +38,10 @@ pub fn apply(kind: Edit, original: Alignment, take at: Focus) -> (Alignment, Foc
     keeps_to_its_aim(kind, (old at).targets(original), original, result.0)
   }
 
+  claim if succeeds and (old at).is_within(original.rows.size, original.locks.size) {
+    result.1.is_within(result.0.rows.size, result.0.locks.size)
+  }
+
   var sheet = copy original
   group = at.targets(sheet)
   match kind {

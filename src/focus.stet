@@ -15,7 +15,20 @@ pub data Focus {
   anchor: Anchor? = none,
 }
 
+// Every sequence and column that it names is in an alignment of this size.
+pub spec fn Focus.is_within(self, height: Int, width: Int) -> Bool {
+  @sequence < height
+    and @column < width
+    and (every member in @group { 0 <= member < height })
+    and (if @span is some(span) { span.end <= width })
+    and if @anchor is some(anchor) {
+      anchor.column < width and if anchor.sequence is some(first) { first < height }
+    }
+}
+
 pub fn Focus.fits(self, sheet: Alignment) -> Bool {
+  claim result == @is_within(sheet.rows.size, sheet.locks.size)
+
   (height, width) = (sheet.rows.size, sheet.width())
   if @span is some(span) and span.end > width { return false }
   if @anchor is some(anchor) {

@@ -54,20 +54,12 @@ pub fn decode(contents: [u8]) -> Workspace {
   names = saved.sequences.map(sequence => sequence.name)
   sheet = Alignment.of(names, rows, saved.locks.bytes.map(mark => mark == '#'))
     else fail Damaged { reason: "its rows aren't all the same length" }
-  if not saved.focus.fits(sheet) {
-    fail Damaged { reason: "its cursor is outside the alignment" }
-  }
-
   document = Document.restored(sheet, saved.past, saved.future)
     else fail Damaged { reason: "its history doesn't fit its alignment" }
   pattern = saved.motif.map(text => motif.parse(text)) catch _ {
     fail Damaged { reason: "its motif isn't valid" }
   }
 
-  Workspace {
-    document: Frozen.of(document),
-    focus: saved.focus,
-    scroll: saved.scroll,
-    motif: pattern,
-  }
+  Workspace.restored(document, saved.focus, saved.scroll, pattern)
+    else fail Damaged { reason: "its cursor is outside the alignment" }
 }

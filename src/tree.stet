@@ -10,8 +10,11 @@ pub type Tree {
   pub readonly nodes: List<Node>,
   pub readonly order: List<Int>,  // The sequences from top to bottom.
 }
+  claim every sequence in @order { 0 <= sequence < @order.size }
 
 pub fn of_rows(rows: [List<u8>]) -> Tree {
+  claim result.order.size == rows.size
+
   comparable = rows.map(row => Comparable(row))
   cluster(rows.size, (a, b) => similarity.between(comparable[a], comparable[b]))
 }
@@ -58,6 +61,7 @@ fn Forest.join(edit self, a: Int, b: Int) {
 // quadratic time, and gives the tree that always joining the most similar pair would.
 pub fn cluster(count: Int, between: fn(Int, Int) -> Similarity) -> Tree {
   require count > 0
+  claim result.order.size == count
 
   var forest = Forest {
     nodes: List.filled(count, Node { children: none, similarity: similarity.whole, size: 1 }),
@@ -67,6 +71,8 @@ pub fn cluster(count: Int, between: fn(Int, Int) -> Similarity) -> Tree {
 
   var chain = List<Int>()
   while forest.nodes.size < 2 * count - 1 {
+    invariant every id in count..forest.nodes.size { forest.nodes[id].children is not none }
+
     if chain.is_empty() { chain.push(0) }
     tip = chain[chain.size - 1]
     previous = chain.get(chain.size - 2).map(a => a)
@@ -84,8 +90,14 @@ pub fn cluster(count: Int, between: fn(Int, Int) -> Similarity) -> Tree {
 
 // The branch with the earlier sequence goes on top, so rows move only when the branching changes.
 fn laid_out(take nodes: List<Node>, count: Int) -> Tree {
+  proved require count > 0 and every id in count..nodes.size { nodes[id].children is not none }
+  claim result.order.size == count
+
   var order = List.filled(count, 0)
   for id in reverse 0..nodes.size {
+    invariant every other in count..nodes.size { nodes[other].children is not none }
+    invariant order.size == count and every sequence in order { 0 <= sequence < count }
+
     first = nodes[id].first
     if nodes[id].children is some((top, bottom)) {
       nodes[top].first = first

@@ -66,7 +66,8 @@ test "after any keys, the screen is that of the same alignment opened afresh" (
   for key in some_keys(choices) {
     user.press(key)
     work = user.app.work
-    var afresh = Driver(Workspace { ..work, document: Frozen.of(Document(work.sheet())) }, (60, 14))
+    reopened = Workspace.restored(Document(work.sheet()), work.focus, work.scroll, none)
+    var afresh = Driver(reopened else panic("the cursor is outside the alignment"), (60, 14))
 
     // The first and last lines also tell of the latest change.
     expect user.screen().lines()[1..13] == afresh.screen().lines()[1..13]

@@ -9,15 +9,28 @@ import ./proposal { Block, Proposal }
 // The first line of the tree, and the first column, that are on the screen.
 pub data Scroll { line: Size = 0, column: Size = 0 }
 
-pub data Workspace {
-  document: Frozen<Document>,
-  focus: Focus = Focus {},
-  scroll: Scroll = Scroll {},
-  motif: Motif? = none,
+pub type Workspace {
+  pub readonly document: Frozen<Document>,
+  pub readonly focus: Focus = Focus {},
+  pub scroll: Scroll = Scroll {},
+  pub motif: Motif? = none,
 }
+  // The cursor and the selection never leave the alignment. If they did, saved work wouldn't open.
+  claim @focus.is_within(@document.sheet.rows.size, @document.sheet.locks.size)
 
 pub fn Workspace.new(take sheet: Alignment) -> Workspace {
   Workspace { document: Frozen.of(Document(sheet)) }
+}
+
+// Returns none if the cursor or the selection is outside the alignment.
+pub fn Workspace.restored(
+  take document: Document,
+  take focus: Focus,
+  scroll: Scroll,
+  take motif: Motif?,
+) -> Workspace? {
+  if not focus.fits(document.sheet) { return none }
+  Workspace { document: Frozen.of(document), focus, scroll, motif }
 }
 
 pub fn Workspace.sheet(self) -> read Alignment { @document.sheet }
@@ -45,6 +58,9 @@ pub fn Workspace.select(edit self, how: Selecting) {
     :nothing => @focus.clear_selection()
   }
 }
+
+// Moving the cursor no longer stretches the selection.
+pub fn Workspace.finish_selecting(edit self) { @focus.anchor = none }
 
 // Moves to the motif's next match in reading order, wrapping around at the end. Returns its number
 // and how many there are, or none if there aren't any.
@@ -82,7 +98,8 @@ pub fn Workspace.selected_block(self) -> Block? {
 pub fn Workspace.accept(edit self, offer: Proposal) {
   sheet = @sheet().rearranged(offer.sheet.rows, offer.sheet.locks)
     else panic("the offer is for other sequences")
-  focus = Focus { ..@focus, span: @focus.span.map(_ => offer.span), anchor: none }
+  var focus = Focus { ..@focus, span: @focus.span.map(_ => offer.span) }
+  focus.finish_edit(sheet.width())
   @document.edit_value(document => document.change("a realignment", sheet, @focus, focus))
   @focus = focus
 }
