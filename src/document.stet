@@ -43,6 +43,56 @@ pub spec fn can_take_all(steps: [Frozen<Step>], from: Arrangement) -> Bool {
     and can_take_all(steps[..steps.size - 1], to)
 }
 
+// An alignment, with the cursor and the selection in it.
+pub spec data Snapshot { sheet: Arrangement, focus: Focus }
+
+// A step, with both of its sides written out in full.
+pub spec data Leg { here: Snapshot, there: Snapshot }
+
+pub spec fn Leg.reversed(self) -> Leg { Leg { here: @there, there: @here } }
+
+spec fn legs(steps: [Frozen<Step>], from: Arrangement) -> [Leg] {
+  claim result.size == steps.size
+
+  step = steps.last() else return []
+  to = step.patch.outcome(from)
+  legs(steps[..steps.size - 1], to) + [
+    Leg {
+      here: Snapshot { sheet: from, focus: step.here },
+      there: Snapshot { sheet: to, focus: step.there },
+    },
+  ]
+}
+
+// The history as two plain stacks, whose last legs are the next to be taken.
+pub spec fn Document.undoable(self) -> [Leg] { legs(@past, arrangement(@sheet)) }
+
+pub spec fn Document.redoable(self) -> [Leg] { legs(@future, arrangement(@sheet)) }
+
+// The last leg of one stack has been taken, to `arrived`, and turned round onto the other stack.
+pub spec fn took_last(
+  from: [Leg],
+  to: [Leg],
+  new_from: [Leg],
+  new_to: [Leg],
+  arrived: Snapshot,
+) -> Bool {
+  leg = from.last() else return false
+  identical(arrived, leg.there)
+    and identical(new_from, from[..from.size - 1])
+    and identical(new_to, to + [leg.reversed()])
+}
+
+// The history has gained a way back from `after` to `before`, and has nothing to redo.
+pub spec fn recorded(was: Document, now: Document, before: Focus, after: Focus) -> Bool {
+  way_back = Leg {
+    here: Snapshot { sheet: arrangement(now.sheet), focus: after },
+    there: Snapshot { sheet: arrangement(was.sheet), focus: before },
+  }
+
+  identical(now.undoable(), was.undoable() + [way_back]) and now.future.is_empty()
+}
+
 pub fn Document.new(take sheet: Alignment) -> Document {
   Document { analysis: analysis.of_rows(sheet.rows), sheet }
 }
@@ -85,6 +135,7 @@ fn far_end(take sheet: Alignment, steps: [Frozen<Step>]) -> Alignment? {
 pub fn Document.change(edit self, title: Str, take sheet: Alignment, before: Focus, after: Focus) {
   proved require has_same_sequences(@sheet, sheet)
   proved require is_in(before, arrangement(@sheet)) and is_in(after, arrangement(sheet))
+  claim @sheet == old sheet and recorded(old self, self, before, after)
 
   way_back = patch.between(sheet, @sheet)
   @past.push(Frozen.of(Step { title, patch: way_back, here: after, there: before }))
@@ -95,8 +146,11 @@ pub fn Document.change(edit self, title: Str, take sheet: Alignment, before: Foc
 
 // Returns the step that was undone, or none if there's nothing to undo.
 pub fn Document.undo(edit self) -> Frozen<Step>? {
+  claim (result is none) == (old @past).is_empty()
   claim if result is some(step) {
+    arrived = Snapshot { sheet: arrangement(@sheet), focus: step.there }
     is_in(step.there, arrangement(@sheet))
+      and took_last((old self).undoable(), (old self).redoable(), @undoable(), @redoable(), arrived)
   } else {
     identical(self, old self)
   }
@@ -107,8 +161,11 @@ pub fn Document.undo(edit self) -> Frozen<Step>? {
 }
 
 pub fn Document.redo(edit self) -> Frozen<Step>? {
+  claim (result is none) == (old @future).is_empty()
   claim if result is some(step) {
+    arrived = Snapshot { sheet: arrangement(@sheet), focus: step.there }
     is_in(step.there, arrangement(@sheet))
+      and took_last((old self).redoable(), (old self).undoable(), @redoable(), @undoable(), arrived)
   } else {
     identical(self, old self)
   }
@@ -124,6 +181,9 @@ fn travel(
   edit from: List<Frozen<Step>>,
   edit to: List<Frozen<Step>>,
 ) -> Frozen<Step>? {
+  proved require can_take_all(from, arrangement(sheet))
+  claim never panics
+
   step = try from.pop()
   arrived = step.patch.applied_to(sheet) catch _ { panic("the history doesn't fit its alignment") }
   way_back = patch.between(arrived, sheet)
@@ -136,15 +196,4 @@ fn travel(
 
   sheet = arrived
   step
-}
-
-// Undo restores the alignment and its locks exactly, and redo restores the change.
-pub fn undo_is_exact(take document: Document, changed: Alignment) -> Bool {
-  proved require has_same_sequences(document.sheet, changed)
-  claim result
-
-  original = copy document.sheet
-  document.change("", changed, Focus {}, Focus {})
-  if document.undo() is none or document.sheet != original { return false }
-  document.redo() is not none and document.sheet == changed
 }

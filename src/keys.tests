@@ -124,6 +124,30 @@ test "a bad answer can be corrected, and typing it edits nothing" {
   expect user.screen().contains("a V3") and user.rows() == ["M-KV"]
 }
 
+test "undo and redo go through the cursor and the selection of each change" (
+  sample: Sample,
+  choices: List<u8>,
+) {
+  var user = Driver(Workspace(sample.alignment()), (40, 10))
+  var changes = List<(Workspace, Workspace)>()
+  for key in some_keys(choices).filter(key => key != "u" and key != "U") {
+    var before = copy user.app.work
+    if key.starts_with("r") { before.finish_selecting() }
+    user.press(key)
+    if user.app.work.sheet() != before.sheet() { changes.push((before, user.app.work)) }
+  }
+
+  for (before, _) in reverse changes {
+    user.press("u")
+    expect user.app.work.sheet() == before.sheet() and user.app.work.focus == before.focus
+  }
+
+  for (_, after) in changes {
+    user.press("U")
+    expect user.app.work.sheet() == after.sheet() and user.app.work.focus == after.focus
+  }
+}
+
 test "whatever is pressed, the residues stay, locks hold, and it can all be undone" (
   sample: Sample,
   choices: List<u8>,

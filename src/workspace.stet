@@ -1,9 +1,12 @@
 // The user's work: the document, and where they are in it.
-import ./alignment { Alignment, Direction }
-import ./document { Document }
+part undoing
+
+import ./alignment { Alignment, Direction, has_same_locked_cells, has_same_sequences }
+import ./document { Document, Leg, Snapshot, recorded, took_last }
 import ./edits { Edit }
 import ./focus { Focus }
 import ./motif { Motif }
+import ./patch { arrangement }
 import ./proposal { Block, Proposal }
 
 // The first line of the tree, and the first column, that are on the screen.
@@ -17,6 +20,15 @@ pub type Workspace {
 }
   // The cursor and the selection never leave the alignment. If they did, saved work wouldn't open.
   claim @focus.is_within(@document.sheet.rows.size, @document.sheet.locks.size)
+
+  // Moving, selecting, searching and scrolling change neither the alignment nor its history.
+  claim every method except [apply, accept, undo, redo] { identical(@document, old @document) }
+
+  claim every method { has_same_sequences((old @document).sheet, @document.sheet) }
+
+pub spec fn Workspace.snapshot(self) -> Snapshot {
+  Snapshot { sheet: arrangement(@document.sheet), focus: @focus }
+}
 
 pub fn Workspace.new(take sheet: Alignment) -> Workspace {
   Workspace { document: Frozen.of(Document(sheet)) }
@@ -84,6 +96,12 @@ pub fn Workspace.go_to_match(edit self, direction: Direction, may_stay: Bool) ->
 }
 
 pub fn Workspace.apply(edit self, kind: Edit) {
+  spec was = (old self).document.value
+  claim if fails { identical(self, old self) }
+  claim if succeeds { recorded(was, @document.value, old @focus, @focus) }
+  claim edits.keeps_to_its_aim(kind, (old @focus).targets(was.sheet), was.sheet, @document.sheet)
+  claim kind == :toggle_lock or has_same_locked_cells(was.sheet, @document.sheet)
+
   (sheet, focus) = edits.apply(kind, @document.sheet, @focus)
   @document.edit_value(document => document.change(kind.title, sheet, @focus, focus))
   @focus = focus
@@ -96,6 +114,9 @@ pub fn Workspace.selected_block(self) -> Block? {
 }
 
 pub fn Workspace.accept(edit self, offer: Proposal) {
+  claim arrangement(@document.sheet) == arrangement(offer.sheet)
+  claim recorded((old self).document.value, @document.value, old @focus, @focus)
+
   sheet = @sheet().rearranged(offer.sheet.rows, offer.sheet.locks)
     else panic("the offer is for other sequences")
   var focus = Focus { ..@focus, span: @focus.span.map(_ => offer.span) }
@@ -106,12 +127,38 @@ pub fn Workspace.accept(edit self, offer: Proposal) {
 
 // Returns what was undone, or none if there's nothing to undo.
 pub fn Workspace.undo(edit self) -> Text? {
+  spec was = (old self).document.value
+  claim (result is none) == was.past.is_empty()
+  claim if result is none { identical(self, old self) }
+  claim if result is not none {
+    took_last(
+      was.undoable(),
+      was.redoable(),
+      @document.undoable(),
+      @document.redoable(),
+      @snapshot(),
+    )
+  }
+
   step = try @document.edit_value(document => document.undo())
   @focus = step.there
   step.title
 }
 
 pub fn Workspace.redo(edit self) -> Text? {
+  spec was = (old self).document.value
+  claim (result is none) == was.future.is_empty()
+  claim if result is none { identical(self, old self) }
+  claim if result is not none {
+    took_last(
+      was.redoable(),
+      was.undoable(),
+      @document.redoable(),
+      @document.undoable(),
+      @snapshot(),
+    )
+  }
+
   step = try @document.edit_value(document => document.redo())
   @focus = step.there
   step.title
