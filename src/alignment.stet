@@ -38,6 +38,9 @@ pub type Alignment {
   claim @rows.size > 0 and @names.size == @rows.size and @locks.size > 0
   claim every row in @rows { row.size == @locks.size }
 
+  // Saved work that held anything else wouldn't open.
+  claim every row in @rows { cells.is_legible(row) }
+
   // No edit adds, drops or reorders a sequence's residues.
   claim every method { has_same_sequences(old self, self) }
 
@@ -79,14 +82,15 @@ spec fn others_gain_gap(group: Group, a: Alignment, b: Alignment, at: Int) -> Bo
     }
 }
 
-// Returns none unless there's a name for each row and a lock for each column, and some of both.
+// Returns none unless there's a name for each row and a lock for each column, and some of both, and
+// every cell is a residue or a gap.
 pub fn Alignment.of(
   take names: List<Text>,
   take rows: List<List<u8>>,
   take locks: List<Bool>,
 ) -> Alignment? {
   if rows.is_empty() or names.size != rows.size or locks.is_empty() { return none }
-  if not rows.all(row => row.size == locks.size) { return none }
+  if not rows.all(row => row.size == locks.size and cells.can_read(row)) { return none }
   Alignment { names, rows, locks }
 }
 
@@ -102,12 +106,13 @@ pub fn Alignment.rearranged(self, take rows: List<List<u8>>, take locks: List<Bo
       rows[i].size == locks.size and residues_in(rows[i]) == residues_in(@rows[i])
     })
 
-  if rows.size != @rows.size { return none }
+  if rows.size != @rows.size or locks.is_empty() { return none }
   for i, row in rows {
+    if row.size != locks.size { return none }
     if row != @rows[i] and cells.residues(row) != cells.residues(@rows[i]) { return none }
   }
 
-  Alignment.of(copy @names, rows, locks)
+  Alignment { names: copy @names, rows, locks }
 }
 
 pub fn Alignment.width(self) -> Size { @locks.size }

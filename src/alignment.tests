@@ -2,6 +2,11 @@ import ./samples { Sample, aligned, group_of, locked_columns, sequences, shown, 
 
 fn first() -> Group { Set.of([0]) }
 
+test "an alignment holds only residues and gaps" {
+  expect Alignment.of(["a"], [copy "M*-x".bytes], List.filled(4, false)) is not none
+  expect Alignment.of(["a"], [['M', each(u8('.'), ' ', '7', 0xe9)]], [false, false]) is none
+}
+
 test "opening a gap shifts the rest of the row, into the gap at its end" {
   var sheet = aligned(["MK-V-", "MAKLV"])
   sheet.open_gap(first(), 1)

@@ -3,6 +3,11 @@ import ./amino { gap }
 
 pub spec fn residues_in(cells: [u8]) -> [u8] { cells.filter(cell => cell != gap) }
 
+// Every cell that isn't a gap is a residue's letter.
+pub spec fn is_legible(cells: [u8]) -> Bool {
+  every cell in residues_in(cells) { amino.is_residue(cell) }
+}
+
 // For each locked column from left to right, how many of the row's residues come before it, and the
 // cell that's in it. The count tells one residue from another of the same letter, and changes if a
 // residue crosses the column.
@@ -12,6 +17,12 @@ pub spec fn locked_in(cells: [u8], locks: [Bool]) -> [(Int, u8)] {
   earlier = locked_in(before, locks[..locks.size - 1])
   if not locks[locks.size - 1] { return earlier }
   earlier + [(residues_in(before).size, cells[cells.size - 1])]
+}
+
+pub fn can_read(cells: [u8]) -> Bool {
+  claim result == is_legible(cells)
+
+  cells.all(cell => cell == gap or amino.is_residue(cell))
 }
 
 pub fn residues(cells: [u8]) -> List<u8> {

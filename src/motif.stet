@@ -6,12 +6,11 @@ import ./amino { gap }
 // Between `fewest` and `most` residues, which are all in `letters`, or else all not in it.
 data Element { letters: List<u8>, is_negated: Bool, fewest: Size = 1, most: Size = 1 }
 
-pub type Motif {
-  pub readonly text: Text,
-  elements: List<Element>,
-  is_at_start: Bool,
-  is_at_end: Bool,
-}
+data Pattern { elements: List<Element>, is_at_start: Bool, is_at_end: Bool }
+
+pub type Motif { pub readonly text: Text, pattern: Pattern }
+  // Only the text is saved, so the rest has to follow from it.
+  claim @pattern == parse_pattern(@text)
 
 pub table Problem | message: Str {
   no_residues     | "A motif needs at least one residue."
@@ -21,6 +20,14 @@ pub table Problem | message: Str {
 }
 
 pub fn parse(text: Str) -> Motif {
+  claim every known: Motif {
+    if known.text == text { succeeds and result == known }
+  }
+
+  Motif { text, pattern: parse_pattern(text) }
+}
+
+fn parse_pattern(text: Str) -> Pattern {
   // PROSITE puts dashes between elements, and then ends with a period.
   body = if text.contains("-") { text.trim().trim_suffix(".") } else { text }
   compact = body.upper_ascii().replace("-", "").replace(" ", "")
@@ -52,7 +59,7 @@ pub fn parse(text: Str) -> Motif {
   }
 
   if elements.all(element => element.fewest == 0) { fail Problem.no_residues }
-  Motif { text, elements, is_at_start: compact.starts_with("<"), is_at_end: compact.ends_with(">") }
+  Pattern { elements, is_at_start: compact.starts_with("<"), is_at_end: compact.ends_with(">") }
 }
 
 fn parse_counts(text: [u8]) -> (Size, Size)? {
@@ -69,8 +76,8 @@ pub fn Motif.find(self, row: [u8]) -> List<Span> {
 
   // Working back through the elements, ends[i] is where the rest of them end if they begin at i.
   var ends: List<Int?> =
-    List.filled_by(count + 1, i => if @is_at_end and i < count { none } else { some(i) })
-  for element in reverse @elements {
+    List.filled_by(count + 1, i => if @pattern.is_at_end and i < count { none } else { some(i) })
+  for element in reverse @pattern.elements {
     var earlier: List<Int?> = List.filled(count + 1, none), run = 0
     for i in reverse 0..count + 1 {
       fits = i < count and element.letters.has(row[columns[i]].upper_ascii()) != element.is_negated
@@ -87,7 +94,7 @@ pub fn Motif.find(self, row: [u8]) -> List<Span> {
 
   var found = List<Span>()
   for i, end in ends {
-    if end is some(after) and (i == 0 or not @is_at_start) {
+    if end is some(after) and (i == 0 or not @pattern.is_at_start) {
       found.push(Span { start: columns[i], end: columns[after - 1] + 1 })
     }
   }

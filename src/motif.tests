@@ -39,7 +39,7 @@ test "the search agrees with trying every length" (pieces: [u8; 3], letters: [Bo
   motif = parse("{pieces.map(piece => choices[piece % choices.size]).join("")}C")
   row = letters.map(is_a => if is_a { u8('A') } else { u8('C') })
   expected = List.filled_by(row.size, start => start).filter_map(start => {
-    Span { start, end: start + try plain_lengths(motif.elements, row[start..]).min() }
+    Span { start, end: start + try plain_lengths(motif.pattern.elements, row[start..]).min() }
   })
 
   expect motif.find(row) == expected

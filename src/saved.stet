@@ -1,7 +1,7 @@
 // The work file, which is JSON.
 import json { Json }
 import ./alignment { Alignment }
-import ./amino
+import ./cells
 import ./document { Document, Step }
 import ./focus { Focus }
 import ./motif
@@ -47,7 +47,7 @@ pub fn encode(work: Workspace) -> List<u8> {
 pub fn decode(contents: [u8]) -> Workspace {
   saved = json.decode_saved<SavedWork>(contents) catch e { fail Damaged { reason: "{e}" } }
   rows = saved.sequences.map(sequence => copy sequence.cells.bytes)
-  if not rows.all(row => row.all(cell => cell == amino.gap or amino.is_residue(cell))) {
+  if not rows.all(row => cells.can_read(row)) {
     fail Damaged { reason: "a sequence has a character that's neither a residue nor a gap" }
   }
 
