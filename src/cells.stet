@@ -111,3 +111,8 @@ pub proof fn moved_gap_is_ignored(before: [u8], after: [u8], locks: [Bool], from
   unlocked_gap_is_ignored(after, locks, to)
   prove locks[..from] + locks[from + 1..] == locks[..to] + locks[to + 1..]
 }
+
+pub proof fn legible_is_ascii(cells: [u8]) {
+  require is_legible(cells)
+  claim every cell in cells { cell < 128 }
+}

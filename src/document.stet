@@ -197,3 +197,13 @@ fn travel(
   sheet = arrived
   step
 }
+
+// Steps that were read back are equal to those that were saved, though their groups are other Sets.
+pub proof fn equal_steps_fit_alike(a: [Frozen<Step>], b: [Frozen<Step>], from: Arrangement) {
+  require a == b, can_take_all(a, from)
+  claim can_take_all(b, from)
+
+  if a.last() is some(step) {
+    equal_steps_fit_alike(a[..a.size - 1], b[..b.size - 1], step.patch.outcome(from))
+  }
+}

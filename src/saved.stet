@@ -2,9 +2,10 @@
 import json { Json }
 import ./alignment { Alignment }
 import ./cells
-import ./document { Document, Step }
+import ./document { Document, Step, can_take_all, equal_steps_fit_alike }
 import ./focus { Focus }
 import ./motif
+import ./patch { arrangement }
 import ./workspace { Scroll, Workspace }
 
 data Sequence { name: Text, cells: Text }
@@ -26,38 +27,153 @@ pub data Damaged { reason: Text }
 // No sequence file begins with a brace.
 pub fn is_work_file(contents: [u8]) -> Bool { contents.trim_start().starts_with("\{") }
 
+// Saved work is never refused, and reopens with the same sequences, locks, history, cursor,
+// selection, scrolling and motif.
+pub fn reopens_as_left(work: Workspace) -> Bool {
+  claim succeeds and result
+
+  decode(encode(work)) == work
+}
+
+spec fn describes(saved: SavedWork, work: Workspace) -> Bool {
+  sheet = work.document.sheet
+  saved.sequences.size == sheet.rows.size
+    and (every i, sequence in saved.sequences {
+      sequence.name == sheet.names[i] and sequence.cells.bytes == sheet.rows[i]
+    })
+    and saved.locks.size == sheet.locks.size
+    and (every at, is_locked in sheet.locks { (saved.locks.bytes[at] == '#') == is_locked })
+    and saved.focus == work.focus
+    and saved.scroll == work.scroll
+    and saved.motif == work.motif?.text
+    and saved.past == work.document.past
+    and saved.future == work.document.future
+}
+
 pub fn encode(work: Workspace) -> List<u8> {
+  claim is_file_of(result, work)
+
+  saved = packed(work)
+  text = json.encode(saved)
+  file = concat([text, "\n"])
+  prove file == text + "\n"
+  prove is_utf8(file)
+  prove json.means_as_saved(text, saved)
+  prove text.size > 0
+  prove json.unmarked(text) == text
+  prove not file.starts_with("\u{feff}")
+  prove json.unmarked(file) == file
+  prove json.means_as_saved(file, saved)
+  file
+}
+
+spec fn is_file_of(contents: [u8], work: Workspace) -> Bool {
+  text = json.unmarked(contents)
+  is_utf8(text)
+    and any saved: SavedWork { json.means_as_saved(text, saved) and describes(saved, work) }
+}
+
+pub fn decode(contents: [u8]) -> Workspace {
+  claim every work: Workspace {
+    if is_file_of(contents, work) { succeeds and result == work }
+  }
+
+  saved = json.decode_saved<SavedWork>(contents) catch e { fail Damaged { reason: "{e}" } }
+  prove every work: Workspace {
+    if is_file_of(contents, work) { describes(saved, work) }
+  } by {
+    prove every written: SavedWork {
+      if json.means_as_saved(json.unmarked(contents), written) and describes(written, work) {
+        describes(saved, work)
+      }
+    } by {
+      prove json.is_copy(saved, written)
+      prove saved.sequences == written.sequences
+        and saved.locks == written.locks
+        and saved.motif == written.motif
+        and saved.scroll == written.scroll
+      prove saved.focus == written.focus
+      prove saved.past == written.past
+      prove saved.future == written.future
+      prove saved.focus == work.focus
+      prove saved.past == work.document.past
+      prove saved.future == work.document.future
+    }
+  }
+
+  unpacked(saved)
+}
+
+fn packed(work: Workspace) -> SavedWork {
+  claim describes(result, work)
+
   sheet = work.sheet()
-  saved = SavedWork {
+  prove every row in sheet.rows { is_utf8(row) } by {
+    cells.legible_is_ascii(row)
+    utf8_ascii(row)
+  }
+
+  marks = sheet.locks.map(is_locked => if is_locked { u8('#') } else { u8('.') })
+  proof utf8_ascii(marks)
+  SavedWork {
     sequences: List.filled_by(sheet.rows.size, i => Sequence {
       name: sheet.names[i],
       cells: sheet.rows[i].utf8_lossy(),
     }),
-    locks: sheet.locks.map(is_locked => if is_locked { "#" } else { "." }).join(""),
+    locks: marks.utf8_lossy(),
     focus: work.focus,
     scroll: work.scroll,
     motif: work.motif?.text,
     past: work.document.past,
     future: work.document.future,
   }
-
-  concat([json.encode(saved), "\n"])
 }
 
-pub fn decode(contents: [u8]) -> Workspace {
-  saved = json.decode_saved<SavedWork>(contents) catch e { fail Damaged { reason: "{e}" } }
+fn unpacked(saved: SavedWork) -> Workspace {
+  claim every work: Workspace {
+    if describes(saved, work) { succeeds and result == work }
+  }
+
   rows = saved.sequences.map(sequence => copy sequence.cells.bytes)
+  names = saved.sequences.map(sequence => sequence.name)
+  locks = saved.locks.bytes.map(mark => mark == '#')
+  prove every work: Workspace {
+    if describes(saved, work) {
+      rows == work.document.sheet.rows
+        and names == work.document.sheet.names
+        and locks == work.document.sheet.locks
+    }
+  }
+
   if not rows.all(row => cells.can_read(row)) {
     fail Damaged { reason: "a sequence has a character that's neither a residue nor a gap" }
   }
 
-  names = saved.sequences.map(sequence => sequence.name)
-  sheet = Alignment.of(names, rows, saved.locks.bytes.map(mark => mark == '#'))
+  sheet = Alignment.of(names, rows, locks)
     else fail Damaged { reason: "its rows aren't all the same length" }
+  prove every work: Workspace {
+    if describes(saved, work) {
+      sheet == work.document.sheet
+        and can_take_all(saved.past, arrangement(sheet))
+        and can_take_all(saved.future, arrangement(sheet))
+    }
+  } by {
+    equal_steps_fit_alike(work.document.past, saved.past, arrangement(sheet))
+    equal_steps_fit_alike(work.document.future, saved.future, arrangement(sheet))
+  }
+
   document = Document.restored(sheet, saved.past, saved.future)
     else fail Damaged { reason: "its history doesn't fit its alignment" }
+  prove every work: Workspace {
+    if describes(saved, work) { document == work.document.value }
+  }
+
   pattern = saved.motif.map(text => motif.parse(text)) catch _ {
     fail Damaged { reason: "its motif isn't valid" }
+  }
+
+  prove every work: Workspace {
+    if describes(saved, work) { pattern == work.motif }
   }
 
   Workspace.restored(document, saved.focus, saved.scroll, pattern)
