@@ -26,6 +26,9 @@ pub type Document {
   // Every step can be undone or redone.
   claim can_take_all(@past, arrangement(@sheet)) and can_take_all(@future, arrangement(@sheet))
 
+  // Saved work is matched to its sequence file by where it began, so that never changes.
+  claim every method { @beginning() == (old self).beginning() }
+
   // Whatever is changed, undone or redone, each sequence keeps its residues, in order.
   claim every method { has_same_sequences((old self).sheet, @sheet) }
 
@@ -42,6 +45,13 @@ pub spec fn can_take_all(steps: [Frozen<Step>], from: Arrangement) -> Bool {
     and is_in(step.there, to)
     and can_take_all(steps[..steps.size - 1], to)
 }
+
+spec fn after_all(steps: [Frozen<Step>], from: Arrangement) -> Arrangement {
+  step = steps.last() else return from
+  after_all(steps[..steps.size - 1], step.patch.outcome(from))
+}
+
+pub spec fn Document.beginning(self) -> Arrangement { after_all(@past, arrangement(@sheet)) }
 
 // An alignment, with the cursor and the selection in it.
 pub spec data Snapshot { sheet: Arrangement, focus: Focus }
@@ -94,6 +104,8 @@ pub spec fn recorded(was: Document, now: Document, before: Focus, after: Focus) 
 }
 
 pub fn Document.new(take sheet: Alignment) -> Document {
+  claim result.sheet == old sheet and result.beginning() == arrangement(old sheet)
+
   Document { analysis: analysis.of_rows(sheet.rows), sheet }
 }
 
@@ -114,13 +126,22 @@ pub fn Document.restored(
 
 // The alignment as it was before any change.
 pub fn Document.origin(self) -> Alignment {
+  claim arrangement(result) == @beginning() and result.names == @sheet.names
+  claim never panics
+
   far_end(@sheet, @past) else panic("the history doesn't fit its alignment")
 }
 
 fn far_end(take sheet: Alignment, steps: [Frozen<Step>]) -> Alignment? {
   claim (result is not none) == can_take_all(steps, arrangement(old sheet))
+  claim if result is some(end) {
+    arrangement(end) == after_all(steps, arrangement(old sheet)) and end.names == (old sheet).names
+  }
 
   for done, step in reverse steps {
+    invariant sheet.names == (old sheet).names
+    invariant after_all(steps[..done], arrangement(sheet))
+      == after_all(steps, arrangement(old sheet))
     invariant can_take_all(steps[..done], arrangement(sheet))
       == can_take_all(steps, arrangement(old sheet))
 

@@ -28,6 +28,9 @@ Options is cli.Cli { file as "FILE" }
 // How long the program has to finish after a signal such as SIGTERM.
 const time_to_stop = 5s
 
+// So the claims on `storage.serve` cover all that's written.
+claim never uses files except [files.read, storage.serve]
+
 data State { app: App, known: Known }
 
 // The name that the default files are given, which is FILE's without its folder or extension.

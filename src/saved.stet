@@ -67,7 +67,8 @@ pub fn encode(work: Workspace) -> List<u8> {
   file
 }
 
-spec fn is_file_of(contents: [u8], work: Workspace) -> Bool {
+// The file holds this work.
+pub spec fn is_file_of(contents: [u8], work: Workspace) -> Bool {
   text = json.unmarked(contents)
   is_utf8(text)
     and any saved: SavedWork { json.means_as_saved(text, saved) and describes(saved, work) }

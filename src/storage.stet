@@ -55,6 +55,22 @@ fn write(path: Path, contents: [u8], expected: [u8]?, may_replace: Bool) {
 
 // Tells the app how it went.
 pub fn serve(request: Request, places: Places, edit known: Known, edit app: App) {
+  claim never uses files except [files.read, write]
+
+  // The sequence file is never written, under any of its names.
+  claim before write(path, _, _, _) {
+    if places.source is some(source) { io.is_same_file(path, source) returned false }
+  }
+
+  // What's saved is the work as it stands, and it counts as saved only once it has been written.
+  claim before write(path, contents, _, _) {
+    if request.output == :work {
+      path == places.work and saved.is_file_of(contents, old app.work)
+    }
+  }
+
+  claim before App.written(_, _, _) { write returned _ }
+
   (path, other, contents) = match request.output {
     :work => (places.work, places.export, saved.encode(app.work))
     :fasta => (places.export, places.work, formats.to_fasta(app.work.sheet()))
