@@ -1,10 +1,10 @@
 // Draws one band: a run of the alignment's columns, with the tree and names beside it and the
 // conservation below.
 import extra/tui { Frame, Style }
-import ./alignment { Alignment }
-import ./analysis { Analysis }
 import ./comparison { Moved }
+import ./conservation
 import ./dendrogram
+import ./document { Document }
 import ./focus { Focus }
 import ./layout { Layout }
 import ./motif { Motif }
@@ -12,11 +12,10 @@ import ./palette
 import ./similarity { Comparable }
 import ./workspace { Scroll }
 
-const bar_glyphs: List<Char> = " ▁▂▃▄▅▆▇█".char_list()
+const bar_glyphs = [" ", "▁", "▂", "▃", "▄", "▅", "▆", "▇", "█"]
 
 pub data Band {
-  sheet: read Alignment,
-  analysis: read Analysis,
+  document: read Document,
   focus: read Focus,
   motif: read Motif?,
   moved: read Moved? = none,  // Only when a realignment is being compared.
@@ -30,14 +29,14 @@ pub fn Band.draw(self, edit frame: Frame) {
   @draw_tree(edit frame)
   @draw_conservation(edit frame)
   for line in @scroll.line..@scroll.line + @layout.lines {
-    sequence = @analysis.tree.order[line]
+    sequence = @document.analysis.tree.order[line]
     @draw_name(edit frame, sequence, @y(line))
     @draw_cells(edit frame, sequence, @y(line))
   }
 }
 
 fn Band.draw_cells(self, edit frame: Frame, sequence: Int, y: Int) {
-  row = @sheet.rows[sequence]
+  row = @document.sheet.rows[sequence]
   matches = if @motif is some(pattern) { pattern.find(row) } else { [] }
   visible = matches.filter(span => span.end > @scroll.column and span.start < @end_column())
   for column in @scroll.column..@end_column() {
@@ -46,7 +45,9 @@ fn Band.draw_cells(self, edit frame: Frame, sequence: Int, y: Int) {
   }
 }
 
-fn Band.end_column(self) -> Int { min(@scroll.column + @layout.columns, @sheet.width()) }
+fn Band.end_column(self) -> Int {
+  min(@scroll.column + @layout.columns, @document.sheet.width())
+}
 
 fn Band.x(self, column: Int) -> Int { @layout.gutter() + column - @scroll.column }
 
@@ -60,7 +61,7 @@ fn Band.draw_ruler(self, edit frame: Frame) {
       frame.put(@x(column) + 1 - label.size, @top, label, palette.faint)
     }
 
-    (tick, style) = if @sheet.locks[column] {
+    (tick, style) = if @document.sheet.locks[column] {
       ("#", palette.lock)
     } else if column == @focus.column {
       ("▾", palette.strong)
@@ -77,8 +78,8 @@ fn Band.draw_ruler(self, edit frame: Frame) {
 // The tree has its scale above it. After each name comes its identity with the cursor's sequence.
 fn Band.draw_tree(self, edit frame: Frame) {
   width = @layout.tree_width
-  if @sheet.rows.size > 1 {
-    (lowest, highest) = dendrogram.scale(@analysis.tree)
+  if @document.sheet.rows.size > 1 {
+    (lowest, highest) = dendrogram.scale(@document.analysis.tree)
     frame.put(0, @top + 1, "{similarity.percent(lowest)}%", palette.faint)
     if width >= 9 and highest > lowest {
       frame.put(width - 4, @top + 1, "{similarity.percent(highest)}%".pad_start(4), palette.faint)
@@ -87,13 +88,14 @@ fn Band.draw_tree(self, edit frame: Frame) {
 
   x = @layout.gutter() - layout.identity_width
   frame.put(x, @top + 1, "ident", palette.faint)
-  branches = dendrogram.lines(@analysis.tree, width)
-  current = Comparable(@sheet.rows[@focus.sequence])
+  branches = dendrogram.lines(@document.analysis.tree, width)
+  current = Comparable(@document.sheet.rows[@focus.sequence])
   for line in @scroll.line..@scroll.line + @layout.lines {
     frame.put(0, @y(line), branches[line], palette.plain)
-    sequence = @analysis.tree.order[line]
+    sequence = @document.analysis.tree.order[line]
     if sequence == @focus.sequence { continue }
-    percent = similarity.percent(similarity.between(current, Comparable(@sheet.rows[sequence])))
+    percent =
+      similarity.percent(similarity.between(current, Comparable(@document.sheet.rows[sequence])))
     frame.put(x, @y(line), "{percent}%".pad_start(5), palette.faint)
   }
 }
@@ -105,19 +107,54 @@ fn Band.draw_conservation(self, edit frame: Frame) {
     frame.put(@layout.gutter() - label.size - 1, row, label, palette.faint)
   }
 
-  for column in @scroll.column..@end_column() {
-    measure = @analysis.conservation[column]
-    style = palette.grade(measure.grade)
-    frame.put(@x(column), y, "{measure.symbol()}", style)
-    eighths = measure.percent * @layout.bar_height * 8 / 100
-    for level in 0..@layout.bar_height {
-      frame.put(@x(column), floor - level, "{bar_glyphs[(eighths - 8 * level).clamp(0, 8)]}", style)
-    }
+  for column in @scroll.column..@end_column() { @draw_bar(edit frame, column, floor) }
+}
+
+// How many eighths of a cell a piece of a bar fills. Anything else counts as a full cell.
+spec fn eighths_in(glyph: Str) -> Int {
+  match glyph {
+    " " => 0
+    "▁" => 1
+    "▂" => 2
+    "▃" => 3
+    "▄" => 4
+    "▅" => 5
+    "▆" => 6
+    "▇" => 7
+    else => 8
+  }
+}
+
+// Draws a column's bar up from `floor`, with its consensus on top.
+fn Band.draw_bar(self, edit frame: Frame, column: Int, floor: Int) {
+  require 0 <= column < @document.sheet.locks.size, @layout.bar_height > 0
+
+  // Under a column that's half gaps or more, the bar is red or gray, it stays below a quarter of
+  // its full height, and there's no consensus letter.
+  claim before Frame.put(_, x, y, glyph, style) {
+    x == @x(column)
+      and if conservation.is_half_gaps(@document.sheet.rows, column) {
+        (style == palette.grade(:low) or style == palette.grade(:mostly_gaps))
+          and if y == floor - @layout.bar_height {
+            glyph == "-" or glyph == "·"
+          } else {
+            glyph == " "
+              or (y <= floor and 4 * (8 * (floor - y) + eighths_in(glyph)) < 8 * @layout.bar_height)
+          }
+      }
+  }
+
+  measure = @document.analysis.conservation[column]
+  style = palette.grade(measure.grade)
+  frame.put(@x(column), floor - @layout.bar_height, "{measure.symbol()}", style)
+  eighths = measure.percent * @layout.bar_height * 8 / 100
+  for level in 0..@layout.bar_height {
+    frame.put(@x(column), floor - level, bar_glyphs[(eighths - 8 * level).clamp(0, 8)], style)
   }
 }
 
 fn Band.draw_name(self, edit frame: Frame, sequence: Int, y: Int) {
-  name = tui.truncate(layout.short_name(@sheet.names[sequence]), @layout.name_width)
+  name = tui.truncate(layout.short_name(@document.sheet.names[sequence]), @layout.name_width)
   is_member = @focus.group.has(sequence)
   if is_member { frame.put(@layout.tree_width, y, "▸", palette.member) }
   style = Style {
@@ -129,7 +166,7 @@ fn Band.draw_name(self, edit frame: Frame, sequence: Int, y: Int) {
 }
 
 fn Band.cell_style(self, sequence: Int, column: Int, is_match: Bool) -> Style {
-  cell = @sheet.rows[sequence][column]
+  cell = @document.sheet.rows[sequence][column]
   style = if sequence == @focus.sequence and column == @focus.column {
     palette.cursor
   } else if @moved is some(marks) {
@@ -142,5 +179,5 @@ fn Band.cell_style(self, sequence: Int, column: Int, is_match: Bool) -> Style {
     palette.residue(cell)
   }
 
-  Style { ..style, bold: style.bold or @sheet.locks[column], underline: is_match }
+  Style { ..style, bold: style.bold or @document.sheet.locks[column], underline: is_match }
 }

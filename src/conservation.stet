@@ -17,6 +17,8 @@ pub table Grade | title: Str {
 // `consensus` is the column's commonest standard residue, if it has one.
 pub data Conservation { percent: Percent, grade: Grade, consensus: Char? }
 
+pub spec fn Conservation.is_poor(self) -> Bool { @percent < 25 and @grade is :mostly_gaps | :low }
+
 // What the consensus line shows.
 pub fn Conservation.symbol(self) -> Char {
   match (@grade, @consensus) {
@@ -47,11 +49,13 @@ fn percent_of(halves: Int, residues: Int, height: Int) -> Percent {
   100 * halves / (height * (height - 1))
 }
 
+// Half or more of the column's cells are gaps.
+pub spec fn is_half_gaps(rows: [List<u8>], at: Int) -> Bool {
+  2 * rows.count(row => row.get(at) == gap) >= rows.size
+}
+
 pub fn of_column(rows: [List<u8>], at: Int) -> Conservation {
-  // A column in which half or more of the cells are gaps has a short bar and a low grade.
-  claim if 2 * rows.count(row => row[at] == gap) >= rows.size {
-    result.percent < 25 and result.grade is :mostly_gaps | :low
-  }
+  claim if is_half_gaps(rows, at) { result.is_poor() }
 
   var column = score.Column {}
   for row in rows {
@@ -78,6 +82,9 @@ fn commonest(counts: score.Counts) -> Char? {
 pub fn of_rows(rows: [List<u8>]) -> List<Conservation> {
   claim result.size == rows[0].size
     and every at in 0..result.size { result[at] == of_column(rows, at) }
+  claim every at, measure in result {
+    if is_half_gaps(rows, at) { measure.is_poor() }
+  }
 
   List.filled_by(rows[0].size, at => of_column(rows, at))
 }

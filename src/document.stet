@@ -23,6 +23,11 @@ pub type Document {
   claim @analysis.tree == tree.of_rows(@sheet.rows)
     and @analysis.tree.order.size == @sheet.rows.size
 
+  // A column that's mostly gaps never passes for well conserved.
+  claim every at, measure in @analysis.conservation {
+    if conservation.is_half_gaps(@sheet.rows, at) { measure.is_poor() }
+  }
+
   // Every step can be undone or redone.
   claim can_take_all(@past, arrangement(@sheet)) and can_take_all(@future, arrangement(@sheet))
 

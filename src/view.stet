@@ -153,8 +153,7 @@ fn draw_bands(edit frame: Frame, work: Workspace, plan: Layout) {
     column = work.scroll.column + index * plan.columns
     if column >= work.sheet().width() { break }
     band = Band {
-      sheet: work.document.sheet,
-      analysis: work.document.analysis,
+      document: work.document.value,
       focus: work.focus,
       motif: work.motif,
       layout: plan,
@@ -189,8 +188,7 @@ fn draw_comparison(edit frame: Frame, before: Workspace, comparison: Comparison,
     }
 
     band = Band {
-      sheet: work.document.sheet,
-      analysis: work.document.analysis,
+      document: work.document.value,
       focus,
       motif: none,
       moved: if is_before { comparison.moved_before.value } else { comparison.moved_after.value },

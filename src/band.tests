@@ -1,0 +1,60 @@
+import ./driver { Driver, some_keys }
+import ./samples { Sample }
+import ./workspace { Workspace }
+
+// Each line of the screen, as its characters and their styles. Trailing spaces are put back.
+fn grid_of(frame: Frame) -> List<List<(Char, Style)>> {
+  frame.runs().map(runs => {
+    var line = runs.flat_map(run => run.text.char_list().map(letter => (letter, run.style)))
+    line.grow_to(frame.columns, (' ', palette.plain))
+    line
+  })
+}
+
+// The help's definition, for the letters that a Sample has.
+fn plain_percent(column: [Char]) -> Int {
+  var points = 0, pairs = 0
+  for i, a in column {
+    for b in column[..i] {
+      pairs += 1
+      if ["LL", "ii", "WW", "DD"].has("{a}{b}") { points += 100 }
+      if ["Li", "iL"].has("{a}{b}") { points += 50 }
+    }
+  }
+
+  if pairs == 0 { 0 } else { points / pairs }
+}
+
+fn plain_style(column: [Char]) -> Style {
+  percent = plain_percent(column)
+  if 2 * column.count(cell => cell == '-') > column.size { return palette.faint }
+  palette.grade(if percent >= 70 { :high } else if percent >= 40 { :moderate } else { :low })
+}
+
+// This reads only the screen, so it covers scrolling, later bands and both sides of a comparison.
+test "each bar's height and color are those of the column that's drawn above it" (
+  sample: Sample,
+  choices: List<u8>,
+  is_comparing: Bool,
+) {
+  (screen_rows, bar_height) = each((12, 1), (14, 2), (30, 3))
+  var user = Driver(Workspace(sample.alignment()), (40, screen_rows))
+  user.press(some_keys(choices).join(""))
+  if is_comparing { user.press("ar\t") }
+
+  frame = user.frame()
+  grid = grid_of(frame)
+  expect frame.text().contains("consensus")
+  for y, line in frame.text().lines() {
+    (label, some(_)) = line.cut_text("consensus") else continue
+    for x in label.size + "consensus ".size..frame.columns {
+      column = grid[y - sample.height..y].map(cells => cells[x].0)
+      bar = grid[y + 1..y + 1 + bar_height].map(cells => cells[x])
+      eighths = bar.sum(piece => " ▁▂▃▄▅▆▇█".char_list().find(piece.0) else panic("that's no bar"))
+      expect eighths == plain_percent(column) * bar_height * 8 / 100
+      if column[0] == ' ' { continue }  // The alignment has ended.
+      expect grid[y][x].1 == plain_style(column)
+      expect bar.all(piece => piece.0 == ' ' or piece.1 == plain_style(column))
+    }
+  }
+}
