@@ -46,10 +46,9 @@ pub fn Plan.new(rows: Rows, group: Set<Int>) -> Plan {
   (members, fixed) = (everyone.filter(i => group.has(i)), everyone.filter(i => not group.has(i)))
   words = members.map(i => words_in(rows[i]))
   sizes = words.map(bits => shared_words(bits, bits))
-  guide = tree.cluster(
-    members.size,
-    (a, b) => similarity.share(shared_words(words[a], words[b]), min(sizes[a], sizes[b])),
-  )
+  guide = tree.cluster(List.filled_by(members.size, a => List.filled_by(a, b => {
+    similarity.share(shared_words(words[a], words[b]), min(sizes[a], sizes[b]))
+  })))
 
   var branches = guide.nodes.map(node => guide.members(node).map(leaf => members[leaf]))
   merges = if fixed.first() is some(base) {

@@ -1,4 +1,5 @@
 // A similarity tree, by average linkage (UPGMA).
+import ./columns
 import ./similarity { Comparable, Similarity }
 
 // A sequence, or two nodes that were joined. Its sequences are `size` neighbors in the tree's
@@ -12,19 +13,59 @@ pub type Tree {
 }
   claim every sequence in @order { 0 <= sequence < @order.size }
 
+// Row a holds a's similarity with each of those before it.
+pub type Table = List<List<Similarity>>
+
 pub fn of_rows(rows: [List<u8>]) -> Tree {
   claim result.order.size == rows.size
 
+  cluster(identities(rows))
+}
+
+fn identities(rows: [List<u8>]) -> Table {
+  claim result.size == rows.size and every a, line in result {
+    line.size == a and every b in 0..a { line[b] == similarity.of_pair(rows[a], rows[b]) }
+  }
+
   comparable = rows.map(row => Comparable(row))
-  cluster(rows.size, (a, b) => similarity.between(comparable[a], comparable[b]))
+  List.filled_by(
+    rows.size,
+    a => List.filled_by(a, b => similarity.between(comparable[a], comparable[b])),
+  )
+}
+
+// The tree depends on nothing but the pairs' identities, so gaps have no other way to shape it.
+pub fn follows_identities(a: [List<u8>], b: [List<u8>]) -> Bool {
+  proved require a.size == b.size and every i in 0..a.size {
+    every j in 0..i {
+      similarity.of_pair(a[i], a[j]) == similarity.of_pair(b[i], b[j])
+    }
+  }
+
+  claim result
+
+  of_rows(a) == of_rows(b)
+}
+
+// So a gap that every sequence shares doesn't change it at all.
+pub fn ignores_empty_column(before: [List<u8>], after: [List<u8>], at: Int) -> Bool {
+  proved require columns.gains_empty(before, after, at)
+  proved require every row in before { row.size == before[0].size }
+  claim result
+
+  prove every i in 0..before.size {
+    every j in 0..i {
+      similarity.of_pair(before[i], before[j]) == similarity.of_pair(after[i], after[j])
+    }
+  } by {
+    similarity.shared_gap_adds_nothing(before[i], before[j], at)
+  }
+
+  follows_identities(before, after)
 }
 
 // The clusters that haven't been joined yet. Each is known by its earliest sequence.
-type Forest {
-  nodes: List<Node>,
-  roots: List<Int?>,
-  similarities: List<List<Similarity>>,  // Row a holds those with each cluster before a.
-}
+type Forest { nodes: List<Node>, roots: List<Int?>, similarities: Table }
 
 fn Forest.between(self, a: Int, b: Int) -> Similarity { @similarities[max(a, b)][min(a, b)] }
 
@@ -59,14 +100,15 @@ fn Forest.join(edit self, a: Int, b: Int) {
 
 // Follows a chain of nearest neighbors until two are each other's, and joins those. That takes
 // quadratic time, and gives the tree that always joining the most similar pair would.
-pub fn cluster(count: Int, between: fn(Int, Int) -> Similarity) -> Tree {
-  require count > 0
-  claim result.order.size == count
+pub fn cluster(take similarities: Table) -> Tree {
+  require similarities.size > 0
+  claim result.order.size == old similarities.size
 
+  count = similarities.size
   var forest = Forest {
     nodes: List.filled(count, Node { children: none, similarity: similarity.whole, size: 1 }),
     roots: List.filled_by(count, a => some(a)),
-    similarities: List.filled_by(count, a => List.filled_by(a, b => between(a, b))),
+    similarities,
   }
 
   var chain = List<Int>()
