@@ -55,13 +55,15 @@ proof fn shared_gap_is_no_match(a: [u8], b: [u8], at: Int) {
   if at < a.size { shared_gap_is_no_match(a[..a.size - 1], b[..b.size - 1], at) }
 }
 
+pub spec fn share_only_gaps(a: [u8], b: [u8]) -> Bool {
+  a.size == b.size and every at in 0..a.size {
+    if a[at].upper_ascii() == b[at].upper_ascii() { a[at] == gap and b[at] == gap }
+  }
+}
+
 // Sequences that have nothing in common but gaps are as far apart as can be.
 pub proof fn gaps_alone_give_nothing(a: [u8], b: [u8]) {
-  require a.size == b.size,
-    every at in 0..a.size {
-      if a[at].upper_ascii() == b[at].upper_ascii() { a[at] == gap }
-    }
-
+  require share_only_gaps(a, b)
   claim of_pair(a, b) == 0
 
   gaps_are_no_match(known_in(a), known_in(b))

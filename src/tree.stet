@@ -1,4 +1,6 @@
 // A similarity tree, by average linkage (UPGMA).
+part linkage
+
 import ./columns
 import ./similarity { Comparable, Similarity }
 
@@ -19,13 +21,34 @@ pub type Table = List<List<Similarity>>
 pub fn of_rows(rows: [List<u8>]) -> Tree {
   claim result.order.size == rows.size
 
-  cluster(identities(rows))
+  // Two branches are never joined more closely than their sequences' identities warrant.
+  claim joins_at_means(result.nodes, identities(rows))
+
+  // Two branches that have nothing in common but gaps are joined at 0%.
+  claim every id, node in result.nodes {
+    if joins_strangers(result.nodes, rows, id) { node.similarity == 0 }
+  }
+
+  table = identities(rows)
+  spec known = table
+  tree = cluster(table)
+  prove every id, node in tree.nodes {
+    if joins_strangers(tree.nodes, rows, id) { node.similarity == 0 }
+  } by {
+    strangers_join_at_zero(tree.nodes, rows, known, id)
+  }
+
+  tree
+}
+
+spec fn has_identities(table: Table, rows: [List<u8>]) -> Bool {
+  table.size == rows.size and every a, line in table {
+    line.size == a and every b in 0..a { line[b] == similarity.of_pair(rows[a], rows[b]) }
+  }
 }
 
 fn identities(rows: [List<u8>]) -> Table {
-  claim result.size == rows.size and every a, line in result {
-    line.size == a and every b in 0..a { line[b] == similarity.of_pair(rows[a], rows[b]) }
-  }
+  claim has_identities(result, rows)
 
   comparable = rows.map(row => Comparable(row))
   List.filled_by(
@@ -64,6 +87,64 @@ pub fn ignores_empty_column(before: [List<u8>], after: [List<u8>], at: Int) -> B
   follows_identities(before, after)
 }
 
+// The sequences in a branch.
+spec fn sequences_under(nodes: [Node], id: Int) -> [Int] {
+  decreases id
+
+  if not 0 <= id < nodes.size { return [] }
+  (top, bottom) = nodes[id].children else return [id]
+  if not (0 <= top < id and 0 <= bottom < id) { return [] }
+  sequences_under(nodes, top) + sequences_under(nodes, bottom)
+}
+
+spec fn entry(table: Table, a: Int, b: Int) -> Int {
+  (row, column) = (max(a, b), min(a, b))
+  if 0 <= column and row < table.size and column < table[row].size { table[row][column] } else { 0 }
+}
+
+// The sum over every pair that has one sequence from each side.
+spec fn sum_across(table: Table, one: [Int], other: [Int]) -> Int {
+  one.sum(a => sum_with(table, a, other))
+}
+
+spec fn sum_with(table: Table, a: Int, other: [Int]) -> Int { other.sum(b => entry(table, a, b)) }
+
+// The figure is never above the mean of those pairs. Each earlier join may have rounded it down by
+// a millionth, so for two single sequences it's exact.
+spec fn is_mean(figure: Int, table: Table, one: [Int], other: [Int]) -> Bool {
+  pairs = one.size * other.size
+  rounding = one.size + other.size - 2
+  one.size > 0
+    and other.size > 0
+    and figure * pairs <= sum_across(table, one, other) <= (figure + rounding) * pairs
+}
+
+spec fn joins_at_mean(nodes: [Node], table: Table, id: Int) -> Bool {
+  if nodes[id].children is some((top, bottom)) {
+    0 <= top < id
+      and 0 <= bottom < id
+      and is_mean(
+        nodes[id].similarity,
+        table,
+        sequences_under(nodes, top),
+        sequences_under(nodes, bottom),
+      )
+  }
+}
+
+spec fn joins_at_means(nodes: [Node], table: Table) -> Bool {
+  every id in 0..nodes.size { joins_at_mean(nodes, table, id) }
+}
+
+spec fn joins_strangers(nodes: [Node], rows: [List<u8>], id: Int) -> Bool {
+  (top, bottom) = nodes[id].children else return false
+  every a in sequences_under(nodes, top) {
+    every b in sequences_under(nodes, bottom) {
+      if 0 <= a < rows.size and 0 <= b < rows.size { similarity.share_only_gaps(rows[a], rows[b]) }
+    }
+  }
+}
+
 // The clusters that haven't been joined yet. Each is known by its earliest sequence.
 type Forest { nodes: List<Node>, roots: List<Int?>, similarities: Table }
 
@@ -83,15 +164,35 @@ fn Forest.nearest(self, a: Int, preferred: Int?) -> Int {
   best else panic("there's another cluster")
 }
 
-fn Forest.join(edit self, a: Int, b: Int) {
+fn Forest.join(edit self, a: Int, b: Int, table: ProofOnly<Table>) {
   require a < b
+  proved require @keeps_means(table)
+  claim @keeps_means(table) by { join_keeps_means(old self, self, table, a, b) }
+  claim is_join_of(old self, self, a, b)
 
+  spec before = self
   (size_a, size_b) = (@nodes[@root(a)].size, @nodes[@root(b)].size)
   size = size_a + size_b
   @nodes.push(Node { children: (@root(a), @root(b)), similarity: @between(a, b), size })
   @roots[a] = @nodes.size - 1
   @roots[b] = none
   for other in 0..@roots.size {
+    invariant @is_triangle()
+    invariant every x in 0..@roots.size {
+      every y in 0..@roots.size {
+        if x != y and x != a and y != a {
+          entry(@similarities, x, y) == entry(before.similarities, x, y)
+        }
+      }
+    }
+
+    invariant every x in 0..@roots.size {
+      if x != a and @roots[x] is not none {
+        entry(@similarities, a, x)
+          == if x < other { merged(before, a, b, x) } else { entry(before.similarities, a, x) }
+      }
+    }
+
     if other == a or @roots[other] is none { continue }
     mean = (size_a * @between(a, other) + size_b * @between(b, other)) / size
     @similarities[max(a, other)][min(a, other)] = i32(mean)
@@ -102,9 +203,12 @@ fn Forest.join(edit self, a: Int, b: Int) {
 // quadratic time, and gives the tree that always joining the most similar pair would.
 pub fn cluster(take similarities: Table) -> Tree {
   require similarities.size > 0
+  proved require every a, line in similarities { line.size == a }
+  claim joins_at_means(result.nodes, old similarities)
   claim result.order.size == old similarities.size
 
   count = similarities.size
+  table: ProofOnly<Table> = proof_only(similarities)
   var forest = Forest {
     nodes: List.filled(count, Node { children: none, similarity: similarity.whole, size: 1 }),
     roots: List.filled_by(count, a => some(a)),
@@ -113,6 +217,7 @@ pub fn cluster(take similarities: Table) -> Tree {
 
   var chain = List<Int>()
   while forest.nodes.size < 2 * count - 1 {
+    invariant forest.keeps_means(table)
     invariant every id in count..forest.nodes.size { forest.nodes[id].children is not none }
 
     if chain.is_empty() { chain.push(0) }
@@ -120,24 +225,29 @@ pub fn cluster(take similarities: Table) -> Tree {
     previous = chain.get(chain.size - 2).map(a => a)
     next = forest.nearest(tip, previous)
     if next == previous {
-      forest.join(min(tip, next), max(tip, next))
+      forest.join(min(tip, next), max(tip, next), table)
       chain.truncate(chain.size - 2)
     } else {
       chain.push(next)
     }
   }
 
-  laid_out(take forest.nodes, count)
+  spec nodes = forest.nodes
+  tree = laid_out(take forest.nodes, count)
+  proof same_joins_same_means(nodes, tree.nodes, table)
+  tree
 }
 
 // The branch with the earlier sequence goes on top, so rows move only when the branching changes.
 fn laid_out(take nodes: List<Node>, count: Int) -> Tree {
   proved require count > 0 and every id in count..nodes.size { nodes[id].children is not none }
   claim result.order.size == count
+  claim result.nodes.size == old nodes.size and starts_with_joins(result.nodes, old nodes)
 
   var order = List.filled(count, 0)
   for id in reverse 0..nodes.size {
     invariant every other in count..nodes.size { nodes[other].children is not none }
+    invariant nodes.size == old nodes.size and starts_with_joins(nodes, old nodes)
     invariant order.size == count and every sequence in order { 0 <= sequence < count }
 
     first = nodes[id].first

@@ -52,3 +52,32 @@ test "each join is at the mean similarity of its sides, and no later than its pa
     expect node.similarity <= min(tree.nodes[top].similarity, tree.nodes[bottom].similarity)
   }
 }
+
+fn mean_identity(rows: [List<u8>], one: [Int], other: [Int]) -> Int {
+  pairs = one.flat_map(
+    a => other.map(b => Int(similarity.between(Comparable(rows[a]), Comparable(rows[b]))))
+  )
+  pairs.sum() / pairs.size
+}
+
+test "each join is of the two most alike branches that are left" (sample: Sample) {
+  rows = sample.alignment().rows
+  tree = of_rows(rows)
+  var branches = List.filled_by(rows.size, i => List.filled(1, i))
+  for join in tree.nodes[rows.size..].sorted_by(node => -node.similarity) {
+    for i, one in branches {
+      for other in branches[..i] {
+        // Each earlier join may have rounded down by one.
+        expect mean_identity(rows, one, other) - join.similarity < rows.size
+      }
+    }
+
+    members = tree.members(join)
+    count = branches.size
+    branches.retain(branch => not members.has(branch[0]))
+    branches.push(copy members)
+    expect branches.size == count - 1
+  }
+
+  expect branches.size == 1
+}

@@ -74,3 +74,14 @@ test "after any keys, the screen is that of the same alignment opened afresh" (
     expect user.screen().contains("score {score.total(work.sheet().rows).with_commas()}")
   }
 }
+
+test "sequences that share only gaps are drawn apart, with no identity" {
+  var user = editing(["MKV------", "WDE------", "MKVGGGGGG", "WDEPPPPPP"])
+  expect user.screen().lines()[2..7] == [
+    "0%     100%  ident ▾········",
+    "┌────────┬─ a      MKV------",
+    "│        └─ c 100% MKVGGGGGG",
+    "└────────┬─ b   0% WDE------",
+    "         └─ d   0% WDEPPPPPP",
+  ]
+}
