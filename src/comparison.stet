@@ -1,6 +1,7 @@
 // A realignment that's waiting to be accepted or rejected.
 import ./alignment { Alignment }
 import ./amino { gap }
+import ./document { recorded }
 import ./proposal { Proposal }
 import ./workspace { Workspace }
 
@@ -15,6 +16,13 @@ pub data Comparison {
 }
 
 pub fn Comparison.new(before: Workspace, offer: Proposal) -> Comparison {
+  // What's shown as the result is the offer, and it's one step to undo.
+  claim result.after.document.sheet.rows == offer.sheet.rows
+    and result.after.document.sheet.locks == offer.sheet.locks
+  claim recorded(
+    before.document.value, result.after.document.value, before.focus, result.after.focus,
+  )
+
   var after = copy before
   after.accept(offer)
   (moved_before, moved_after) = moved(before.sheet(), offer.sheet)

@@ -1,5 +1,6 @@
 import ./driver { Driver, editing, escape, some_keys }
 import ./samples { Sample, locked_columns, sequences, shown_locks }
+import ./score
 import ./workspace { Workspace }
 
 const backspace = "\x7f"
@@ -145,6 +146,25 @@ test "undo and redo go through the cursor and the selection of each change" (
   for (_, after) in changes {
     user.press("U")
     expect user.app.work.sheet() == after.sheet() and user.app.work.focus == after.focus
+  }
+}
+
+test "a realignment from the keyboard raises the score, and keeps to what was selected" (
+  sample: Sample,
+  choices: List<u8>,
+) {
+  var user = Driver(Workspace(sample.alignment()), (40, 10))
+  user.press(some_keys(choices).join("") + each("", "vjw", "cw", "m"))
+  (before, focus) = (copy user.app.work.sheet(), copy user.app.work.focus)
+  user.press("r\t\r")
+  after = user.app.work.sheet()
+  if after == before { return }
+
+  expect focus.has_selection() and score.total(after.rows) > score.total(before.rows)
+  for i, row in before.rows {
+    if not focus.group.is_empty() and not focus.group.has(i) { expect after.rows[i] == row }
+    span = focus.span else continue
+    expect after.rows[i].starts_with(row[..span.start]) and after.rows[i].ends_with(row[span.end..])
   }
 }
 

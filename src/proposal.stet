@@ -33,6 +33,14 @@ pub spec fn differs_only_in(block: Block, before: Alignment, after: Alignment) -
     }
 }
 
+// All that a realignment promises.
+pub spec fn may_offer(sheet: Alignment, document: Document, block: Block) -> Bool {
+  score.total(sheet.rows) > document.analysis.score
+    and has_same_sequences(document.sheet, sheet)
+    and has_same_locked_cells(document.sheet, sheet)
+    and differs_only_in(block, document.sheet, sheet)
+}
+
 fn is_same_outside<T: Equal + Plain>(span: Span, before: [T], after: [T]) -> Bool {
   added = after.size - before.size
   added >= 0
@@ -65,8 +73,7 @@ pub fn review(document: Document, block: Block, take candidate: Alignment) -> Pr
   claim if result is some(offer) {
     offer.sheet == candidate
       and offer.analysis.score > document.analysis.score
-      and differs_only_in(block, document.sheet, offer.sheet)
-      and has_same_locked_cells(document.sheet, offer.sheet)
+      and may_offer(offer.sheet, document, block)
   }
 
   if not stays_in_bounds(block, document.sheet, candidate) {

@@ -60,6 +60,8 @@ pub fn Search.advance(edit self, budget: Int) {
 
 // This can be called before the search is done.
 pub fn Search.offer(self, document: Document) -> Proposal? {
+  claim if result is some(offer) { proposal.may_offer(offer.sheet, document, @block) }
+
   best = @best_so_far()
   candidate =
     document.sheet.rearranged(best.rows, best.locks) else panic("a realignment changed a sequence")
