@@ -176,7 +176,10 @@ test "whatever is pressed, the residues stay, locks hold, and it can all be undo
   var user = Driver(Workspace(original), (40, 10))
   for key in some_keys(choices) {
     locked = locked_columns(user.app.work.sheet())
+    document = copy user.app.work.document
+    user.app.has_unsaved_edits = false
     user.press(key)
+    expect user.app.has_unsaved_edits == (user.app.work.document != document)
     expect sequences(user.app.work.sheet()) == sequences(original)
     expect user.app.work.focus.fits(user.app.work.sheet())
     if not ["L", "u", "U"].has(key) { expect locked_columns(user.app.work.sheet()) == locked }

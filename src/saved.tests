@@ -1,5 +1,5 @@
 import ./driver { Driver, editing, some_keys }
-import ./samples { Sample }
+import ./samples { Sample, shown_locks }
 
 test "reopened work is the same, looks the same and undoes the same" (
   sample: Sample,
@@ -17,6 +17,21 @@ test "reopened work is the same, looks the same and undoes the same" (
   expect later.app.work == user.app.work
 }
 
+// The round trip would still be proved if writing and reading changed alike, so this is a file from
+// an earlier build.
+const earlier_work: [u8] = embed "golden/kinase.paw"
+
+test "work that an earlier build saved still opens as it was left" {
+  var user = Driver(decode(earlier_work))
+  expect encode(user.app.work) == earlier_work
+  expect user.rows() == ["M-KVW", "MAk-W"] and shown_locks(user.app.work.sheet()) == "....#"
+  expect user.screen().contains("two gap · column 4") and user.screen().contains("1 × 2 selected")
+  user.press("U")
+  expect shown_locks(user.app.work.sheet()) == "..#.#"
+  user.press("uuu")
+  expect user.rows() == ["MKVW", "MAkW"] and shown_locks(user.app.work.sheet()) == "...."
+}
+
 fn edited_file() -> Text {
   var user = editing(["MKV", "MAK"])
   user.press("/V\r0l L")
@@ -30,6 +45,11 @@ test "a damaged file is refused" {
     ("M-KV", "M-K?", "neither a residue"),
     ("M-KV", "MK-V", "history"),
     (`"focus":{"sequence":0`, `"focus":{"sequence":2`, "cursor"),
+    (`"focus":{`, `"focus":{"span":{"start":0,"end":5},`, "cursor"),
+    (`"focus":{`, `"focus":{"anchor":{"column":4},`, "cursor"),
+    (`"focus":{`, `"focus":{"anchor":{"sequence":2,"column":0},`, "cursor"),
+    (`"here":{"sequence":0`, `"here":{"sequence":2`, "history"),
+    (`"rows":[null,null]`, `"rows":[null]`, "history"),
     (`"there":{"sequence":0`, `"there":{"sequence":2`, "history"),
     (`"motif":"V"`, `"motif":"["`, "motif"),
     (`"locks":"...."`, `"colors":1,"locks":"...."`, "a newer one"),
