@@ -264,8 +264,6 @@ pub fn Alignment.remove_empty_columns(edit self, span: Span) {
   claim columns.have_same_filled(old @rows, @rows)
 
   for column in reverse span.start..span.end {
-    invariant columns.have_same_filled(old @rows, @rows)
-
     if @can_remove_column(column) { @remove_column(column) }
   }
 }

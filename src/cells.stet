@@ -94,8 +94,6 @@ pub proof fn unlocked_gap_is_ignored(cells: [u8], locks: [Bool], at: Int) {
 
   if at < locks.size - 1 {
     unlocked_gap_is_ignored(cells[..cells.size - 1], locks[..locks.size - 1], at)
-    prove residues_in(cells[..at] + cells[at + 1..cells.size - 1])
-      == residues_in(cells[..cells.size - 1])
   }
 }
 
@@ -109,10 +107,4 @@ pub proof fn moved_gap_is_ignored(before: [u8], after: [u8], locks: [Bool], from
 
   unlocked_gap_is_ignored(before, locks, from)
   unlocked_gap_is_ignored(after, locks, to)
-  prove locks[..from] + locks[from + 1..] == locks[..to] + locks[to + 1..]
-}
-
-pub proof fn legible_is_ascii(cells: [u8]) {
-  require is_legible(cells)
-  claim every cell in cells { cell < 128 }
 }

@@ -43,18 +43,5 @@ proof fn row_ignores_empty(before: [List<u8>], after: [List<u8>], at: Int, row: 
   if at < row.size {
     row_ignores_empty(before, after, at, row[..row.size - 1])
     prove is_filled(after, row.size) == is_filled(before, row.size - 1)
-  } else {
-    left_is_same(before, after, at, row)
-    prove not is_filled(after, at)
-  }
-}
-
-proof fn left_is_same(before: [List<u8>], after: [List<u8>], at: Int, row: [u8]) {
-  require gains_empty(before, after, at), row.size <= at
-  claim filled_cells(after, row) == filled_cells(before, row)
-
-  if row.size > 0 {
-    left_is_same(before, after, at, row[..row.size - 1])
-    prove is_filled(after, row.size - 1) == is_filled(before, row.size - 1)
   }
 }

@@ -144,7 +144,6 @@ fn far_end(take sheet: Alignment, steps: [Frozen<Step>]) -> Alignment? {
   }
 
   for done, step in reverse steps {
-    invariant sheet.names == (old sheet).names
     invariant after_all(steps[..done], arrangement(sheet))
       == after_all(steps, arrangement(old sheet))
     invariant can_take_all(steps[..done], arrangement(sheet))

@@ -81,17 +81,11 @@ proof fn join_keeps_means(before: Forest, after: Forest, table: Table, a: Int, b
   claim after.keeps_means(table)
 
   same_joins_same_means(before.nodes, after.nodes, table)
-  prove before.has_mean(table, a, b)
   prove after.sequences(a) == before.sequences(a) + before.sequences(b)
-  prove every x in 0..after.roots.size {
-    x == a or x == b or after.sequences(x) == before.sequences(x)
-  }
 
-  prove joins_at_mean(after.nodes, table, before.nodes.size)
   prove every x in 0..after.roots.size {
     if x != a and after.is_open(x) { after.has_mean(table, a, x) and after.has_mean(table, x, a) }
   } by {
-    prove before.has_mean(table, a, x) and before.has_mean(table, b, x)
     mean_of_means(
       table,
       before.sequences(a),
@@ -114,23 +108,6 @@ proof fn same_joins_same_means(earlier: [Node], nodes: [Node], table: Table) {
   require starts_with_joins(nodes, earlier), joins_at_means(earlier, table)
   claim every id in 0..earlier.size { sequences_under(nodes, id) == sequences_under(earlier, id) }
   claim every id in 0..earlier.size { joins_at_mean(nodes, table, id) }
-
-  prove every id in 0..earlier.size {
-    sequences_under(nodes, id) == sequences_under(earlier, id)
-  } by {
-    same_joins_same_sequences(earlier, nodes, id)
-  }
-}
-
-proof fn same_joins_same_sequences(earlier: [Node], nodes: [Node], id: Int) {
-  require starts_with_joins(nodes, earlier), 0 <= id < earlier.size
-  claim sequences_under(nodes, id) == sequences_under(earlier, id)
-  decreases id
-
-  if nodes[id].children is some((top, bottom)) and 0 <= top < id and 0 <= bottom < id {
-    same_joins_same_sequences(earlier, nodes, top)
-    same_joins_same_sequences(earlier, nodes, bottom)
-  }
 }
 
 proof fn mean_of_means(table: Table, a: [Int], b: [Int], other: [Int], with_a: Int, with_b: Int) {
@@ -141,15 +118,6 @@ proof fn mean_of_means(table: Table, a: [Int], b: [Int], other: [Int], with_a: I
 
   spec mean = (a.size * with_a + b.size * with_b) / (a.size + b.size)
   claim is_mean(mean, table, a + b, other)
-
-  spec weighted = a.size * with_a + b.size * with_b
-  spec size = a.size + b.size
-  spec rounding = size + other.size - 3
-  prove sum_across(table, a + b, other) == sum_across(table, a, other) + sum_across(table, b, other)
-  prove mean * size <= weighted <= (mean + 1) * size
-  prove mean * size * other.size <= weighted * other.size <= (mean + 1) * size * other.size
-  prove sum_across(table, a, other) <= (with_a + rounding) * (a.size * other.size)
-  prove sum_across(table, b, other) <= (with_b + rounding) * (b.size * other.size)
 }
 
 proof fn mean_is_symmetric(figure: Int, table: Table, one: [Int], other: [Int]) {
@@ -165,7 +133,6 @@ proof fn sum_is_symmetric(table: Table, one: [Int], other: [Int]) {
   if one.last() is some(last) {
     sum_is_symmetric(table, one[..one.size - 1], other)
     sum_with_one_more(table, other, one[..one.size - 1], last)
-    prove one == one[..one.size - 1] + [last]
   }
 }
 
@@ -187,12 +154,10 @@ proof fn strangers_join_at_zero(nodes: [Node], rows: [List<u8>], table: Table, i
       every b in other { entry(table, a, b) == 0 }
     } by {
       if 0 <= a < rows.size and 0 <= b < rows.size {
-        similarity.gaps_alone_give_nothing(rows[a], rows[b])
         similarity.gaps_alone_give_nothing(rows[b], rows[a])
       }
     }
 
-    prove every a in one { sum_with(table, a, other) == 0 }
     prove sum_across(table, one, other) == 0
   }
 }

@@ -35,6 +35,7 @@ pub fn reopens_as_left(work: Workspace) -> Bool {
   decode(encode(work)) == work
 }
 
+// The record has all of this work.
 spec fn describes(saved: SavedWork, work: Workspace) -> Bool {
   sheet = work.document.sheet
   saved.sequences.size == sheet.rows.size
@@ -57,13 +58,7 @@ pub fn encode(work: Workspace) -> List<u8> {
   text = json.encode(saved)
   file = concat([text, "\n"])
   prove file == text + "\n"
-  prove is_utf8(file)
   prove json.means_as_saved(text, saved)
-  prove text.size > 0
-  prove json.unmarked(text) == text
-  prove not file.starts_with("\u{feff}")
-  prove json.unmarked(file) == file
-  prove json.means_as_saved(file, saved)
   file
 }
 
@@ -80,6 +75,8 @@ pub fn decode(contents: [u8]) -> Workspace {
   }
 
   saved = json.decode_saved<SavedWork>(contents) catch e { fail Damaged { reason: "{e}" } }
+
+  // What's read is a copy of what was written, so it describes the same work.
   prove every work: Workspace {
     if is_file_of(contents, work) { describes(saved, work) }
   } by {
@@ -89,11 +86,6 @@ pub fn decode(contents: [u8]) -> Workspace {
       }
     } by {
       prove json.is_copy(saved, written)
-      prove saved.sequences == written.sequences
-        and saved.locks == written.locks
-        and saved.motif == written.motif
-        and saved.scroll == written.scroll
-      prove saved.focus == written.focus
       prove saved.past == written.past
       prove saved.future == written.future
       prove saved.focus == work.focus
@@ -109,13 +101,7 @@ fn packed(work: Workspace) -> SavedWork {
   claim describes(result, work)
 
   sheet = work.sheet()
-  prove every row in sheet.rows { is_utf8(row) } by {
-    cells.legible_is_ascii(row)
-    utf8_ascii(row)
-  }
-
   marks = sheet.locks.map(is_locked => if is_locked { u8('#') } else { u8('.') })
-  proof utf8_ascii(marks)
   SavedWork {
     sequences: List.filled_by(sheet.rows.size, i => Sequence {
       name: sheet.names[i],
@@ -165,10 +151,6 @@ fn unpacked(saved: SavedWork) -> Workspace {
 
   document = Document.restored(sheet, saved.past, saved.future)
     else fail Damaged { reason: "its history doesn't fit its alignment" }
-  prove every work: Workspace {
-    if describes(saved, work) { document == work.document.value }
-  }
-
   pattern = saved.motif.map(text => motif.parse(text)) catch _ {
     fail Damaged { reason: "its motif isn't valid" }
   }

@@ -164,6 +164,7 @@ fn Forest.nearest(self, a: Int, preferred: Int?) -> Int {
   best else panic("there's another cluster")
 }
 
+// `table` is the single sequences' similarities, which only the proof needs.
 fn Forest.join(edit self, a: Int, b: Int, table: ProofOnly<Table>) {
   require a < b
   proved require @keeps_means(table)
@@ -177,7 +178,6 @@ fn Forest.join(edit self, a: Int, b: Int, table: ProofOnly<Table>) {
   @roots[a] = @nodes.size - 1
   @roots[b] = none
   for other in 0..@roots.size {
-    invariant @is_triangle()
     invariant every x in 0..@roots.size {
       every y in 0..@roots.size {
         if x != y and x != a and y != a {
@@ -218,7 +218,6 @@ pub fn cluster(take similarities: Table) -> Tree {
   var chain = List<Int>()
   while forest.nodes.size < 2 * count - 1 {
     invariant forest.keeps_means(table)
-    invariant every id in count..forest.nodes.size { forest.nodes[id].children is not none }
 
     if chain.is_empty() { chain.push(0) }
     tip = chain[chain.size - 1]
@@ -246,10 +245,6 @@ fn laid_out(take nodes: List<Node>, count: Int) -> Tree {
 
   var order = List.filled(count, 0)
   for id in reverse 0..nodes.size {
-    invariant every other in count..nodes.size { nodes[other].children is not none }
-    invariant nodes.size == old nodes.size and starts_with_joins(nodes, old nodes)
-    invariant order.size == count and every sequence in order { 0 <= sequence < count }
-
     first = nodes[id].first
     if nodes[id].children is some((top, bottom)) {
       nodes[top].first = first
