@@ -47,6 +47,10 @@ pub fn resume(sheet: Alignment, path: Path, edit known: Known) -> Workspace? {
 data Unfamiliar {}
 
 fn write(path: Path, contents: [u8], expected: [u8]?, may_replace: Bool) {
+  claim never uses files except [io.update]
+  claim before io.update(updated, _, _, _) { updated == path }
+  claim if succeeds { io.update returned _ }
+
   io.update(path, found => {
     if found is not none and found != expected and not may_replace { fail Unfamiliar {} }
     copy contents
