@@ -13,8 +13,12 @@
    that's on the screen.
 4. A column that is mostly gaps never passes for well conserved.
 5. Shared gaps never make two sequences close relatives.
-6. Undo takes me back through every change, exactly, and redo brings each one back.
+6. Undo takes me back through every change, exactly, with my cursor and selection, and redo brings
+   each one back.
 7. Saved work reopens exactly as I left it, and saving never writes over my sequence file.
+8. A hand edit leaves the sequences that I didn't aim it at as they were, apart from whole columns of
+   gaps that come or go.
+9. The score, the bars and the tree are always those of the alignment that I'm looking at.
 
 ## Other rules that a user would notice
 The help, in src/help.stet, gives the keys and the methods.

@@ -22,25 +22,55 @@ Realigning all of 100 by 500 takes a few seconds. Much larger ones take minutes,
 and offers the best so far.
 
 ## What's proved
-- No hand edit adds, drops or reorders a sequence's residues, or changes what a locked column holds.
-- Undoing a change restores the alignment and its locks exactly, and redoing it restores the change.
-  Longer runs of undo and redo are only tested.
-- The score that's kept for the screen is always that of the current alignment, and a realignment is
-  offered only if it scores higher. That the score follows the help's definition is only tested.
-- A column that's half gaps or more is under 25% conserved, and is never graded moderate or high.
+The proofs are about the alignment, its history and the saved file, and are for calls that return.
+They assume that working out the score, the bars and the tree does. Which key calls what is only
+tested.
+
+**Hand edits**
+- No edit adds, drops or reorders a sequence's residues.
+- A locked column keeps the very residues that it has, and no other enters or crosses it.
+- Opening a gap, closing one or sliding leaves the other sequences as they were, except that they may
+  all gain or lose a gap in one column. Adding or removing empty columns changes no other column, and
+  locking changes no sequence.
+- An edit that's refused changes nothing. Where an edit puts the residues that it's aimed at is only
+  tested, and so is when a slide is refused.
+
+**Undo and saved work**
+- After any number of edits and realignments, undoing goes back through the alignment, the locks, the
+  cursor and the selection as they were before each. Redoing goes through them as they were after each.
+  Moving and selecting leave the history alone, and no step of it can fail to fit.
+- The bytes that a save produces are never refused, and give back the same sequences, locks, history,
+  cursor, selection, scrolling and motif. The history always leads back to the alignment that the
+  work began from. Getting those bytes to the disk and back is only tested.
+- A save or an export writes only after the system has said that its file isn't the sequence file.
+  That the right file is asked about, on starting from the command line, is only tested.
+
+**The score, the bars and the tree**
+- All three are those of the current alignment, after any edit, undo, redo or reopening. A realignment
+  is offered only if it scores higher. That the score and the percentages follow the help's definitions
+  is only tested.
+- A column that's half gaps or more is under 25% conserved. Its bar is drawn red or gray, below a
+  quarter of full height, with no consensus letter. That every bar is drawn, under its own column and
+  at its exact height, is only tested.
 - Giving two sequences a gap in the same place doesn't change their identity, and two that share
-  nothing but gaps have none. Building the tree from those identities is only tested.
+  nothing but gaps have none.
+- The tree depends only on the pairs' identities, so an empty column doesn't change it. Two branches
+  are joined at the mean identity of their sequences, rounded down, and so at 0% if they share nothing
+  but gaps. That the most alike are joined first, the order of the rows and the drawing of the tree are
+  only tested.
 
 ## What's checked as it runs
-These are checked on every call, and it's proved that nothing gets through without passing.
-- A realignment, an undo or a redo leaves each sequence with the same residues, in order.
-- A realignment that's offered leaves the locked columns' contents, the unselected sequences and the
-  columns on either side of the selection as they were.
+The search for a realignment isn't proved. Its answer is checked on every call, and it's proved that
+none is offered without passing.
+- It leaves each sequence with the same residues, in order.
+- It leaves the unselected sequences and the columns on either side of the selection as they were.
+- It leaves the same residues in each locked column, and moves none across one.
 
 ## What's only tested
-- Saved work reopens as it was left, and a damaged history is refused. A save survives a crash, a power
-  cut or a second copy of the program, and never replaces the sequence file.
+- A damaged work file is refused, and one from an earlier build opens. A save survives a crash, a power
+  cut or a second copy of the program, and asks before it replaces someone else's file.
 - The score, the percentages, the motif search and the merging of two profiles agree with slow, plain
   versions. The realignment as a whole is a search, and may miss the best alignment.
-- The file formats, the keys and all that's drawn. test/run.stet drives the built program, with up to
-  1,000 sequences, and with up to 35,000 columns.
+- A realignment is given the selection that's on the screen, and Enter accepts the one that's shown.
+- The file formats, the keys and the rest of what's drawn. test/run.stet drives the built program, with
+  up to 1,000 sequences, and with up to 35,000 columns.
