@@ -113,3 +113,16 @@ test "work on other sequences, or damaged work, is left alone" {
   before = copy Fs.files["family.paw"]
   expect session("sq") == 1 and Fs.files["family.paw"] == before
 }
+
+test "an export that's aimed at the work file doesn't stop the work from being saved" {
+  Signals.after(2s, :hup)
+  _ = session(each(" s ", " e "), ["family.fa", "--export", "family.paw"])
+  expect saved_rows() == ["--MKV", "MAK--"]
+}
+
+test "nor does an export that can't be reached" {
+  Fs.denied = ["family.edited.fasta"]
+  Signals.after(2s, :hup)
+  _ = session(" s ")
+  expect saved_rows() == ["--MKV", "MAK--"]
+}
