@@ -1,4 +1,5 @@
 // These tests run the real main on a fake terminal. Time is simulated, so waiting takes no time.
+import file_details
 import sockets { FakeSignals }
 import system { FakeDisk, FakeEnv, FakeLog, FakeStdin, FakeStdout }
 import unix { FakeTerminal }
@@ -125,4 +126,30 @@ test "nor does an export that can't be reached" {
   Signals.after(2s, :hup)
   _ = session(" s ")
   expect saved_rows() == ["--MKV", "MAK--"]
+}
+
+test "wherever the export goes, and whenever it's tried, the last edit ends up saved" (
+  choices: [u8; 5],
+) {
+  Fs.denied = ["denied"]
+  file_details.make_symlink("family.paw", "link")
+  file_details.make_symlink("loop", "loop")
+  export = each(
+    "new.fa",
+    "family.fa",
+    "family.paw",
+    "./family.paw",
+    "link",
+    "loop",
+    "denied",
+    "missing/new.fa",
+    "family.paw/new.fa",
+    ".",
+  )
+
+  keys = choices.map(choice => [" ", "s", "ey"][choice % 3]).join("") + " "
+  Signals.after(2s, :hup)
+  _ = session(keys, ["family.fa", "--export", export])
+  expect saved_rows()[0] == "{"-".repeat(keys.count(" "))}MKV"
+  expect Fs.files["family.fa"] == family
 }
