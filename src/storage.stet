@@ -46,14 +46,33 @@ pub fn resume(sheet: Alignment, path: Path, edit known: Known) -> Workspace? {
 
 data Unfamiliar {}
 
-fn write(path: Path, contents: [u8], expected: [u8]?, may_replace: Bool) {
+fn write(path: Path, contents: [u8], familiar: [Frozen<List<u8>>], may_replace: Bool) {
   claim never uses files except [io.update]
   claim before io.update(updated, _, _, _) { updated == path }
   claim if succeeds { io.update returned _ }
 
   io.update(path, found => {
-    if found is not none and found != expected and not may_replace { fail Unfamiliar {} }
+    if found is some(held) and not may_replace and not familiar.any(ours => ours.value == held) {
+      fail Unfamiliar {}
+    }
+
     copy contents
+  })
+}
+
+// The work file needn't exist yet. If it can't be looked at, an export may be the only way left to
+// keep the edits, and `write` still asks before it replaces anything.
+fn would_displace_work(export: Path, work: Path) -> Bool {
+  (io.is_same_file(export, work) or io.is_within(export, work)) catch _ { false }
+}
+
+// What may be replaced without asking. An export can still reach a work file that doesn't exist
+// yet, as through a link, and then it gives way to the work.
+fn replaceable(known: Known, output: Output) -> List<Frozen<List<u8>>> {
+  known.filter_map((kind, contents) => if kind == output or kind == :fasta {
+    contents
+  } else {
+    none
   })
 }
 
@@ -75,19 +94,19 @@ pub fn serve(request: Request, places: Places, edit known: Known, edit app: App)
 
   claim before App.written(_, _, _) { write returned _ }
 
-  (path, other, contents) = match request.output {
-    :work => (places.work, places.export, saved.encode(app.work))
-    :fasta => (places.export, places.work, formats.to_fasta(app.work.sheet()))
+  (path, contents) = match request.output {
+    :work => (places.work, saved.encode(app.work))
+    :fasta => (places.export, formats.to_fasta(app.work.sheet()))
   }
 
   name = "{path.display()}"
   {
-    if io.is_same_file(path, other)
+    if (request.output == :fasta and would_displace_work(path, places.work))
         or (places.source is some(source) and io.is_same_file(path, source)) {
       return app.write_failed("Not written, since {name} is in use for something else.")
     }
 
-    write(path, contents, known.get(request.output)?.value, request.may_replace)
+    write(path, contents, replaceable(known, request.output), request.may_replace)
   } catch e {
     return match e {
       Unfamiliar(_) => app.ask_to_replace(request, name)

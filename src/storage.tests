@@ -43,3 +43,12 @@ test "a crash, a power cut or a failing disk leaves the old work or the new" {
   Disk.restart(Sim.below(9))
   expect work_on_disk() == later.work or (work_on_disk() == earlier.work and not is_saved)
 }
+
+test "an export goes ahead when the work file can't be reached" {
+  var app = after_keys(" "), known: Known = Map()
+  Fs.files["family.fasta"] = []
+  Fs.denied = ["family.paw"]
+  places = Places { source: none, work: "family.paw", export: "family.fasta" }
+  serve(Request { output: :fasta, may_replace: true }, places, edit known, edit app)
+  expect Fs.files["family.fasta"] == ">a\n-MKV\n>b\nMAK-\n"
+}
