@@ -52,3 +52,11 @@ test "an export goes ahead when the work file can't be reached" {
   serve(Request { output: :fasta, may_replace: true }, places, edit known, edit app)
   expect Fs.files["family.fasta"] == ">a\n-MKV\n>b\nMAK-\n"
 }
+
+test "a save that failed at its last sync isn't taken for someone else's file" {
+  var known: Known = Map()
+  Fs.syncs_before_failure = 1
+  expect not save(after_keys(" "), edit known) and Fs.files.has("family.paw")
+  Fs.syncs_before_failure = none
+  expect save(after_keys("  "), edit known)
+}
