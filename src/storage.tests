@@ -60,3 +60,12 @@ test "a save that failed at its last sync isn't taken for someone else's file" {
   Fs.syncs_before_failure = none
   expect save(after_keys("  "), edit known)
 }
+
+test "whatever happened to earlier saves, one on a disk that works again succeeds" {
+  var known: Known = Map()
+  attempts = [after_keys(" "), after_keys("  ")]
+  simulate(() => for app in attempts { _ = save(app, edit known) })
+
+  last = after_keys("   ")
+  expect save(last, edit known) and work_on_disk() == last.work
+}
