@@ -13,8 +13,9 @@ pub data Failure { message: LogLine }
 // `source` is the sequence file, which is never written.
 pub data Places { source: Path?, work: Path, export: Path }
 
-// What each output held when this run last saw it.
-pub type Known = Map<Output, Frozen<List<u8>>>
+// What each output held when this run last saw it, and then each write that has failed since. Any
+// of those may have taken effect.
+pub type Known = Map<Output, List<Frozen<List<u8>>>>
 
 pub fn open_work(path: Path, contents: [u8], edit known: Known) -> Workspace {
   work = saved.decode(contents) catch e {
@@ -23,7 +24,7 @@ pub fn open_work(path: Path, contents: [u8], edit known: Known) -> Workspace {
     }
   }
 
-  known[:work] = Frozen.of(copy contents)
+  known[:work] = [Frozen.of(copy contents)]
   work
 }
 
@@ -69,11 +70,12 @@ fn would_displace_work(export: Path, work: Path) -> Bool {
 // What may be replaced without asking. An export can still reach a work file that doesn't exist
 // yet, as through a link, and then it gives way to the work.
 fn replaceable(known: Known, output: Output) -> List<Frozen<List<u8>>> {
-  known.filter_map((kind, contents) => if kind == output or kind == :fasta {
-    contents
-  } else {
-    none
-  })
+  var contents = List<Frozen<List<u8>>>()
+  for kind, held in known {
+    if kind == output or kind == :fasta { contents.extend(held) }
+  }
+
+  contents
 }
 
 // Tells the app how it went.
@@ -110,10 +112,13 @@ pub fn serve(request: Request, places: Places, edit known: Known, edit app: App)
   } catch e {
     return match e {
       Unfamiliar(_) => app.ask_to_replace(request, name)
-      io.Error(problem) => app.write_failed("Not written: {problem.unquoted()}")
+      io.Error(problem) => {
+        known.get_or_insert(request.output, []).push(Frozen.of(contents))
+        app.write_failed("Not written: {problem.unquoted()}")
+      }
     }
   }
 
-  known[request.output] = Frozen.of(contents)
+  known[request.output] = [Frozen.of(contents)]
   app.written(request, name)
 }
