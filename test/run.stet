@@ -1,6 +1,7 @@
 // Types into the built program, PROGRAM, on a terminal of its own, and checks what it draws and
 // saves.
 import exec
+import file_details
 import io
 import net
 import random
@@ -20,11 +21,12 @@ fn wait_for(terminal: net.Conn, edit screen: tui.Pane, text: Str) {
 
 // Opens family.fa. Each step is some keys, and what the screen should then show. It ends by
 // quitting.
-fn play(steps: [(Str, Str)]) {
+fn play(steps: [(Str, Str)], folder: Path = ".") {
   program = settings.program("PROGRAM") else panic("PROGRAM isn't set")
   options = exec.Start {
     input: :terminal,
     output: :terminal,
+    folder,
     rows: 24,
     columns: 80,
     input_permit: exec.any_input(),
@@ -87,7 +89,16 @@ fn round_trip(count: Int, length: Int, realign: [(Str, Str)]) {
   if exported() != unedited { panic("undo didn't lead back to the original") }
 }
 
+// The sequence file is a link out of the current folder, as it often is to a shared disk.
+fn through_link() {
+  for folder in ["project", "shared"] { io.make_folders("./{folder}") }
+  io.save("shared/family.fa", family(3, 20))
+  file_details.make_symlink("../shared/family.fa", "project/family.fa")
+  play([(" s", "Saved")], "project")
+}
+
 fn main() {
+  through_link()
   round_trip(60, 400, [("ar", "AFTER")])
 
   // These searches would take a while, so they're cut short.
