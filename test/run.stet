@@ -11,6 +11,8 @@ import extra/tui
 
 const letters = "ARNDCQEGHILKMFPSTWYV"
 
+fn program() -> Command { settings.program("PROGRAM") else panic("PROGRAM isn't set") }
+
 // Plays the program's output on `screen`, which is a terminal emulator, until that shows `text`.
 fn wait_for(terminal: net.Conn, edit screen: tui.Pane, text: Str) {
   while not screen.frame(0).text().contains(text) {
@@ -19,10 +21,10 @@ fn wait_for(terminal: net.Conn, edit screen: tui.Pane, text: Str) {
   }
 }
 
-// Opens family.fa. Each step is some keys, and what the screen should then show. It ends by
-// quitting.
-fn play(steps: [(Str, Str)], folder: Path = ".") {
-  program = settings.program("PROGRAM") else panic("PROGRAM isn't set")
+// Each step is some keys, and what the screen should then show. It ends by quitting.
+fn play(steps: [(Str, Str)]) { play_in(".", "{program()} family.fa", steps) }
+
+fn play_in(folder: Path, command: Command, steps: [(Str, Str)]) {
   options = exec.Start {
     input: :terminal,
     output: :terminal,
@@ -32,7 +34,7 @@ fn play(steps: [(Str, Str)], folder: Path = ".") {
     input_permit: exec.any_input(),
   }
 
-  :started(child) = exec.start("{program} family.fa", options) else panic("it didn't start")
+  :started(child) = exec.start(command, options) else panic("it didn't start")
   terminal = Exec.stream(child, :input) else panic("it has no terminal")
   var screen = tui.Pane.new(80, 24, 0)
   wait_for(terminal, edit screen, "consensus")
@@ -89,16 +91,28 @@ fn round_trip(count: Int, length: Int, realign: [(Str, Str)]) {
   if exported() != unedited { panic("undo didn't lead back to the original") }
 }
 
-// The sequence file is a link out of the current folder, as it often is to a shared disk.
-fn through_link() {
+// The sequences or the work may be a link out of the current folder, as to a shared disk, or be in
+// a folder that is one.
+fn through_links() {
   for folder in ["project", "shared"] { io.make_folders("./{folder}") }
   io.save("shared/family.fa", family(3, 20))
+  file_details.make_symlink("../shared", "project/data")
   file_details.make_symlink("../shared/family.fa", "project/family.fa")
-  play([(" s", "Saved")], "project")
+  file_details.make_symlink("../shared/family.paw", "project/linked.paw")
+
+  saving = [(" s", "Saved")]
+  play_in("project", "{program()} family.fa", saving)
+  play_in("project", "{program()} data/family.fa", saving)
+  io.rename("project/family.paw", "shared/family.paw")
+  play_in("project", "{program()} linked.paw", saving)
+  play_in("project", "{program()} data/family.paw", [(" s", "Saved"), ("e", "Exported")])
+  if not io.read_text("project/family.edited.fasta").contains("\n----") {
+    panic("an edit wasn't saved through its link")
+  }
 }
 
 fn main() {
-  through_link()
+  through_links()
   round_trip(60, 400, [("ar", "AFTER")])
 
   // These searches would take a while, so they're cut short.
