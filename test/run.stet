@@ -98,13 +98,13 @@ fn through_links() {
   io.save("shared/family.fa", family(3, 20))
   file_details.make_symlink("../shared", "project/data")
   file_details.make_symlink("../shared/family.fa", "project/family.fa")
-  file_details.make_symlink("../shared/family.paw", "project/linked.paw")
+  file_details.make_symlink("../shared/family.paw", "project/linked")
 
   saving = [(" s", "Saved")]
   play_in("project", "{program()} family.fa", saving)
   play_in("project", "{program()} data/family.fa", saving)
   io.rename("project/family.paw", "shared/family.paw")
-  play_in("project", "{program()} linked.paw", saving)
+  play_in("project", "{program()} linked", saving)
   play_in("project", "{program()} data/family.paw", [(" s", "Saved"), ("e", "Exported")])
   if not io.read_text("project/family.edited.fasta").contains("\n----") {
     panic("an edit wasn't saved through its link")
