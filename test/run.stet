@@ -25,6 +25,17 @@ fn wait_for(terminal: net.Conn, edit screen: tui.Pane, text: Str) {
 fn play(steps: [(Str, Str)]) { play_in(".", "{program()} family.fa", steps) }
 
 fn play_in(folder: Path, command: Command, steps: [(Str, Str)]) {
+  ending = drive(folder, command, steps, (_, terminal) => terminal.add("q".bytes))
+  if not ending is :exited(0) { panic("it didn't end cleanly") }
+}
+
+// After the steps, `stop` has to make the program end.
+fn drive<E>(
+  folder: Path,
+  command: Command,
+  steps: [(Str, Str)],
+  stop: fn(exec.Child, net.Conn) fails E,
+) -> exec.StopResult {
   options = exec.Start {
     input: :terminal,
     output: :terminal,
@@ -44,9 +55,9 @@ fn play_in(folder: Path, command: Command, steps: [(Str, Str)]) {
   }
 
   // Read to the end, since it can't end while the terminal's buffer is full.
-  terminal.add("q".bytes)
+  stop(child, terminal)
   while tasks.limit_waits(60s, () => terminal.next()) is not none {}
-  if not exec.wait_for_end(child) is :exited(0) { panic("it didn't end cleanly") }
+  exec.wait_for_end(child)
 }
 
 // Unaligned relatives, as FASTA. Each is a copy of an earlier one, with changes and a deletion.
@@ -111,8 +122,23 @@ fn through_links() {
   }
 }
 
+// The terminal is closed while the program is minutes behind the keys.
+fn hangup_when_busy() {
+  io.save("family.fa", family(2000, 200))
+  io.remove("family.paw")
+  _ = drive(".", "{program()} family.fa", [("L", "locked")], (child, terminal) => {
+    terminal.add("l{" ".repeat(4000)}".bytes)
+    _ = tasks.sleep(500ms)
+    _ = Exec.signal(child, :hup, false)
+  })
+
+  if not io.exists("family.paw") { panic("the edits were lost") }
+  play([("", "Resumed"), ("0", "locked")])
+}
+
 fn main() {
   through_links()
+  hangup_when_busy()
   round_trip(60, 400, [("ar", "AFTER")])
 
   // These searches would take a while, so they're cut short.
