@@ -7,6 +7,7 @@ import net
 import random
 import settings
 import tasks
+import unix
 import extra/tui
 
 const letters = "ARNDCQEGHILKMFPSTWYV"
@@ -122,14 +123,14 @@ fn through_links() {
   }
 }
 
-// The terminal is closed while the program is minutes behind the keys.
-fn hangup_when_busy() {
+// The keys give the program minutes of work. The edit before them has to survive the signal.
+fn signal_when_busy(keys: Str, signal: unix.SignalKind) {
   io.save("family.fa", family(2000, 200))
   io.remove("family.paw")
   _ = drive(".", "{program()} family.fa", [("L", "locked")], (child, terminal) => {
-    terminal.add("l{" ".repeat(4000)}".bytes)
+    terminal.add(keys.bytes)
     _ = tasks.sleep(500ms)
-    _ = Exec.signal(child, :hup, false)
+    _ = Exec.signal(child, signal, false)
   })
 
   if not io.exists("family.paw") { panic("the edits were lost") }
@@ -138,7 +139,10 @@ fn hangup_when_busy() {
 
 fn main() {
   through_links()
-  hangup_when_busy()
+  signal_when_busy("l{" ".repeat(4000)}", :hup)
+  signal_when_busy("l {"uU".repeat(2000)}", :term)
+  signal_when_busy("a{"r\x03".repeat(2000)}", :hup)
+  signal_when_busy("ar", :int)
   round_trip(60, 400, [("ar", "AFTER")])
 
   // These searches would take a while, so they're cut short.
