@@ -5,6 +5,7 @@ import cli
 import io
 import screen_io { ScreenIo }
 import system
+import tasks
 import terminal
 import extra/term_ui as ui
 import ./app { App, Request }
@@ -25,8 +26,9 @@ data Options {
 
 Options is cli.Cli { file as "FILE" }
 
-// How long the program has to finish after a signal such as SIGTERM.
-const time_to_stop = 5s
+// How long the key in hand has to finish after a signal such as SIGTERM. One edit can take many
+// seconds, and if this runs out, nothing is saved.
+const time_to_stop = 60s
 
 // So the claims on `storage.serve` cover all that's written.
 claim never uses files except [files.read, storage.serve]
@@ -84,6 +86,8 @@ fn run_on_screen(edit state: State, places: Places) -> ui.Ending {
   options = ui.Options { uses_mouse: false, uses_alt: false }
   (ending, received) = terminal.full_screen(time_to_stop, screen => with ScreenIo = screen.io() {
     ui.run(edit state, options, (edit draft, edit provider) => with ui.View = edit provider {
+      // A signal is noticed only at a wait. After one, the keys that are still queued are dropped.
+      if not tasks.yield_now() { return }
       view.show(
         edit draft.app,
         (request, edit app) => storage.serve(request, places, edit draft.known, edit app),
