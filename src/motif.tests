@@ -48,3 +48,8 @@ test "the search agrees with trying every length" (pieces: [u8; 3], letters: [Bo
 test "no pattern causes a panic" (pattern: Text) {
   _ = matches(pattern, "MK-VX") catch _ { return }
 }
+
+test "a range that's written with a dash isn't read as something else" {
+  expect parse("C-x(2-4)-C") fails :bad_count
+  expect parse("[A-D]") fails :bad_choice
+}
