@@ -53,3 +53,39 @@ test "a range that's written with a dash isn't read as something else" {
   expect parse("C-x(2-4)-C") fails :bad_count
   expect parse("[A-D]") fails :bad_choice
 }
+
+// The number in some text, which may have spaces around it.
+fn plain_number(text: Str) -> Int? {
+  if text.trim().bytes.all(byte => byte.is_digit()) { text.trim().to_int() } else { none }
+}
+
+test "a count is one number or a rising pair, and means just those" (picks: [u8; 4]) {
+  pieces = ["", "", "1", "2", ",", "-", " "]
+  inside = picks.map(pick => pieces[pick % pieces.size]).join("")
+  (first, second) = inside.cut(',')
+  expected = match (plain_number(first), plain_number(second else first)) {
+    (some(fewest), some(most)) if fewest <= most => some((fewest, most))
+    else => none
+  }
+
+  motif = parse("C - x({inside}) - C") catch _ {
+    expect expected is none
+    return
+  }
+
+  element = motif.pattern.elements[1]
+  expect expected == (Int(element.fewest), Int(element.most))
+}
+
+test "a choice is letters and spaces, and means just those letters" (picks: [u8; 4]) {
+  pieces = ["", "A", "D", ",", "-", " "]
+  inside = picks.map(pick => pieces[pick % pieces.size]).join("")
+  letters = inside.replace(" ", "")
+  is_valid = not letters.is_empty() and letters.bytes.all(byte => byte.is_letter())
+  motif = parse(each("[{inside}]", "\{{inside}}")) catch _ {
+    expect not is_valid
+    return
+  }
+
+  expect is_valid and motif.pattern.elements[0].letters == letters
+}
