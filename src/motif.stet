@@ -27,18 +27,38 @@ pub fn parse(text: Str) -> Motif {
   Motif { text, pattern: parse_pattern(text) }
 }
 
+// Earlier builds ignored a dash or a space even in brackets, so their saved work may have one
+// there. It reopens with what they searched for, as in x(24) for x(2-4).
+pub fn parse_saved(text: Str) -> Motif {
+  claim every known: Motif {
+    if known.text == text { succeeds and result == known }
+  }
+
+  parse(text) catch _ {
+    parse(without_period(text).replace("-", "").replace(" ", ""))
+  }
+}
+
+// PROSITE puts dashes between elements, and then ends with a period.
+const separators = ascii_set("- ")
+
+fn without_period(text: Str) -> Str {
+  if text.contains("-") { text.trim().trim_suffix(".") } else { text }
+}
+
 fn parse_pattern(text: Str) -> Pattern {
-  // PROSITE puts dashes between elements, and then ends with a period.
-  body = if text.contains("-") { text.trim().trim_suffix(".") } else { text }
-  compact = body.upper_ascii().replace("-", "").replace(" ", "")
-  var rest = compact.trim_prefix("<").trim_suffix(">").bytes, elements = List<Element>()
+  upper = without_period(text).upper_ascii()
+  body = upper.trim_chars(separators)
+  var rest = body.trim_prefix("<").trim_suffix(">").bytes, elements = List<Element>()
   while rest.first() is some(byte) {
     rest = rest[1..]
     match byte {
+      _ if separators.has(byte) => {}
       'X' | '.' => elements.push(Element { letters: [], is_negated: true })
       '[' | '{' => {
-        (letters, some(after)) =
+        (inside, some(after)) =
           rest.cut(if byte == '[' { ']' } else { '}' }) else fail Problem.bad_choice
+        letters = inside.filter(letter => letter != ' ')
         if letters.is_empty() or not letters.all(letter => amino.is_residue(letter)) {
           fail Problem.bad_choice
         }
@@ -49,7 +69,7 @@ fn parse_pattern(text: Str) -> Pattern {
       '(' => {
         (counts, some(after)) = rest.cut(')') else fail Problem.bad_count
         edit element = elements.last() else fail Problem.bad_count
-        if after.starts_with("(") { fail Problem.bad_count }
+        if after.trim_chars(separators).starts_with("(") { fail Problem.bad_count }
         (element.fewest, element.most) = parse_counts(counts) else fail Problem.bad_count
         rest = after
       }
@@ -59,13 +79,13 @@ fn parse_pattern(text: Str) -> Pattern {
   }
 
   if elements.all(element => element.fewest == 0) { fail Problem.no_residues }
-  Pattern { elements, is_at_start: compact.starts_with("<"), is_at_end: compact.ends_with(">") }
+  Pattern { elements, is_at_start: body.starts_with("<"), is_at_end: body.ends_with(">") }
 }
 
 fn parse_counts(text: [u8]) -> (Size, Size)? {
   (first, second) = text.cut(',')
-  fewest = try Size.of(try first.to_u64())
-  most = try Size.of(try (second else first).to_u64())
+  fewest = try Size.of(try first.trim().to_u64())
+  most = try Size.of(try (second else first).trim().to_u64())
   if fewest <= most { (fewest, most) } else { none }
 }
 

@@ -151,7 +151,7 @@ fn unpacked(saved: SavedWork) -> Workspace {
 
   document = Document.restored(sheet, saved.past, saved.future)
     else fail Damaged { reason: "its history doesn't fit its alignment" }
-  pattern = saved.motif.map(text => motif.parse(text)) catch _ {
+  pattern = saved.motif.map(text => motif.parse_saved(text)) catch _ {
     fail Damaged { reason: "its motif isn't valid" }
   }
 

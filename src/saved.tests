@@ -39,6 +39,11 @@ fn edited_file() -> Text {
   encode(user.app.work).utf8_lossy()
 }
 
+test "a motif that only an earlier build accepted doesn't keep the work from opening" {
+  file = edited_file().replace(`"motif":"V"`, `"motif":"C-x(2-4)-C."`)
+  expect decode(file).motif?.text == "Cx(24)C"
+}
+
 test "a damaged file is refused" {
   (from, to, complaint) = each(
     ("M-KV", "M-KV-", "same length"),
