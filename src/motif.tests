@@ -89,3 +89,7 @@ test "a choice is letters and spaces, and means just those letters" (picks: [u8;
 
   expect is_valid and motif.pattern.elements[0].letters == letters
 }
+
+test "a wide count that never matches doesn't take long on a long sequence" {
+  expect parse("Cx(0,999999)W").find("C".repeat(500_000)).is_empty()
+}
