@@ -93,3 +93,13 @@ test "a choice is letters and spaces, and means just those letters" (picks: [u8;
 test "a wide count that never matches doesn't take long on a long sequence" {
   expect parse("Cx(0,999999)W").find("C".repeat(500_000)).is_empty()
 }
+
+// A search that's quadratic in the row's length runs out of time here.
+test "any count is quick on a long sequence, wherever the match ends, or if there's none" {
+  length = 200_000
+  (fewest, most) =
+    each((0, length), (0, length / 2), (length / 2, length), (length / 2, length / 2))
+  motif = parse("C{each("x", "C", `{W}`)}({fewest},{most})W")
+  expect motif.find("C".repeat(length)).is_empty()
+  expect motif.find("{"C".repeat(length)}W").size == min(most + 1, length) - fewest
+}
