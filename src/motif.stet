@@ -99,14 +99,15 @@ pub fn Motif.find(self, row: [u8]) -> List<Span> {
     List.filled_by(count + 1, i => if @pattern.is_at_end and i < count { none } else { some(i) })
   for element in reverse @pattern.elements {
     var earlier: List<Int?> = List.filled(count + 1, none), run = 0
+    var nearest: Int? = none  // The first place, at least `fewest` ahead, where the rest can begin.
     for i in reverse 0..count + 1 {
       fits = i < count and element.letters.has(row[columns[i]].upper_ascii()) != element.is_negated
       run = if fits { run + 1 } else { 0 }
-      for length in element.fewest..=min(element.most, run) {
-        end = ends[i + length] else continue
-        earlier[i] = end
-        break
+      if i + element.fewest <= count and ends[i + element.fewest] is not none {
+        nearest = i + element.fewest
       }
+
+      if nearest is some(next) and next - i <= min(element.most, run) { earlier[i] = ends[next] }
     }
 
     ends = earlier
