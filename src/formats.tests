@@ -44,3 +44,7 @@ test "what's written reads back" (sample: Sample) {
 test "no file causes a panic" (rest: List<u8>) {
   _ = parse(concat([each(">", "CLUSTAL\n", ""), rest])) catch _ { return }
 }
+
+test "a Clustal sequence whose name begins with # isn't taken for an annotation" {
+  expect parse("CLUSTAL W\n\n#1 MKV\n#2 MAK\nthree MAV\n").names == ["#1", "#2", "three"]
+}
