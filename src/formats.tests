@@ -48,3 +48,21 @@ test "no file causes a panic" (rest: List<u8>) {
 test "a Clustal sequence whose name begins with # isn't taken for an annotation" {
   expect parse("CLUSTAL W\n\n#1 MKV\n#2 MAK\nthree MAV\n").names == ["#1", "#2", "three"]
 }
+
+test "every sequence is read, in each format, whatever its name begins with" {
+  mark = Char(u8(each(33..127)))
+  name = each("{mark}", "{mark}{mark}", "{mark}=1")
+  var files: List<Text> = [
+    ">{name}\nMK\nV\n>other\nM-\nK\n",
+    "CLUSTAL W\n\n{name} MK\nother M-\n      *\n\n{name} V\nother K\n",
+  ]
+
+  // In Stockholm, # begins an annotation.
+  if mark != '#' {
+    files.push("# STOCKHOLM 1.0\n{name} MK\nother M.\n\n{name} V\nother K\n//\n")
+  }
+
+  for file in files {
+    expect parse(file).names == [name, "other"] and shown(parse(file)) == ["MKV", "M-K"]
+  }
+}
