@@ -86,6 +86,7 @@ fn fasta_entries(lines: [Text]) -> List<Entry> {
 // Clustal and Stockholm both have a heading, and then blocks with a line for each sequence.
 fn interleaved_entries(lines: [Text], heading: Int) -> List<Entry> {
   var entries = Map<Text, Entry>(), names_in_block = Set<Text>(), has_ended = false
+  has_annotations = lines[heading].starts_with("# STOCKHOLM")  // A Clustal name may begin with #.
   for index in heading + 1..lines.size {
     line = lines[index]
     if line.bytes.all(byte => byte is '*' | ':' | '.' | ' ') {
@@ -94,7 +95,7 @@ fn interleaved_entries(lines: [Text], heading: Int) -> List<Entry> {
       fail Problem.second_alignment(index + 1)
     } else if line == "//" {
       has_ended = true
-    } else if not line.starts_with("#") {
+    } else if not (has_annotations and line.starts_with("#")) {
       (name, piece) = match line.words().list() {
         [label, text] => (label, text)
         [label, text, count] if count.to_u64() is not none => (label, text)
