@@ -69,3 +69,12 @@ test "a long search goes on between keys, and can be canceled or cut short" {
   user.press("\t")
   expect user.screen().contains("AFTER") and user.app.work.sheet() == original
 }
+
+test "a sequence that the realignment moves in the tree is on the screen before and after" {
+  var user = editing(["MKVLWC-", "MKDDDD-", "MKDDDE-", "MKDDEE-", "-MKVLWC"])
+  user.session.resize((60, 9))
+  user.press("jjjjmr")
+  expect user.screen().contains("AFTER") and user.screen().contains("e      MKVLWC-")
+  user.press("\t")
+  expect user.screen().contains("BEFORE") and user.screen().contains("e      -MKVLWC")
+}
