@@ -1,6 +1,6 @@
 import ./driver { Driver, editing, escape }
 import ./practice
-import ./samples { aligned }
+import ./samples { Cell, aligned }
 
 test "only the residues that leave their column's others are marked" {
   (before, after) = moved(aligned(["MK-W", "MK-W", "MK-W"]), aligned(["-MK-W", "-MK-W", "-M-KW"]))
@@ -77,4 +77,19 @@ test "a sequence that the realignment moves in the tree is on the screen before 
   expect user.screen().contains("AFTER") and user.screen().contains("e      MKVLWC-")
   user.press("\t")
   expect user.screen().contains("BEFORE") and user.screen().contains("e      -MKVLWC")
+}
+
+test "the cursor's sequence is on a short screen, while editing and on both sides of an offer" (
+  cells: [[Cell; 8]; 5],
+) {
+  rows = cells.map(row => row.map(cell => cell.letter).utf8_lossy())
+  var user = editing(rows.map(row => row[..]))
+  user.session.resize((40, each(8, 9)))
+  for keys in ["j", "ar", "\t", "j", "j", "j", "\t", "kk", "\t", "k", "k"] {
+    user.press(keys)
+    work = if user.app.mode is :comparing(comparison) { comparison.after } else { user.app.work }
+    name = Char(work.sheet().names[work.focus.sequence][0])
+    lines = user.screen().lines().map(line => line.char_list())
+    expect lines[3..lines.size - 4].any(line => line[6] == name)
+  }
 }
