@@ -178,6 +178,7 @@ fn draw_comparison(edit frame: Frame, before: Workspace, comparison: Comparison,
   }
 
   cursor = comparison.after.focus
+  lines_above_cursor = comparison.after.line() - comparison.after.scroll.line
   for index, is_before in sides {
     work = if is_before { before } else { comparison.after }
     focus = Focus {
@@ -187,13 +188,18 @@ fn draw_comparison(edit frame: Frame, before: Workspace, comparison: Comparison,
       span: work.focus.span,
     }
 
+    // The two trees may differ, so each side is scrolled to put the cursor at the same height.
+    first = work.document.analysis.tree.position(cursor.sequence) - lines_above_cursor
     band = Band {
       document: work.document.value,
       focus,
       motif: none,
       moved: if is_before { comparison.moved_before.value } else { comparison.moved_after.value },
       layout: plan,
-      scroll: comparison.after.scroll,
+      scroll: Scroll {
+        ..comparison.after.scroll,
+        line: first.clamp(0, work.sheet().rows.size - plan.lines),
+      },
       top: plan.band_top(index),
     }
 
