@@ -1,5 +1,6 @@
 import ./document { Document }
 import ./driver { Driver, editing, some_keys }
+import ./formats
 import ./practice
 import ./samples { Sample }
 import ./score
@@ -84,4 +85,19 @@ test "sequences that share only gaps are drawn apart, with no identity" {
     "└────────┬─ b   0% WDE------",
     "         └─ d   0% WDEPPPPPP",
   ]
+}
+
+// Every sequence is the same, apart from the last, which is one column out of place.
+fn crowd(height: Int, width: Int) -> Driver {
+  row = "WC".repeat(width / 2)
+  file = ">s\n{row}-\n".repeat(height - 1) + ">s\n-{row}\n"
+  Driver(Workspace(formats.parse(file)))
+}
+
+test "a ruler's number doesn't run into the score of a comparison" {
+  var user = crowd(100, 60)
+  user.session.resize((40, 10))
+  user.press("a")
+  user.press("r\t{"l".repeat(26)}")
+  expect user.screen().lines()[1].starts_with(" AFTER  2,970,000 ")
 }
