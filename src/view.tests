@@ -101,3 +101,23 @@ test "a ruler's number doesn't run into the score of a comparison" {
   user.press("r\t{"l".repeat(26)}")
   expect user.screen().lines()[1].starts_with(" AFTER  2,970,000 ")
 }
+
+test "at any scroll, a band's heading stands apart, and each number is whole and over its column" {
+  (height, keys, heading) =
+    each((100, "ar\t", " AFTER  2,970,000"), (1000, "\x1b[6~".repeat(100), "rows 989–1000"))
+
+  var user = crowd(height, 60)
+  user.session.resize((40, 20))
+  user.press(keys)
+  plan = layout.plan(user.app.work.sheet(), 40, 20) else panic("the screen is big enough")
+  for _ in 0..60 {
+    user.press("l")
+    line = copy user.screen().lines()[1]
+    work = if user.app.mode is :comparing(comparison) { comparison.after } else { user.app.work }
+    expect line.starts_with("{heading} ")
+    for word in line.trim_prefix(heading).words() {
+      x = plan.gutter() + (word.to_int() else panic("that's no number")) - 1 - work.scroll.column
+      expect line.char_list()[x + 1 - word.size..x + 1] == word.char_list()
+    }
+  }
+}
