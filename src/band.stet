@@ -1,6 +1,6 @@
 // Draws one band: a run of the alignment's columns, with the tree and names beside it and the
 // conservation below.
-import extra/tui { Frame, Style }
+import extra/tui { Frame, Run, Style }
 import ./comparison { Moved }
 import ./conservation
 import ./dendrogram
@@ -19,6 +19,7 @@ pub data Band {
   focus: read Focus,
   motif: read Motif?,
   moved: read Moved? = none,  // Only when a realignment is being compared.
+  heading: [Run],             // At the left of the ruler's numbers.
   layout: Layout,
   scroll: Scroll,
   top: Int,
@@ -53,12 +54,20 @@ fn Band.x(self, column: Int) -> Int { @layout.gutter() + column - @scroll.column
 
 fn Band.y(self, line: Int) -> Int { @top + layout.ruler_height + line - @scroll.line }
 
+// A number is left out if it would touch the heading.
 fn Band.draw_ruler(self, edit frame: Frame) {
+  var heading_end = 0
+  for run in @heading {
+    frame.put(heading_end, @top, run.text, run.style)
+    heading_end += tui.display_width(run.text)
+  }
+
   for column in @scroll.column..@end_column() {
     number = column + 1
     label = "{number}"
-    if number % 10 == 0 and column + 1 - label.size >= @scroll.column {
-      frame.put(@x(column) + 1 - label.size, @top, label, palette.faint)
+    start = @x(column) + 1 - label.size
+    if number % 10 == 0 and start >= @layout.gutter() and start > heading_end {
+      frame.put(start, @top, label, palette.faint)
     }
 
     (tick, style) = if @document.sheet.locks[column] {

@@ -1,6 +1,6 @@
 // What the screen shows.
 import extra/term_ui as ui
-import extra/tui { Frame }
+import extra/tui { Frame, Run }
 import ./amino { gap }
 import ./app { App, Question, Request }
 import ./band { Band }
@@ -149,6 +149,12 @@ fn draw_title(edit frame: Frame, app: App) {
 
 // On a tall screen, each band carries on where the one above it ends.
 fn draw_bands(edit frame: Frame, work: Workspace, plan: Layout) {
+  var heading = List<Run>()
+  if plan.lines < work.sheet().rows.size {
+    first = work.scroll.line + 1
+    heading.push(Run { text: "rows {first}–{first + plan.lines - 1}", style: palette.faint })
+  }
+
   for index in 0..plan.bands {
     column = work.scroll.column + index * plan.columns
     if column >= work.sheet().width() { break }
@@ -156,16 +162,13 @@ fn draw_bands(edit frame: Frame, work: Workspace, plan: Layout) {
       document: work.document.value,
       focus: work.focus,
       motif: work.motif,
+      heading,
       layout: plan,
       scroll: Scroll { ..work.scroll, column },
       top: plan.band_top(index),
     }
 
     band.draw(edit frame)
-    if plan.lines < work.sheet().rows.size {
-      first = work.scroll.line + 1
-      frame.put(0, band.top, "rows {first}–{first + plan.lines - 1}", palette.faint)
-    }
   }
 }
 
@@ -195,6 +198,10 @@ fn draw_comparison(edit frame: Frame, before: Workspace, comparison: Comparison,
       focus,
       motif: none,
       moved: if is_before { comparison.moved_before.value } else { comparison.moved_after.value },
+      heading: [
+        Run { text: if is_before { " BEFORE " } else { " AFTER " }, style: palette.title },
+        Run { text: " {work.document.analysis.score.with_commas()}", style: palette.strong },
+      ],
       layout: plan,
       scroll: Scroll {
         ..comparison.after.scroll,
@@ -204,8 +211,6 @@ fn draw_comparison(edit frame: Frame, before: Workspace, comparison: Comparison,
     }
 
     band.draw(edit frame)
-    frame.put(0, band.top, if is_before { " BEFORE " } else { " AFTER " }, palette.title)
-    frame.append(" {work.document.analysis.score.with_commas()}", palette.strong)
   }
 }
 
