@@ -134,6 +134,9 @@ spec fn eighths_in(glyph: Str) -> Int {
   }
 }
 
+// By number, so that a slip in the palette can't change what the claim means.
+spec fn is_red_or_gray(style: Style) -> Bool { style.color is :numbered(167 | 244) }
+
 // Draws a column's bar up from `floor`, with its consensus on top.
 fn Band.draw_bar(self, edit frame: Frame, column: Int, floor: Int) {
   require 0 <= column < @document.sheet.locks.size, @layout.bar_height > 0
@@ -143,7 +146,7 @@ fn Band.draw_bar(self, edit frame: Frame, column: Int, floor: Int) {
   claim before Frame.put(_, x, y, glyph, style) {
     x == @x(column)
       and if conservation.is_half_gaps(@document.sheet.rows, column) {
-        (style == palette.grade(:low) or style == palette.grade(:mostly_gaps))
+        is_red_or_gray(style)
           and if y == floor - @layout.bar_height {
             glyph == "-" or glyph == "·"
           } else {
