@@ -30,10 +30,19 @@ pub spec fn keeps_to_its_aim(
   }
 }
 
+// Only the selected columns, or else the cursor's, have been locked or unlocked.
+pub spec fn keeps_other_locks(at: Focus, before: Alignment, after: Alignment) -> Bool {
+  after.locks.size == before.locks.size and every column in 0..before.locks.size {
+    after.locks[column] == before.locks[column]
+      or if at.span is some(span) { span.has(column) } else { column == at.column }
+  }
+}
+
 // Returns the edited alignment, and where the cursor goes.
 pub fn apply(kind: Edit, original: Alignment, take at: Focus) -> (Alignment, Focus) {
   claim if succeeds { has_same_sequences(original, result.0) }
   claim if succeeds and kind != :toggle_lock { alignment.has_same_locked_cells(original, result.0) }
+  claim if succeeds and kind == :toggle_lock { keeps_other_locks(old at, original, result.0) }
   claim if succeeds {
     keeps_to_its_aim(kind, (old at).targets(original), original, result.0)
   }

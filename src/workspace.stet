@@ -101,6 +101,9 @@ pub fn Workspace.apply(edit self, kind: Edit) {
   claim if succeeds { recorded(was, @document.value, old @focus, @focus) }
   claim edits.keeps_to_its_aim(kind, (old @focus).targets(was.sheet), was.sheet, @document.sheet)
   claim kind == :toggle_lock or has_same_locked_cells(was.sheet, @document.sheet)
+  claim if kind == :toggle_lock {
+    edits.keeps_other_locks(old @focus, was.sheet, @document.sheet)
+  }
 
   (sheet, focus) = edits.apply(kind, @document.sheet, @focus)
   @document.edit_value(document => document.change(kind.title, sheet, @focus, focus))
