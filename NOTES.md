@@ -4,6 +4,17 @@
 - Does a column that keeps its contents, but gets a higher number, count as left alone? We say yes,
   since otherwise a full row could never take another gap. So an edit may add empty columns, and a
   realignment may widen its block, but only if every sequence is selected. It never narrows one.
+- Should a hangup keep the edits somewhere else, if another copy of the program has changed the work
+  file? Today they're lost, rather than replace that file. They could go to a new one beside it.
+- Should saved work have a checksum, and remember its sequence file? It has neither. So when it's
+  opened by its own name, a letter that was damaged into another isn't noticed, and `--export` can
+  replace the sequence file, after asking.
+- Should moving or selecting after the last save be kept on quitting? We say no: work reopens as it
+  was saved.
+- Should a file that looks suspect be refused? A Stockholm file with no closing `//` opens, though it
+  may have been cut short. A PIR file opens as FASTA, with its descriptions taken for residues if
+  they're all letters. In a name, a byte that isn't UTF-8 becomes �, in the export too.
+- Is a final `*` part of its sequence? We say yes, so `KDEL>` doesn't match `KDEL*`.
 
 ## Rules that must always hold
 1. No edit adds, drops or reorders a sequence's residues.
@@ -24,6 +35,9 @@
 The help, in src/help.stet, gives the keys and the methods.
 - Letters keep their case, and are scored alike in either. `.` and `~` are read as gaps and exported
   as `-`. Any other character that isn't a letter or `*` makes the file fail to open, by line number.
+- A line that begins with `#` is an annotation in Stockholm, and a sequence in Clustal.
+- A motif may have dashes between its elements, but not in a count or a choice. Work that an earlier
+  build saved with `x(2-4)` opens with `x(24)`, which is what that build searched for.
 - Rows are shown in the tree's order, but exported in the file's. The cursor and the group stay with
   their sequences when the order changes.
 - A slide is refused if a lock is in its way, and widens the alignment at either end.
@@ -36,6 +50,10 @@ The help, in src/help.stet, gives the keys and the methods.
 - Saved work is resumed only if it began from exactly the alignment that's being opened. Otherwise the
   program stops, and says to open the work file itself or to choose another.
 - A save or an export asks first if its file holds anything that this run didn't read or write.
+- An export to the work file is refused. Nothing about the export's path can stop a save.
+- A path on the command line may go through links. But a link in the current folder that's named
+  `*.paw` or `*.edited.fasta` is refused, so that it can't redirect a save or an export.
 - Quitting asks about unsaved edits. After a hangup or a signal, they're saved without asking, unless
-  that would replace something else's file.
+  that would replace something else's file, or the key in hand takes over a minute to finish. Keys
+  that are still queued are dropped.
 - The window has to be at least 40 columns by 8 rows.

@@ -13,9 +13,9 @@ To try it on the practice family, type `ww` to reach a ragged loop, `cww` to sel
 realign it. Tab flips between before and after, and Enter accepts. Then type `/GxxxxGK[ST]` and Enter
 to find the P-loop. `?` lists every key, and explains the scoring, alignment and tree methods.
 
-Your sequence file is never changed. `s` saves your work, history included, as `kinases.paw` in the
-current folder, and opening either file resumes it. `e` exports `kinases.edited.fasta`. To put those
-elsewhere, pass `--work` and `--export`.
+The sequence file that you open is never changed. `s` saves your work, history included, as
+`kinases.paw` in the current folder, and opening either file resumes it. `e` exports
+`kinases.edited.fasta`. To put those elsewhere, pass `--work` and `--export`.
 
 An edit takes about 30 ms at 1,000 sequences by 1,000 columns, and nearly a second at 5,000 sequences.
 Realigning all of 100 by 500 takes a few seconds. Much larger ones take minutes, so Tab stops a search
@@ -31,7 +31,7 @@ tested.
 - A locked column keeps the very residues that it has, and no other enters or crosses it.
 - Opening a gap, closing one or sliding leaves the other sequences as they were, except that they may
   all gain or lose a gap in one column. Adding or removing empty columns changes no other column, and
-  locking changes no sequence.
+  locking or unlocking changes no sequence, and no lock outside the columns that you chose.
 - An edit that's refused changes nothing. Where an edit puts the residues that it's aimed at is only
   tested, and so is when a slide is refused.
 
@@ -42,8 +42,9 @@ tested.
 - The bytes that a save produces are never refused, and give back the same sequences, locks, history,
   cursor, selection, scrolling and motif. The history always leads back to the alignment that the
   work began from. Getting those bytes to the disk and back is only tested.
-- A save or an export writes only after the system has said that its file isn't the sequence file.
-  That the right file is asked about, on starting from the command line, is only tested.
+- If you opened a sequence file, a save or an export writes only after the system has said that its
+  file isn't that one. That the right file is asked about, on starting from the command line, is only
+  tested. Work that's opened by its own name doesn't know its sequence file.
 
 **The score, the bars and the tree**
 - All three are those of the current alignment, after any edit, undo, redo or reopening. A realignment
@@ -67,8 +68,11 @@ none is offered without passing.
 - It leaves the same residues in each locked column, and moves none across one.
 
 ## What's only tested
-- A damaged work file is refused, and one from an earlier build opens. A save survives a crash, a power
-  cut or a second copy of the program, and asks before it replaces someone else's file.
+- A work file that's cut short, or whose parts don't fit together, is refused. It has no checksum, so
+  other damage can pass. One from an earlier build opens.
+- A save survives a crash, a power cut or a second copy of the program, and asks before it replaces
+  someone else's file. Neither a bad export path nor an earlier failure stops it, and a signal saves
+  the edits even when the program is busy.
 - The score, the percentages, the motif search and the merging of two profiles agree with slow, plain
   versions. The realignment as a whole is a search, and may miss the best alignment.
 - A realignment is given the selection that's on the screen, and Enter accepts the one that's shown.
