@@ -1,16 +1,10 @@
 # Notes
 
 ## Open questions about the spec
-- Does a column that keeps its contents, but gets a higher number, count as left alone? We say yes,
-  since otherwise a full row could never take another gap. So an edit may add empty columns, and a
-  realignment may widen its block, but only if every sequence is selected. It never narrows one.
 - Should a hangup keep the edits somewhere else, if another copy of the program has changed the work
   file? Today they're lost, rather than replace that file. They could go to a new one beside it.
-- Should saved work have a checksum, and remember its sequence file? It has neither. So when it's
-  opened by its own name, a letter that was damaged into another isn't noticed, and `--export` can
-  replace the sequence file, after asking.
-- Should moving or selecting after the last save be kept on quitting? We say no: work reopens as it
-  was saved.
+- Should saved work have a checksum? It has none. So when it's opened by its own name, a letter that
+  was damaged into another isn't noticed.
 - Should a file that looks suspect be refused? A Stockholm file with no closing `//` opens, though it
   may have been cut short. A PIR file opens as FASTA, with its descriptions taken for residues if
   they're all letters. In a name, a byte that isn't UTF-8 becomes �, in the export too.
@@ -40,16 +34,22 @@ The help, in src/help.stet, gives the keys and the methods.
   build saved with `x(2-4)` opens with `x(24)`, which is what that build searched for.
 - Rows are shown in the tree's order, but exported in the file's. The cursor and the group stay with
   their sequences when the order changes.
+- A column is left alone if it keeps its contents, even when its number changes, and that goes for a
+  locked one too. So an edit may add empty columns, and a realignment may widen its block, but only if
+  every sequence is selected. It never narrows one.
 - A slide is refused if a lock is in its way, and widens the alignment at either end.
 - A realignment that needs fewer columns leaves the spare ones empty, for `z` to remove.
 - Merging very long rows only tries paths near the diagonal, so it can miss a huge insertion there.
 - Undo covers gaps, slides, columns, locks and realignments, and puts back the cursor and selection
   of that moment. Moving, selecting and searching aren't steps, and don't count as unsaved edits.
   A new edit after an undo drops what could have been redone.
+- Moving and selecting after the last save aren't kept: work reopens as it was saved.
 - Work can't be saved while a realignment is running or on offer.
 - Saved work is resumed only if it began from exactly the alignment that's being opened. Otherwise the
   program stops, and says to open the work file itself or to choose another.
 - A save or an export asks first if its file holds anything that this run didn't read or write.
+- Work doesn't remember its sequence file. If I open the work itself, name that file with `--export`
+  and answer yes, it's replaced.
 - An export to the work file is refused. Nothing about the export's path can stop a save.
 - A path on the command line may go through links. But a link in the current folder that's named
   `*.paw` or `*.edited.fasta` is refused, so that it can't redirect a save or an export.
