@@ -1,8 +1,6 @@
 # Notes
 
 ## Open questions about the spec
-- Should a hangup keep the edits somewhere else, if another copy of the program has changed the work
-  file? Today they're lost, rather than replace that file. They could go to a new one beside it.
 - Should saved work have a checksum? It has none. So when it's opened by its own name, a letter that
   was damaged into another isn't noticed.
 - Should a file that looks suspect be refused? A Stockholm file with no closing `//` opens, though it
@@ -24,6 +22,7 @@
 8. A hand edit leaves the sequences that I didn't aim it at as they were, apart from whole columns of
    gaps that come or go.
 9. The score, the bars and the tree are always those of the alignment that I'm looking at.
+10. A rescue keeps my edits, and replaces nobody's file.
 
 ## Other rules that a user would notice
 The help, in src/help.stet, gives the keys and the methods.
@@ -53,7 +52,9 @@ The help, in src/help.stet, gives the keys and the methods.
 - An export to the work file is refused. Nothing about the export's path can stop a save.
 - A path on the command line may go through links. But a link in the current folder that's named
   `*.paw` or `*.edited.fasta` is refused, so that it can't redirect a save or an export.
-- Quitting asks about unsaved edits. After a hangup or a signal, they're saved without asking, unless
-  that would replace something else's file, or the key in hand takes over a minute to finish. Keys
-  that are still queued are dropped.
+- Quitting asks about unsaved edits. After a hangup or a signal, they're saved or rescued without
+  asking, and keys that are still queued are dropped. They're lost only if neither file can be written,
+  if the key in hand and the save take over a minute, or if a further SIGINT ends the program first.
+- A rescue passes over a name that anything has, even a folder or a broken link. It waits 5 seconds
+  for a file that another copy is still writing, the work file included, and then goes on to the next.
 - The window has to be at least 40 columns by 8 rows.

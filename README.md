@@ -17,6 +17,11 @@ The sequence file that you open is never changed. `s` saves your work, history i
 `kinases.paw` in the current folder, and opening either file resumes it. `e` exports
 `kinases.edited.fasta`. To put those elsewhere, pass `--work` and `--export`.
 
+A hangup or a signal saves your edits too. If the work file can't take them, as when another copy has
+saved there, they're rescued as `kinases.rescued.paw` in the current folder, or else as the first free
+one of `kinases.rescued-2.paw`, `kinases.rescued-3.paw` and so on. The closing message names the file.
+It's ordinary saved work, which you open by its own name.
+
 An edit takes about 30 ms at 1,000 sequences by 1,000 columns, and nearly a second at 5,000 sequences.
 Realigning all of 100 by 500 takes a few seconds. Much larger ones take minutes, so Tab stops a search
 and offers the best so far.
@@ -45,6 +50,8 @@ tested.
 - If you opened a sequence file, a save or an export writes only after the system has said that its
   file isn't that one. That the right file is asked about, on starting from the command line, is only
   tested. Work that's opened by its own name doesn't know its sequence file.
+- A rescue writes the work as it stands, and only by the library's call for a file that doesn't exist
+  yet. When there's a rescue, and which name it takes, are only tested.
 
 **The score, the bars and the tree**
 - All three are those of the current alignment, after any edit, undo, redo or reopening. A realignment
@@ -72,7 +79,8 @@ none is offered without passing.
   other damage can pass. One from an earlier build opens.
 - A save survives a crash, a power cut or a second copy of the program, and asks before it replaces
   someone else's file. Neither a bad export path nor an earlier failure stops it, and a signal saves
-  the edits even when the program is busy.
+  the edits even when the program is busy. If it can't use the work file it rescues them, even when
+  several copies stop together or one is frozen.
 - The score, the percentages, the motif search and the merging of two profiles agree with slow, plain
   versions. The realignment as a whole is a search, and may miss the best alignment.
 - A realignment is given the selection that's on the screen, and Enter accepts the one that's shown.

@@ -72,6 +72,10 @@ fn other_keys() {
     key("s", "Save the work, with its locks, cursor, selection, motif and history.")
     key("e", "Export the alignment as FASTA. The file that you opened is never changed.")
     key("q", "Quit.")
+    key(
+      "",
+      "A hangup or a signal saves your edits. If the work file can't take them, look in the current folder for NAME.rescued.paw, or NAME.rescued-2.paw and so on, and open it by that name.",
+    )
   })
 }
 

@@ -30,8 +30,12 @@ Options is cli.Cli { file as "FILE" }
 // seconds, and if this runs out, nothing is saved.
 const time_to_stop = 60s
 
-// So the claims on `storage.serve` cover all that's written.
-claim never uses files except [files.read, storage.serve]
+// How much of that a rescue spends on a file that another copy is writing, since that one may be
+// frozen.
+const time_to_wait = 5s
+
+// So the claims on these two cover all that's written.
+claim never uses files except [files.read, storage.serve, storage.save_aside]
 
 data State { app: App, known: Known }
 
@@ -104,27 +108,34 @@ fn run_on_screen(edit state: State, places: Places) -> ui.Ending {
 
 // After a hangup or a signal there's nobody to ask. Saving loses nothing, since it keeps the
 // history.
-fn rescue(edit state: State, places: Places) {
+fn rescue(edit state: State, places: Places, name: Str) {
   if not state.app.has_unsaved_edits { return }
-  storage.serve(Request { output: :work }, places, edit state.known, edit state.app)
-  if state.app.has_unsaved_edits {
+  storage.serve(Request { output: :work }, places, edit state.known, edit state.app, time_to_wait)
+  work = places.work.display()
+  if not state.app.has_unsaved_edits {
+    return Log.line("paw: interrupted, so the edits were saved to {work}")
+  }
+
+  aside = storage.save_aside(state.app.work, name, time_to_wait) catch e {
     fail Failure {
-      message: "interrupted, and the edits couldn't be saved to {places.work.display()}",
+      message: "interrupted, and the edits couldn't be saved to {work}, or rescued: {e}",
     }
   }
 
-  Log.line("paw: interrupted, so the edits were saved to {places.work.display()}")
+  Log.line(
+    "paw: interrupted, and {work} wasn't available, so the edits were saved to {aside.display()}"
+  )
 }
 
 fn run(options: Options) -> u8 {
   var (state, places) = open(options)
   ending = run_on_screen(edit state, places) catch failure {
-    rescue(edit state, places)
+    rescue(edit state, places, base_name(options))
     fail failure
   }
 
   if ending is :quit { return 0 }
-  rescue(edit state, places)
+  rescue(edit state, places, base_name(options))
   130  // as a shell reports Ctrl-C
 }
 

@@ -47,12 +47,18 @@ pub fn resume(sheet: Alignment, path: Path, edit known: Known) -> Workspace? {
 
 data Unfamiliar {}
 
-fn write(path: Path, contents: [u8], familiar: [Frozen<List<u8>>], may_replace: Bool) {
+fn write(
+  path: Path,
+  contents: [u8],
+  familiar: [Frozen<List<u8>>],
+  may_replace: Bool,
+  wait: Duration,
+) {
   claim never uses files except [io.update]
   claim before io.update(updated, _, _, _) { updated == path }
   claim if succeeds { io.update returned _ }
 
-  io.update(path, found => {
+  io.update(path, wait: wait, found => {
     if found is some(held) and not may_replace and not familiar.any(ours => ours.value == held) {
       fail Unfamiliar {}
     }
@@ -78,17 +84,24 @@ fn replaceable(known: Known, output: Output) -> List<Frozen<List<u8>>> {
   contents
 }
 
-// Tells the app how it went.
-pub fn serve(request: Request, places: Places, edit known: Known, edit app: App) {
+// Tells the app how it went. `wait` is how long another copy that's writing the file may hold this
+// up.
+pub fn serve(
+  request: Request,
+  places: Places,
+  edit known: Known,
+  edit app: App,
+  wait: Duration = forever,
+) {
   claim never uses files except [files.read, write]
 
   // The sequence file is never written, under any of its names.
-  claim before write(path, _, _, _) {
+  claim before write(path, _, _, _, _) {
     if places.source is some(source) { io.is_same_file(path, source) returned false }
   }
 
   // What's saved is the work as it stands, and it counts as saved only once it has been written.
-  claim before write(path, contents, _, _) {
+  claim before write(path, contents, _, _, _) {
     if request.output == :work {
       path == places.work and saved.is_file_of(contents, old app.work)
     }
@@ -108,7 +121,7 @@ pub fn serve(request: Request, places: Places, edit known: Known, edit app: App)
       return app.write_failed("Not written, since {name} is in use for something else.")
     }
 
-    write(path, contents, replaceable(known, request.output), request.may_replace)
+    write(path, contents, replaceable(known, request.output), request.may_replace, wait)
   } catch e {
     return match e {
       Unfamiliar(_) => app.ask_to_replace(request, name)
@@ -121,4 +134,24 @@ pub fn serve(request: Request, places: Places, edit known: Known, edit app: App)
 
   known[request.output] = [Frozen.of(contents)]
   app.written(request, name)
+}
+
+// Saves the work in the current folder, under the first rescue name that's free, and returns that.
+// A name counts as taken if another copy is still writing to it after `wait`.
+pub fn save_aside(work: Workspace, name: Str, wait: Duration) -> Path {
+  // Nothing is replaced.
+  claim never uses files except [io.save_new]
+
+  // The file that's named has been given the work as it stands.
+  claim before io.save_new(_, contents, _) { saved.is_file_of(contents, work) }
+  claim if succeeds { io.save_new(path: result) returned _ }
+
+  contents = saved.encode(work)
+  var number = 0
+  loop {
+    number += 1
+    path: Path = if number == 1 { "./{name}.rescued.paw" } else { "./{name}.rescued-{number}.paw" }
+    io.save_new(path, contents, wait) catch io.Error { reason: :exists | :busy, .. } { continue }
+    return path
+  }
 }

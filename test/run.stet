@@ -137,8 +137,27 @@ fn signal_when_busy(keys: Str, signal: unix.SignalKind) {
   play([("", "Resumed"), ("0", "locked")])
 }
 
+// The limits don't let the program follow this link, which mustn't stop it from trying the next
+// name.
+fn rescue_past_a_link() {
+  io.make_folders("./taken")
+  io.save("taken/family.fa", family(3, 20))
+  file_details.make_symlink("../nowhere", "taken/family.rescued.paw")
+  _ = drive("taken", "{program()} family.fa", [("L", "locked")], (child, _) => {
+    io.save("taken/family.paw", "theirs")
+    _ = Exec.signal(child, :hup, false)
+  })
+
+  if io.read_text("taken/family.paw") != "theirs" or io.exists("nowhere") {
+    panic("the rescue wrote to someone else's file")
+  }
+
+  play_in("taken", "{program()} family.rescued-2.paw", [("u", "Undid"), ("s", "Saved")])
+}
+
 fn main() {
   through_links()
+  rescue_past_a_link()
   signal_when_busy("l{" ".repeat(4000)}", :hup)
   signal_when_busy("l {"uU".repeat(2000)}", :term)
   signal_when_busy("a{"r\x03".repeat(2000)}", :hup)
