@@ -153,3 +153,12 @@ test "wherever the export goes, and whenever it's tried, the last edit ends up s
   expect saved_rows()[0] == "{"-".repeat(keys.count(" "))}MKV"
   expect Fs.files["family.fa"] == family
 }
+
+test "work in which one residue has become another is refused, by either name, and left alone" {
+  Fs.files["a.fa"] = copy ">a\nMKVWHE\n>b\nMRVWHE\n".bytes
+  expect session("sq", ["a.fa"]) == 0
+  damaged = Fs.files["a.paw"].replace("MKVWHE", "MKVYHE")
+  Fs.files["a.paw"] = damaged
+  expect session("sq", [each("a.paw", "a.fa")]) == 1 and Fs.files["a.paw"] == damaged
+  expect Log.lines.any(line => line.contains("a.paw is damaged"))
+}
