@@ -162,3 +162,28 @@ test "work in which one residue has become another is refused, by either name, a
   expect session("sq", [each("a.paw", "a.fa")]) == 1 and Fs.files["a.paw"] == damaged
   expect Log.lines.any(line => line.contains("a.paw is damaged"))
 }
+
+test "damaged work is called that however it's opened, even if it no longer begins as work" {
+  name = each("family.paw", "kept")
+  expect session(" sq", ["family.fa", "--work", name]) == 0
+  file = copy Fs.files[name]
+  damaged = each(
+    concat([each(">", ";", " ", "\n", "\0", "["), file[1..]]),
+    concat([List.filled(100, u8(0)), file[100..]]),
+    copy file[1..],
+    copy file[..file.size / 2],
+    file.replace("-MKV", "-MKY"),
+  )
+
+  Fs.files[name] = damaged
+  is_by_own_name = each(true, false)
+  arguments: List<Str> = if is_by_own_name { [name] } else { ["family.fa", "--work", name] }
+  expect session("sq", arguments) == 1 and Fs.files[name] == damaged
+  expect Log.lines.any(line => line.contains("{name} is damaged"))
+}
+
+test "so is a work file that has nothing left in it" {
+  Fs.files["family.paw"] = List.filled(each(0, 512), u8(0))
+  expect session("sq", [each("family.paw", "family.fa")]) == 1
+  expect Log.lines.any(line => line.contains("family.paw is damaged"))
+}

@@ -74,3 +74,45 @@ test "a file with any byte changed is refused, or else is safe to use" (place: u
   var user = Driver(decode(contents) catch _ { return })
   user.press("uuUUU >")
 }
+
+type Damage = overwritten(List<u8>) | inserted(List<u8>) | removed(u8) | flipped(u8) | swapped | cut
+
+fn Damage.done_to(self, file: [u8], at: Int) -> List<u8> {
+  (before, rest) = (file[..at], file[at..])
+  match self {
+    :overwritten(bytes) => concat([before, bytes, rest[min(bytes.size, rest.size)..]])
+    :inserted(bytes) => concat([before, bytes, rest])
+    :removed(count) => concat([before, rest[min(Int(count), rest.size)..]])
+    :flipped(bit) => concat([before, [rest[0] ^ (u8(1) << (bit % 8))], rest[1..]])
+    :swapped => concat([before, rest.first_items(2).reversed(), rest[min(2, rest.size)..]])
+    :cut => copy before
+  }
+}
+
+test "whatever the work and the damage, it opens as it was saved or not at all" (
+  sample: Sample,
+  choices: List<u8>,
+  damage: Damage,
+) {
+  var user = Driver(Workspace(sample.alignment()), (40, 10))
+  user.press("/L[WD]\r{some_keys(choices).join("")}")
+  file = encode(user.app.work)
+  for at in 0..file.size by file.size / 200 + 1 {
+    reopened = decode(damage.done_to(file, at)) catch _ { continue }
+    expect reopened == user.app.work
+  }
+}
+
+test "so does work with any one byte changed to any other, or any stretch lost" {
+  var user = editing(["MKV", "MAK"])
+  user.press("/V\r0l Lu")
+  file = encode(user.app.work)
+  for at in 0..file.size {
+    for byte in 0..256 {
+      for damage in [Damage.overwritten([u8(byte)]), :removed(u8(byte))] {
+        reopened = decode(damage.done_to(file, at)) catch _ { continue }
+        expect reopened == user.app.work
+      }
+    }
+  }
+}
