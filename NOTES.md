@@ -1,8 +1,6 @@
 # Notes
 
 ## Open questions about the spec
-- Should saved work have a checksum? It has none. So when it's opened by its own name, a letter that
-  was damaged into another isn't noticed.
 - Should a file that looks suspect be refused? A Stockholm file with no closing `//` opens, though it
   may have been cut short. A PIR file opens as FASTA, with its descriptions taken for residues if
   they're all letters. In a name, a byte that isn't UTF-8 becomes �, in the export too.
@@ -18,7 +16,8 @@
 5. Shared gaps never make two sequences close relatives.
 6. Undo takes me back through every change, exactly, with my cursor and selection, and redo brings
    each one back.
-7. Saved work reopens exactly as I left it, and saving never writes over my sequence file.
+7. Saved work reopens exactly as I left it, or not at all, and saving never writes over my sequence
+   file.
 8. A hand edit leaves the sequences that I didn't aim it at as they were, apart from whole columns of
    gaps that come or go.
 9. The score, the bars and the tree are always those of the alignment that I'm looking at.
@@ -46,6 +45,9 @@ The help, in src/help.stet, gives the keys and the methods.
 - Work can't be saved while a realignment is running or on offer.
 - Saved work is resumed only if it began from exactly the alignment that's being opened. Otherwise the
   program stops, and says to open the work file itself or to choose another.
+- Any change to a work file counts as damage, even a harmless one, except to the white space at its
+  end. A file that holds no sequences is called damaged work if it's named `*.paw` or has traces of
+  work in it.
 - A save or an export asks first if its file holds anything that this run didn't read or write.
 - Work doesn't remember its sequence file. If I open the work itself, name that file with `--export`
   and answer yes, it's replaced.

@@ -17,6 +17,10 @@ The sequence file that you open is never changed. `s` saves your work, history i
 `kinases.paw` in the current folder, and opening either file resumes it. `e` exports
 `kinases.edited.fasta`. To put those elsewhere, pass `--work` and `--export`.
 
+Saved work has a checksum, so it opens exactly as it was saved, or is refused as damaged and left as it
+is. That's for accidents, not forgery. Work from earlier builds still opens, unchecked, and gains the
+checksum when it's next saved. Those builds can't open it after that.
+
 A hangup or a signal saves your edits too. If the work file can't take them, as when another copy has
 saved there, they're rescued as `kinases.rescued.paw` in the current folder, or else as the first free
 one of `kinases.rescued-2.paw`, `kinases.rescued-3.paw` and so on. The closing message names the file.
@@ -47,6 +51,9 @@ tested.
 - The bytes that a save produces are never refused, and give back the same sequences, locks, history,
   cursor, selection, scrolling and motif. The history always leads back to the alignment that the
   work began from. Getting those bytes to the disk and back is only tested.
+- Every save has a checksum, and a file that begins with one opens only if it matches. The checksum
+  notices a change to any one byte. That a file is refused if its first 13 bytes, which announce the
+  checksum, are damaged is only tested.
 - If you opened a sequence file, a save or an export writes only after the system has said that its
   file isn't that one. That the right file is asked about, on starting from the command line, is only
   tested. Work that's opened by its own name doesn't know its sequence file.
@@ -75,8 +82,10 @@ none is offered without passing.
 - It leaves the same residues in each locked column, and moves none across one.
 
 ## What's only tested
-- A work file that's cut short, or whose parts don't fit together, is refused. It has no checksum, so
-  other damage can pass. One from an earlier build opens.
+- Work with bytes changed, added, lost or swapped opens as it was saved, or is refused as damaged. The
+  checksum is a CRC-32, so wider damage has one chance in four billion of matching it.
+- Work from an earlier build opens. It's refused if it's cut short or its parts don't fit together, but
+  other damage to it can pass.
 - A save survives a crash, a power cut or a second copy of the program, and asks before it replaces
   someone else's file. Neither a bad export path nor an earlier failure stops it, and a signal saves
   the edits even when the program is busy. If it can't use the work file it rescues them, even when

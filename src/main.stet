@@ -70,6 +70,10 @@ fn open(options: Options) -> (State, Places) {
     }
 
     formats.parse(contents) catch e {
+      if e is :unknown_format | :no_residues and saved.was_work_file(file.text(), contents) {
+        fail storage.damaged(file.path(), "it doesn't begin as work does")
+      }
+
       fail Failure { message: "can't open {file}: {system.unquoted_line(e.message())}" }
     }
   } else {

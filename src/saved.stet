@@ -1,7 +1,8 @@
-// The work file, which is JSON.
+// The work file, which is JSON inside a checksum. Earlier builds saved the JSON alone.
 import json { Json }
 import ./alignment { Alignment }
 import ./cells
+import ./checksum
 import ./document { Document, Step, can_take_all, equal_steps_fit_alike }
 import ./focus { Focus }
 import ./motif
@@ -26,6 +27,11 @@ pub data Damaged { reason: Text }
 
 // No sequence file begins with a brace.
 pub fn is_work_file(contents: [u8]) -> Bool { contents.trim_start().starts_with("\{") }
+
+// Whether a file that holds no sequences is likely to be work whose beginning was damaged.
+pub fn was_work_file(name: Str, contents: [u8]) -> Bool {
+  name.ends_with(".paw") or contents.contains(`"locks":`)
+}
 
 // Saved work is never refused, and reopens with the same sequences, locks, history, cursor,
 // selection, scrolling and motif.
@@ -52,19 +58,27 @@ spec fn describes(saved: SavedWork, work: Workspace) -> Bool {
 }
 
 pub fn encode(work: Workspace) -> List<u8> {
-  claim is_file_of(result, work)
+  claim is_file_of(result, work) and checksum.is_wrapped(result)
 
   saved = packed(work)
   text = json.encode(saved)
-  file = concat([text, "\n"])
-  prove file == text + "\n"
+  wrapped = checksum.wrapped(text)
+  file = concat([wrapped, "\n"])
+  prove file.trim_end() == wrapped
   prove json.means_as_saved(text, saved)
   file
 }
 
+// Returns none if the file has a checksum that doesn't match. A file whose damage hides that it has
+// one isn't a SavedWork either.
+fn json_in(contents: [u8]) -> [u8]? {
+  if checksum.is_wrapped(contents) { checksum.unwrapped(contents.trim_end()) } else { contents }
+}
+
 // The file holds this work.
 pub spec fn is_file_of(contents: [u8], work: Workspace) -> Bool {
-  text = json.unmarked(contents)
+  inside = json_in(contents) else return false
+  text = json.unmarked(inside)
   is_utf8(text)
     and any saved: SavedWork { json.means_as_saved(text, saved) and describes(saved, work) }
 }
@@ -74,14 +88,19 @@ pub fn decode(contents: [u8]) -> Workspace {
     if is_file_of(contents, work) { succeeds and result == work }
   }
 
-  saved = json.decode_saved<SavedWork>(contents) catch e { fail Damaged { reason: "{e}" } }
+  claim if succeeds and checksum.is_wrapped(contents) {
+    checksum.unwrapped(contents.trim_end()) is not none
+  }
+
+  text = json_in(contents) else fail Damaged { reason: "it has changed since it was saved" }
+  saved = json.decode_saved<SavedWork>(text) catch e { fail Damaged { reason: "{e}" } }
 
   // What's read is a copy of what was written, so it describes the same work.
   prove every work: Workspace {
     if is_file_of(contents, work) { describes(saved, work) }
   } by {
     prove every written: SavedWork {
-      if json.means_as_saved(json.unmarked(contents), written) and describes(written, work) {
+      if json.means_as_saved(json.unmarked(text), written) and describes(written, work) {
         describes(saved, work)
       }
     } by {

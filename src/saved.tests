@@ -17,13 +17,14 @@ test "reopened work is the same, looks the same and undoes the same" (
   expect later.app.work == user.app.work
 }
 
-// The round trip would still be proved if writing and reading changed alike, so this is a file from
-// an earlier build.
+// The round trip would still be proved if writing and reading changed alike, so these are files
+// from earlier builds. They hold the same work, and the second has a checksum.
 const earlier_work: [u8] = embed "golden/kinase.paw"
+const checked_work: [u8] = embed "golden/kinase-checked.paw"
 
-test "work that an earlier build saved still opens as it was left" {
-  var user = Driver(decode(earlier_work))
-  expect encode(user.app.work) == earlier_work
+test "work that an earlier build saved still opens as it was left, and gains the check" {
+  var user = Driver(decode(if each(true, false) { earlier_work } else { checked_work }))
+  expect encode(user.app.work) == checked_work
   expect user.rows() == ["M-KVW", "MAk-W"] and shown_locks(user.app.work.sheet()) == "....#"
   expect user.screen().contains("two gap · column 4") and user.screen().contains("1 × 2 selected")
   user.press("U")
@@ -32,11 +33,16 @@ test "work that an earlier build saved still opens as it was left" {
   expect user.rows() == ["MKVW", "MAkW"] and shown_locks(user.app.work.sheet()) == "...."
 }
 
+test "work whose line ending was changed or dropped still opens" {
+  expect decode(checked_work.replace("\n", each("", "\r\n"))) == decode(checked_work)
+}
+
+// As an earlier build saved it, with no checksum to catch the damage first.
 fn edited_file() -> Text {
   var user = editing(["MKV", "MAK"])
   user.press("/V\r0l L")
   user.press("u")
-  encode(user.app.work).utf8_lossy()
+  "{json.encode(packed(user.app.work))}\n"
 }
 
 test "a motif that only an earlier build accepted doesn't keep the work from opening" {
@@ -44,7 +50,7 @@ test "a motif that only an earlier build accepted doesn't keep the work from ope
   expect decode(file).motif?.text == "Cx(24)C"
 }
 
-test "a damaged file is refused" {
+test "a damaged file from an earlier build is refused" {
   (from, to, complaint) = each(
     ("M-KV", "M-KV-", "same length"),
     ("M-KV", "M-K?", "neither a residue"),
@@ -68,7 +74,7 @@ test "a damaged file is refused" {
   expect false
 }
 
-test "a file with any byte changed is refused, or else is safe to use" (place: u16, byte: u8) {
+test "one with any byte changed is refused, or else is safe to use" (place: u16, byte: u8) {
   var contents = edited_file().into_bytes()
   contents[place % contents.size] = byte
   var user = Driver(decode(contents) catch _ { return })

@@ -17,13 +17,13 @@ pub data Places { source: Path?, work: Path, export: Path }
 // of those may have taken effect.
 pub type Known = Map<Output, List<Frozen<List<u8>>>>
 
-pub fn open_work(path: Path, contents: [u8], edit known: Known) -> Workspace {
-  work = saved.decode(contents) catch e {
-    fail Failure {
-      message: "{path.display()} isn't valid saved work: {system.unquoted_line(e.reason)}",
-    }
-  }
+pub fn damaged(path: Path, reason: Str) -> Failure {
+  (name, why) = (system.unquoted_line(path.display()), system.unquoted_line(reason))
+  Failure { message: "{name} is damaged, or isn't valid saved work: {why}" }
+}
 
+pub fn open_work(path: Path, contents: [u8], edit known: Known) -> Workspace {
+  work = saved.decode(contents) catch e { fail damaged(path, e.reason) }
   known[:work] = [Frozen.of(copy contents)]
   work
 }
