@@ -187,3 +187,32 @@ test "so is a work file that has nothing left in it" {
   expect session("sq", [each("family.paw", "family.fa")]) == 1
   expect Log.lines.any(line => line.contains("family.paw is damaged"))
 }
+
+// Returns what was said about a sequence file that's refused.
+fn refusal(contents: [u8]) -> Text {
+  Fs.files["family.fa"] = copy contents
+  expect session("q") == 1
+  Log.lines.join("\n")
+}
+
+test "a PIR file is refused, but not a FASTA heading that's like one" {
+  said = refusal(">P1;abc\nsome description\nMKV*\n")
+  expect said.contains("PIR") and said.contains("convert it to FASTA")
+  Fs.files["family.fa"] = copy ">P12345;abc\nMKV*\n".bytes
+  expect session("q") == 0
+}
+
+test "a Stockholm file opens only with its closing line" {
+  said = refusal("# STOCKHOLM 1.0\na MKV\nb MRV\n")
+  expect said.contains("//") and said.contains("may be cut short")
+  annotation = if each(true, false) { concat(["#=GF AU M", [0xfc], "ller\n"]) } else { [] }
+  Fs.files["family.fa"] = concat(["# STOCKHOLM 1.0\n", annotation, "a MKV\nb MRV\n//\n"])
+  expect session("q") == 0
+}
+
+test "a heading in Latin-1 is refused, and one in UTF-8 is exported as it was" {
+  expect refusal(concat([">a\nMKV\n>b M", [0xfc], "ller\nMRV\n"])).contains("line 3")
+  in_utf8 = ">a\nMKV\n>b Müller\nMRV\n"
+  Fs.files["family.fa"] = copy in_utf8.bytes
+  expect session("eq") == 0 and Fs.files["family.edited.fasta"] == in_utf8
+}
