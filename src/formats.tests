@@ -66,3 +66,63 @@ test "every sequence is read, in each format, whatever its name begins with" {
     expect parse(file).names == [name, "other"] and shown(parse(file)) == ["MKV", "M-K"]
   }
 }
+
+// The export of a file, or else why it's refused.
+fn outcome(file: [u8]) -> Text {
+  to_fasta(parse(file)).utf8_lossy() catch e { e.message() }
+}
+
+test "PIR is refused as that, whatever comes before or after its first heading" (rest: List<u8>) {
+  before = each("", "\u{feff}", "\r\n; a comment\r\n ")
+  heading = each(">P1;", ">F1;")
+  expect outcome(concat([before, heading, rest])).contains("PIR")
+  expect outcome("{before}>a\nM\n{heading}b\nK\n") == ">a\nM\n{heading}b\nK\n"
+}
+
+test "Stockholm that's cut off anywhere opens whole, or is said to be cut short" {
+  heading = "# STOCKHOLM"
+  file = "{heading} 1.0\n#=GF CC http://x\none MK\ntwo M.\n\none V\ntwo K\n#=GC SS H\n//\n".replace(
+    "\n",
+    each("\n", "\r\n"),
+  )
+  kept = file[..each(heading.size..=file.size)]
+  if kept.trim() == file.trim() {
+    expect outcome(kept) == ">one\nMKV\n>two\nM-K\n"
+  } else {
+    expect outcome(kept).contains("may be cut short")
+  }
+}
+
+// Some bytes that mean nothing in any format. They often make a character, even U+FFFD, and often
+// don't.
+fn odd_bytes(picks: [u8]) -> List<u8> {
+  pieces: List<List<u8>> = [[0xc3], [0xbc], [0xef, 0xbf, 0xbd], [0xc3, 0xbc], ['x']]
+  picks.flat_map(pick => if pick < 0x80 { copy pieces[pick % pieces.size] } else { [pick] })
+}
+
+test "a name is exported byte for byte, or else its line is refused" (picks: [u8; 2]) {
+  name = concat(["b", odd_bytes(picks)])
+  (before, after) = each(
+    (">a\nMK\n>", "\nMR\n"),
+    ("CLUSTAL W\na MK\n", " MR\n"),
+    ("# STOCKHOLM 1.0\na MK\n", " MR\n//\n"),
+  )
+
+  file = concat([before, name, after]).replace("\n", each("\n", "\r\n", "\r"))
+  if name.utf8() is some(text) {
+    expect outcome(file) == ">a\nMK\n>{text}\nMR\n"
+  } else {
+    expect outcome(file).contains("line 3 has a name or a heading that isn't UTF-8")
+  }
+}
+
+test "what's skipped may hold any bytes" (picks: [u8; 2]) {
+  (before, after) = each(
+    (";", "\n>a\nMK\n"),
+    (">a\nM\n;", "\nK\n"),
+    ("CLUSTAL ", "\na MK\n"),
+    ("# STOCKHOLM 1.0\na MK\n#=GS ", " DE it\n//\n"),
+  )
+
+  expect outcome(concat([before, odd_bytes(picks), after])) == ">a\nMK\n"
+}
