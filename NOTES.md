@@ -1,9 +1,10 @@
 # Notes
 
 ## Open questions about the spec
-- Should a file that looks suspect be refused? A Stockholm file with no closing `//` opens, though it
-  may have been cut short. A PIR file opens as FASTA, with its descriptions taken for residues if
-  they're all letters. In a name, a byte that isn't UTF-8 becomes �, in the export too.
+- Should a Stockholm file be refused if a second `# STOCKHOLM` comes before its `//`, as when one that
+  was cut short is joined to another? Today that line is skipped as a comment, and the blocks are joined.
+- A first sequence whose name begins `P1;` or `F1;`, as one in Clustal may, is exported under that name.
+  So the export counts as PIR, and doesn't open here. Should it? We keep the name as it is.
 - Is a final `*` part of its sequence? We say yes, so `KDEL>` doesn't match `KDEL*`.
 
 ## Rules that must always hold
@@ -22,6 +23,7 @@
    gaps that come or go.
 9. The score, the bars and the tree are always those of the alignment that I'm looking at.
 10. A rescue keeps my edits, and replaces nobody's file.
+11. A file that opens is exported with the names and residues that it held.
 
 ## Other rules that a user would notice
 The help, in src/help.stet, gives the keys and the methods.

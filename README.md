@@ -13,6 +13,12 @@ To try it on the practice family, type `ww` to reach a ragged loop, `cww` to sel
 realign it. Tab flips between before and after, and Enter accepts. Then type `/GxxxxGK[ST]` and Enter
 to find the P-loop. `?` lists every key, and explains the scoring, alignment and tree methods.
 
+Three kinds of file are refused, since they would open as something that they aren't. Work that was
+already saved from one still opens by its own name.
+- PIR, which is any file whose first heading begins `>P1;` or `>F1;`. Convert it to FASTA.
+- Stockholm without its closing `//`, which may have been cut short.
+- A file with a name or a FASTA heading that isn't UTF-8. Comments and annotations may hold any bytes.
+
 The sequence file that you open is never changed. `s` saves your work, history included, as
 `kinases.paw` in the current folder, and opening either file resumes it. `e` exports
 `kinases.edited.fasta`. To put those elsewhere, pass `--work` and `--export`.

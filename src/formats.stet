@@ -6,38 +6,47 @@ const fasta_line_length = 60
 
 pub type Problem =
   | unknown_format
+  | pir
   | no_residues
+  | bad_name(line: Int)
   | bad_character(line: Int)
   | bad_line(line: Int)
   | repeated_name(line: Int)
   | second_alignment(line: Int)
+  | unclosed
   | uneven_rows
 
 pub fn Problem.message(self) -> Text {
   match self {
     :unknown_format => "it isn't a FASTA, Clustal or Stockholm file"
+    :pir => "it's a PIR file, so convert it to FASTA first"
     :no_residues => "it has no residues"
+    :bad_name(line) => "line {line} has a name or a heading that isn't UTF-8"
     :bad_character(line) => "line {line} has a character that's neither a residue nor a gap"
     :bad_line(line) => "line {line} should have a name and then residues"
     :repeated_name(line) => "line {line} repeats a name in its block"
     :second_alignment(line) => "line {line} is after the end of the alignment"
+    :unclosed => "it has no closing //, so it may be cut short"
     :uneven_rows => "its rows have different lengths, so some of it may be missing"
   }
 }
 
 data Entry { name: Text, cells: List<u8> = [] }
 
+// They stay as bytes, since only the names have to be UTF-8.
+fn trimmed_lines(file: [u8]) -> List<List<u8>> {
+  var text = file
+  while text.strip_prefix("\u{feff}") is some(rest) { text = rest }
+  text.replace("\r\n", "\n").replace("\r", "\n").split('\n').map(line => copy line.trim())
+}
+
 // Sequences that aren't aligned yet are padded with gaps on the right.
 pub fn parse(file: [u8]) -> Alignment {
-  text = file.utf8_lossy()
-  lines = text.trim_prefix("\u{feff}")
-    .replace("\r\n", "\n")
-    .replace("\r", "\n")
-    .lines()
-    .map(line => copy line.trim())
+  lines = trimmed_lines(file)
   start = lines.find_where(line => not line.is_empty() and not line.starts_with(";"))
     else fail Problem.no_residues
   first = lines[start]
+  if first.starts_with(">P1;") or first.starts_with(">F1;") { fail Problem.pir }
   var entries = if first.starts_with(">") {
     fasta_entries(lines)
   } else if ["CLUSTAL", "MUSCLE", "# STOCKHOLM"].any(heading => first.starts_with(heading)) {
@@ -56,8 +65,8 @@ pub fn parse(file: [u8]) -> Alignment {
   ) else panic("the rows were padded to one width")
 }
 
-fn Entry.add_cells(edit self, text: Str, line: Int) {
-  for byte in text.bytes {
+fn Entry.add_cells(edit self, text: [u8], line: Int) {
+  for byte in text {
     if amino.is_residue(byte) {
       @cells.push(byte)
     } else if byte is '-' | '.' | '~' {
@@ -68,12 +77,13 @@ fn Entry.add_cells(edit self, text: Str, line: Int) {
   }
 }
 
-fn fasta_entries(lines: [Text]) -> List<Entry> {
+fn fasta_entries(lines: [List<u8>]) -> List<Entry> {
   var entries = List<Entry>()
   for index, line in lines {
     if line.is_empty() or line.starts_with(";") { continue }
-    if line.strip_prefix(">") is some(name) {
-      entries.push(Entry { name: name.trim() })
+    if line.strip_prefix(">") is some(heading) {
+      name = heading.trim().utf8() else fail Problem.bad_name(index + 1)
+      entries.push(Entry { name })
     } else {
       edit entry = entries.last() else fail Problem.unknown_format
       entry.add_cells(line, index + 1)
@@ -84,24 +94,26 @@ fn fasta_entries(lines: [Text]) -> List<Entry> {
 }
 
 // Clustal and Stockholm both have a heading, and then blocks with a line for each sequence.
-fn interleaved_entries(lines: [Text], heading: Int) -> List<Entry> {
+fn interleaved_entries(lines: [List<u8>], heading: Int) -> List<Entry> {
   var entries = Map<Text, Entry>(), names_in_block = Set<Text>(), has_ended = false
-  has_annotations = lines[heading].starts_with("# STOCKHOLM")  // A Clustal name may begin with #.
+  is_stockholm = lines[heading].starts_with("# STOCKHOLM")
+  if is_stockholm and not lines.any(line => line == "//") { fail Problem.unclosed }
   for index in heading + 1..lines.size {
     line = lines[index]
-    if line.bytes.all(byte => byte is '*' | ':' | '.' | ' ') {
+    if line.all(byte => byte is '*' | ':' | '.' | ' ') {
       names_in_block.clear()  // A blank line or Clustal's conservation marks end a block.
     } else if has_ended {
       fail Problem.second_alignment(index + 1)
     } else if line == "//" {
       has_ended = true
-    } else if not (has_annotations and line.starts_with("#")) {
-      (name, piece) = match line.words().list() {
+    } else if not (is_stockholm and line.starts_with("#")) {  // A Clustal name may begin with #.
+      (word, piece) = match line.words().list() {
         [label, text] => (label, text)
         [label, text, count] if count.to_u64() is not none => (label, text)
         else => fail Problem.bad_line(index + 1)
       }
 
+      name = word.utf8() else fail Problem.bad_name(index + 1)
       if names_in_block.has(name) { fail Problem.repeated_name(index + 1) }
       names_in_block.add(name)
       entries.get_or_insert(name, Entry { name }).add_cells(piece, index + 1)

@@ -191,7 +191,7 @@ test "so is a work file that has nothing left in it" {
 // Returns what was said about a sequence file that's refused.
 fn refusal(contents: [u8]) -> Text {
   Fs.files["family.fa"] = copy contents
-  expect session("q") == 1
+  expect session("") == 1  // A key would be left for the next session.
   Log.lines.join("\n")
 }
 
@@ -215,4 +215,11 @@ test "a heading in Latin-1 is refused, and one in UTF-8 is exported as it was" {
   in_utf8 = ">a\nMKV\n>b Müller\nMRV\n"
   Fs.files["family.fa"] = copy in_utf8.bytes
   expect session("eq") == 0 and Fs.files["family.edited.fasta"] == in_utf8
+}
+
+test "work that was saved from a file that's now refused opens by its own name" {
+  sheet = formats.parse("> P1;abc M\u{fffd}ller\nsomedescriptionMKV*\n")
+  Fs.files["family.paw"] = saved.encode(Workspace(sheet))
+  expect refusal(">P1;abc\nsome description\nMKV*\n").contains("PIR")
+  expect session(" sq", ["family.paw"]) == 0 and saved_rows() == ["-somedescriptionMKV*"]
 }
