@@ -223,3 +223,11 @@ test "work that was saved from a file that's now refused opens by its own name" 
   expect refusal(">P1;abc\nsome description\nMKV*\n").contains("PIR")
   expect session(" sq", ["family.paw"]) == 0 and saved_rows() == ["-somedescriptionMKV*"]
 }
+
+test "a search for a C-terminal signal counts a starred sequence, and the export keeps each star" {
+  starred = ">a\nMAKDEL*-\n>b\nMSKDEL--\n>c\nMAKDEL*A\n"
+  Fs.files["family.fa"] = copy starred.bytes
+  Stdin.after(2s, "eq")
+  expect session("/KDEL>\r") == 0 and Stdout.out.contains("match 1 of 2")
+  expect Fs.files["family.edited.fasta"] == starred
+}

@@ -103,3 +103,23 @@ test "any count is quick on a long sequence, wherever the match ends, or if ther
   expect motif.find("C".repeat(length)).is_empty()
   expect motif.find("{"C".repeat(length)}W").size == min(most + 1, length) - fewest
 }
+
+test "a C-terminal signal is found before a final star, which only a star matches" {
+  rows = ["MAKDEL*-", "MSKDEL--", "MAKDEL*A"]
+  (pattern, expected) = each(
+    ("KDEL>", "a 3-6, b 3-6"),
+    ("L*>", "a 6-7"),
+    ("Lx", "c 6-7"),
+    (`L{P}`, "c 6-7"),
+    ("Lx>", ""),
+  )
+
+  var found = List<Text>()
+  for i, row in rows {
+    for span in parse(pattern).find(row) {
+      found.push("{Char(u8('a' + i))} {span.start + 1}-{span.end}")
+    }
+  }
+
+  expect found.join(", ") == expected
+}
