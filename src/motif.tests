@@ -123,3 +123,50 @@ test "a C-terminal signal is found before a final star, which only a star matche
 
   expect found.join(", ") == expected
 }
+
+// Whether the elements, each with its least and greatest count, match just `start` to `end`.
+fn plainly_matches(elements: [(Str, Int, Int)], residues: Str, start: Int, end: Int) -> Bool {
+  (element, fewest, most) = elements.first() else return start == end
+  any next in start + fewest..min(start + most, end) + 1 {
+    (every at in start..next { plainly_fits(element, residues[at], at == residues.size - 1) })
+      and plainly_matches(elements[1..], residues, next, end)
+  }
+}
+
+fn plainly_fits(element: Str, residue: u8, is_last: Bool) -> Bool {
+  is_exclusion = element == "x" or element.starts_with("\{")
+  if residue == '*' and is_last { return not is_exclusion and element.has('*') }
+  element.has(residue) != is_exclusion
+}
+
+test "wherever a row has stars and gaps, a motif matches as the help says" (
+  picks: [(u8, u8); 3],
+  length: u8,
+  cells: [u8; 6],
+) {
+  choices: List<Str> = ["L", "*", "x", "[L*]", "[LA]", `{A}`, `{*}`]
+  counts = [(1, 1), (1, 2), (0, 2)]
+  var elements = List<(Str, Int, Int)>()
+  for (choice, count) in picks[..1 + length % 3] {
+    (fewest, most) = counts[count % if elements.is_empty() { 2 } else { 3 }]
+    elements.push((choices[choice % choices.size], fewest, most))
+  }
+
+  (start_mark, end_mark) = (each("", "<"), each("", ">"))
+  body = elements.map(((element, fewest, most)) => "{element}({fewest},{most})").join("")
+  row = cells.map(cell => ["L", "A", "*", "-"][cell % 4]).join("") + each("", "*", "-*-")
+  residues = row.replace("-", "")
+  columns = List.filled_by(row.size, at => at).filter(at => row[at] != '-')
+  ends = List
+    .filled_by(residues.size + 1, end => end)
+    .filter(end => end_mark.is_empty() or residues[end..] is "" | "*")
+  expected = List.filled_by(residues.size, start => start).filter_map(start => {
+    if start > 0 and not start_mark.is_empty() { return none }
+    end = try ends.first_where(
+      end => end > start and plainly_matches(elements, residues, start, end)
+    )
+    Span { start: columns[start], end: columns[end - 1] + 1 }
+  })
+
+  expect parse("{start_mark}{body}{end_mark}").find(row) == expected
+}
