@@ -5,7 +5,6 @@
   was cut short is joined to another? Today that line is skipped as a comment, and the blocks are joined.
 - A first sequence whose name begins `P1;` or `F1;`, as one in Clustal may, is exported under that name.
   So the export counts as PIR, and doesn't open here. Should it? We keep the name as it is.
-- Is a final `*` part of its sequence? We say yes, so `KDEL>` doesn't match `KDEL*`.
 
 ## Rules that must always hold
 1. No edit adds, drops or reorders a sequence's residues.
@@ -32,6 +31,9 @@ The help, in src/help.stet, gives the keys and the methods.
 - A line that begins with `#` is an annotation in Stockholm, and a sequence in Clustal.
 - A motif may have dashes between its elements, but not in a count or a choice. Work that an earlier
   build saved with `x(2-4)` opens with `x(24)`, which is what that build searched for.
+- A `*` that's last in its row, apart from gaps, is matched only by a `*` that the motif asks for, alone
+  or in `[ ]`, and `>` holds just before it and after it. To a motif, any other `*` is a residue, as every
+  `*` is in editing, scoring and exporting.
 - Rows are shown in the tree's order, but exported in the file's. The cursor and the group stay with
   their sequences when the order changes.
 - A column is left alone if it keeps its contents, even when its number changes, and that goes for a

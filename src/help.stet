@@ -64,7 +64,7 @@ fn other_keys() {
     key("/  n  N", "Find a motif, across any gaps. Go to the next match, or the previous.")
     key(
       "",
-      `As in PROSITE, x is any residue, [ST] is either, {P} is any other, x(2,4) is two to four, and < and > are the sequence's ends.`,
+      `As in PROSITE, x is any residue, [ST] is either, {P} is any other, x(2,4) is two to four, and < and > are the sequence's ends. A final * is matched only by a * that you ask for, and > holds on either side of it.`,
     )
   })
 

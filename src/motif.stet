@@ -89,19 +89,28 @@ fn parse_counts(text: [u8]) -> (Size, Size)? {
   if fewest <= most { (fewest, most) } else { none }
 }
 
+// Only an element that asks for a final * gets it.
+fn Element.accepts(self, residue: u8, is_stop: Bool) -> Bool {
+  is_listed = @letters.has(residue.upper_ascii())
+  if @is_negated { not is_listed and not is_stop } else { is_listed }
+}
+
 // Returns the columns of the shortest match from each residue that starts one, from left to right.
 pub fn Motif.find(self, row: [u8]) -> List<Span> {
   columns = List.filled_by(row.size, at => at).filter(at => row[at] != gap)
   count = columns.size
 
+  // A final * marks where the protein stops, so it ends on either side of that.
+  stop = if columns.last() is some(last) and row[last] == '*' { count - 1 } else { count }
+
   // Working back through the elements, ends[i] is where the rest of them end if they begin at i.
   var ends: List<Int?> =
-    List.filled_by(count + 1, i => if @pattern.is_at_end and i < count { none } else { some(i) })
+    List.filled_by(count + 1, i => if @pattern.is_at_end and i < stop { none } else { some(i) })
   for element in reverse @pattern.elements {
     var earlier: List<Int?> = List.filled(count + 1, none), run = 0
     var nearest: Int? = none  // The first place, at least `fewest` ahead, where the rest can begin.
     for i in reverse 0..count + 1 {
-      fits = i < count and element.letters.has(row[columns[i]].upper_ascii()) != element.is_negated
+      fits = i < count and element.accepts(row[columns[i]], is_stop: i == stop)
       run = if fits { run + 1 } else { 0 }
       if i + element.fewest <= count and ends[i + element.fewest] is not none {
         nearest = i + element.fewest
