@@ -100,7 +100,7 @@ proof fn join_keeps_means(before: Forest, after: Forest, table: Table, a: Int, b
   prove every x in 0..after.roots.size {
     every y in 0..after.roots.size { after.has_mean(table, x, y) }
   } by {
-    prove before.has_mean(table, x, y)
+    prove before.has_mean(table, x, y)  // A pair that the join left alone keeps its mean.
   }
 }
 

@@ -217,6 +217,7 @@ pub fn cluster(take similarities: Table) -> Tree {
 
   var chain = List<Int>()
   while forest.nodes.size < 2 * count - 1 {
+    // Each pair of branches is as alike as the mean of their sequences.
     invariant forest.keeps_means(table)
 
     if chain.is_empty() { chain.push(0) }
