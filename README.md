@@ -58,13 +58,14 @@ tested.
   cursor, selection, scrolling and motif. The history always leads back to the alignment that the
   work began from. Getting those bytes to the disk and back is only tested.
 - Every save has a checksum, and a file that begins with one opens only if it matches. The checksum
-  notices a change to any one byte. That a file is refused if its first 13 bytes, which announce the
-  checksum, are damaged is only tested.
+  notices a change to any one byte of the work inside it. Other damage is only tested, such as to the
+  bytes that announce the checksum.
 - If you opened a sequence file, a save or an export writes only after the system has said that its
   file isn't that one. That the right file is asked about, on starting from the command line, is only
   tested. Work that's opened by its own name doesn't know its sequence file.
-- A rescue writes the work as it stands, and only by the library's call for a file that doesn't exist
-  yet. When there's a rescue, and which name it takes, are only tested.
+- A rescue file gets all of the work that it's given, and is written only by the library's call for a
+  file that doesn't exist yet. When there's a rescue, that it's given the work on the screen, and which
+  name it takes are only tested.
 
 **The score, the bars and the tree**
 - All three are those of the current alignment, after any edit, undo, redo or reopening. A realignment
