@@ -1,50 +1,71 @@
 # Notes
 
 ## Open questions about the spec
-- Should a Stockholm file be refused if a second `# STOCKHOLM` comes before its `//`, as when one that
-  was cut short is joined to another? Today that line is skipped as a comment, and the blocks are joined.
-- A first sequence whose name begins `P1;` or `F1;`, as one in Clustal may, is exported under that name.
-  So the export counts as PIR, and doesn't open here. Should it? We keep the name as it is.
+- When `--add` compares sequences "ignoring case and gaps", does that cover their names? We take it to
+  mean the residues, so `HBA` and `hba` are two names.
+- If an added file has an `x` with no residues, and then an `x` with some, is the name taken? We take
+  "those earlier in its file" to include the skipped ones, so the file is refused.
+- Should an added file with no residues at all be refused, or have its sequences skipped? We refuse it,
+  like any such sequence file.
 
 ## Rules that must always hold
 1. No edit adds, drops or reorders a sequence's residues.
 2. A locked column keeps the very residues that it has, and no other enters or crosses it, whatever I
-   edit or realign.
+   edit or realign. A sequence does take its residues out when it's set aside, and may put some in as
+   it arrives. From then on they're held like the rest.
 3. Realignment changes nothing outside my selection, and is offered only if it raises the score
    that's on the screen.
 4. A column that is mostly gaps never passes for well conserved.
 5. Shared gaps never make two sequences close relatives.
 6. Undo takes me back through every change, exactly, with my cursor and selection, and redo brings
-   each one back.
+   each one back. That includes setting aside, bringing back and adding.
 7. Saved work reopens exactly as I left it, or not at all, and saving never writes over my sequence
-   file.
+   file. Nor does a run write the file that it was given to add.
 8. A hand edit leaves the sequences that I didn't aim it at as they were, apart from whole columns of
    gaps that come or go.
 9. The score, the bars and the tree are always those of the alignment that I'm looking at.
 10. A rescue keeps my edits, and replaces nobody's file.
-11. A file that opens is exported with the names and residues that it held.
+11. A file that opens is exported with the names and residues that it held, apart from the sequences
+    that are aside, or that `--add` skipped.
+12. Setting aside, bringing back or adding sequences leaves the others and the locks as they were,
+    apart from new, unlocked columns of gaps.
+13. A sequence that's aside counts for nothing, and always comes back with the very heading and
+    residues that it had.
 
 ## Other rules that a user would notice
 The help, in src/help.stet, gives the keys and the methods.
 - Letters keep their case, and are scored alike in either. `.` and `~` are read as gaps and exported
   as `-`. Any other character that isn't a letter or `*` makes the file fail to open, by line number.
-- A line that begins with `#` is an annotation in Stockholm, and a sequence in Clustal.
+- A line that begins with `#` is an annotation in Stockholm, and a sequence in Clustal. But it's a second
+  heading if it begins `# STOCKHOLM`, or ends `# STOCKHOLM 1.0`, as after a cut in an annotation.
+- A first sequence whose name begins `P1;` or `F1;` is exported under that name, though the export then
+  counts as PIR, and doesn't open here.
 - A motif may have dashes between its elements, but not in a count or a choice. Work that an earlier
   build saved with `x(2-4)` opens with `x(24)`, which is what that build searched for.
 - A `*` that's last in its row, apart from gaps, is matched only by a `*` that the motif asks for, alone
   or in `[ ]`, and `>` holds just before it and after it. To a motif, any other `*` is a residue, as every
   `*` is in editing, scoring and exporting.
-- Rows are shown in the tree's order, but exported in the file's. The cursor and the group stay with
-  their sequences when the order changes.
+- Rows are shown in the tree's order, but exported in the file's, and then in the order that they were
+  added. The cursor and the group stay with their sequences when the order changes.
+- Columns that are selected with no group take in every sequence, so `d` is refused.
+- `D` lists those aside in export order, and closes once any is brought back.
+- A sequence that's aside loses its old row at any edit but a change of locks, even if a later edit
+  reverses that one, and when a fitting adds a column. Only undo gives the row back.
+- When several arrive together, those that still have their old rows go in first. The rest are fitted
+  one by one, in export order, each to all the rows that are there by then. The cursor keeps its
+  column's number.
+- A residue that's fitted between two columns takes an empty one that's there, locked or not, before
+  any is added.
 - A column is left alone if it keeps its contents, even when its number changes, and that goes for a
   locked one too. So an edit may add empty columns, and a realignment may widen its block, but only if
   every sequence is selected. It never narrows one.
 - A slide is refused if a lock is in its way, and widens the alignment at either end.
 - A realignment that needs fewer columns leaves the spare ones empty, for `z` to remove.
 - Merging very long rows only tries paths near the diagonal, so it can miss a huge insertion there.
-- Undo covers gaps, slides, columns, locks and realignments, and puts back the cursor and selection
-  of that moment. Moving, selecting and searching aren't steps, and don't count as unsaved edits.
-  A new edit after an undo drops what could have been redone.
+- Undo covers gaps, slides, columns, locks, realignments and sequences that come or go, and puts back
+  the cursor and selection of that moment. Moving, selecting and searching aren't steps, and don't
+  count as unsaved edits. A new edit after an undo drops what could have been redone, and so does an
+  `--add` that adds any.
 - Moving and selecting after the last save aren't kept: work reopens as it was saved.
 - Work can't be saved while a realignment is running or on offer.
 - Saved work is resumed only if it began from exactly the alignment that's being opened. Otherwise the
