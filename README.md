@@ -16,7 +16,8 @@ to find the P-loop. `?` lists every key, and explains the scoring, alignment and
 Three kinds of file are refused, since they would open as something that they aren't. Work that was
 already saved from one still opens by its own name.
 - PIR, which is any file whose first heading begins `>P1;` or `>F1;`. Convert it to FASTA.
-- Stockholm without its closing `//`, which may have been cut short.
+- Stockholm without its closing `//`, or with a second `# STOCKHOLM` before it. It may have been cut
+  short.
 - A file with a name or a FASTA heading that isn't UTF-8. Comments and annotations may hold any bytes.
 
 The sequence file that you open is never changed. `s` saves your work, history included, as

@@ -13,6 +13,7 @@ pub type Problem =
   | bad_line(line: Int)
   | repeated_name(line: Int)
   | second_alignment(line: Int)
+  | second_heading(line: Int)
   | unclosed
   | uneven_rows
 
@@ -26,6 +27,7 @@ pub fn Problem.message(self) -> Text {
     :bad_line(line) => "line {line} should have a name and then residues"
     :repeated_name(line) => "line {line} repeats a name in its block"
     :second_alignment(line) => "line {line} is after the end of the alignment"
+    :second_heading(line) => "line {line} has a second # STOCKHOLM, before the closing //"
     :unclosed => "it has no closing //, so it may be cut short"
     :uneven_rows => "its rows have different lengths, so some of it may be missing"
   }
@@ -93,6 +95,11 @@ fn fasta_entries(lines: [List<u8>]) -> List<Entry> {
   entries
 }
 
+// If a file that was cut in mid-line is joined to another, the second's heading ends that line.
+fn has_stockholm_heading(line: [u8]) -> Bool {
+  line.starts_with("# STOCKHOLM") or line.ends_with("# STOCKHOLM 1.0")
+}
+
 // Clustal and Stockholm both have a heading, and then blocks with a line for each sequence.
 fn interleaved_entries(lines: [List<u8>], heading: Int) -> List<Entry> {
   var entries = Map<Text, Entry>(), names_in_block = Set<Text>(), has_ended = false
@@ -106,6 +113,8 @@ fn interleaved_entries(lines: [List<u8>], heading: Int) -> List<Entry> {
       fail Problem.second_alignment(index + 1)
     } else if line == "//" {
       has_ended = true
+    } else if is_stockholm and has_stockholm_heading(line) {
+      fail Problem.second_heading(index + 1)
     } else if not (is_stockholm and line.starts_with("#")) {  // A Clustal name may begin with #.
       (word, piece) = match line.words().list() {
         [label, text] => (label, text)

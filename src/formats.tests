@@ -93,6 +93,15 @@ test "Stockholm that's cut off anywhere opens whole, or is said to be cut short"
   }
 }
 
+test "Stockholm that's cut off anywhere, and joined to more, is refused at the join" {
+  heading = "# STOCKHOLM 1.0\n"
+  body = "#=GF CC a # STOCKHOLM file\none MK\ntwo M.\n#=GC SS HH\n\n#=GF CC more\none V\ntwo K\n"
+  whole = "{heading}{body}//\n"
+  expect outcome(whole) == ">one\nMKV\n>two\nM-K\n"
+  kept = "{heading}{body[..each(0..=body.size)]}"
+  expect outcome(kept + whole).starts_with("line {kept.count("\n") + 1} ")
+}
+
 // Some bytes that mean nothing in any format. They often make a character, even U+FFFD, and often
 // don't.
 fn odd_bytes(picks: [u8]) -> List<u8> {

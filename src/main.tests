@@ -210,6 +210,11 @@ test "a Stockholm file opens only with its closing line" {
   expect session("q") == 0
 }
 
+test "a Stockholm file with a second heading before its closing line is refused" {
+  said = refusal("# STOCKHOLM 1.0\na MKV\nb MRV\n\n# STOCKHOLM 1.0\na MKVWHE\nb MRVWHE\n//\n")
+  expect said.contains("line 5 has a second # STOCKHOLM")
+}
+
 test "a heading in Latin-1 is refused, and one in UTF-8 is exported as it was" {
   expect refusal(concat([">a\nMKV\n>b M", [0xfc], "ller\nMRV\n"])).contains("line 3")
   in_utf8 = ">a\nMKV\n>b Müller\nMRV\n"
