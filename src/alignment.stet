@@ -4,7 +4,7 @@ import ./amino { gap }
 import ./cells { locked_in, residues_in }
 import ./columns
 
-// Some of the sequences, by their positions in the file.
+// Some of the sequences, by their positions in the alignment.
 pub type Group = Set<Int>
 
 // The columns from `start` up to, but not including, `end`.
@@ -28,6 +28,7 @@ pub table Refusal | message: Str {
   no_room         | "There's no gap to slide into before the locked column."
   no_empty_column | "There's no empty column to remove."
   no_effect       | "That would move only gaps, so nothing has changed."
+  nothing_left    | "No residue would remain, so nothing has been set aside."
 }
 
 pub type Alignment {
