@@ -1,9 +1,10 @@
-// An alignment and the history of its changes.
-import ./alignment { Alignment, has_same_sequences }
+// The sequences, their alignment, and the history of their changes.
+import ./alignment { Alignment }
 import ./analysis { Analysis }
 import ./conservation
 import ./focus { Focus }
-import ./patch { Arrangement, Patch, arrangement }
+import ./patch { Patch }
+import ./roster { Arrangement, Roster, agree, aligned_in, arrangement, shows }
 import ./score
 import ./tree
 
@@ -12,11 +13,15 @@ import ./tree
 pub data Step { title: Text, patch: Patch, here: Focus, there: Focus }
 
 pub type Document {
+  pub readonly roster: Roster,
   pub readonly sheet: Alignment,
   pub readonly analysis: Analysis,
   pub readonly past: List<Frozen<Step>> = [],
   pub readonly future: List<Frozen<Step>> = [],
 }
+  // A sequence that's aside isn't in the alignment, and every other is.
+  claim shows(arrangement(@roster), @sheet)
+
   // The score, the conservation bars and the tree are never out of date.
   claim @analysis.score == score.total(@sheet.rows)
   claim @analysis.conservation == conservation.of_rows(@sheet.rows)
@@ -29,16 +34,16 @@ pub type Document {
   }
 
   // Every step can be undone or redone.
-  claim can_take_all(@past, arrangement(@sheet)) and can_take_all(@future, arrangement(@sheet))
+  claim can_take_all(@past, arrangement(@roster)) and can_take_all(@future, arrangement(@roster))
 
   // Saved work is matched to its sequence file by where it began, so that never changes.
   claim every method { @beginning() == (old self).beginning() }
 
-  // Whatever is changed, undone or redone, each sequence keeps its residues, in order.
-  claim every method { has_same_sequences((old self).sheet, @sheet) }
+  // Whatever is changed, undone or redone, each sequence keeps its heading and its residues.
+  claim every method { agree(arrangement((old self).roster), arrangement(@roster)) }
 
-pub spec fn is_in(focus: Focus, sheet: Arrangement) -> Bool {
-  focus.is_within(sheet.rows.size, sheet.locks.size)
+pub spec fn is_in(focus: Focus, parts: Arrangement) -> Bool {
+  focus.is_within(aligned_in(parts.asides).size, parts.locks.size)
 }
 
 // The steps can be taken from the last to the first, and the cursor fits on both sides of each.
@@ -56,10 +61,10 @@ spec fn after_all(steps: [Frozen<Step>], from: Arrangement) -> Arrangement {
   after_all(steps[..steps.size - 1], step.patch.outcome(from))
 }
 
-pub spec fn Document.beginning(self) -> Arrangement { after_all(@past, arrangement(@sheet)) }
+pub spec fn Document.beginning(self) -> Arrangement { after_all(@past, arrangement(@roster)) }
 
-// An alignment, with the cursor and the selection in it.
-pub spec data Snapshot { sheet: Arrangement, focus: Focus }
+// A roster, with the cursor and the selection in its alignment.
+pub spec data Snapshot { roster: Arrangement, focus: Focus }
 
 // A step, with both of its sides written out in full.
 pub spec data Leg { here: Snapshot, there: Snapshot }
@@ -73,16 +78,16 @@ spec fn legs(steps: [Frozen<Step>], from: Arrangement) -> [Leg] {
   to = step.patch.outcome(from)
   legs(steps[..steps.size - 1], to) + [
     Leg {
-      here: Snapshot { sheet: from, focus: step.here },
-      there: Snapshot { sheet: to, focus: step.there },
+      here: Snapshot { roster: from, focus: step.here },
+      there: Snapshot { roster: to, focus: step.there },
     },
   ]
 }
 
 // The history as two plain stacks, whose last legs are the next to be taken.
-pub spec fn Document.undoable(self) -> [Leg] { legs(@past, arrangement(@sheet)) }
+pub spec fn Document.undoable(self) -> [Leg] { legs(@past, arrangement(@roster)) }
 
-pub spec fn Document.redoable(self) -> [Leg] { legs(@future, arrangement(@sheet)) }
+pub spec fn Document.redoable(self) -> [Leg] { legs(@future, arrangement(@roster)) }
 
 // The last leg of one stack has been taken, to `arrived`, and turned round onto the other stack.
 pub spec fn took_last(
@@ -101,86 +106,90 @@ pub spec fn took_last(
 // The history has gained a way back from `after` to `before`, and has nothing to redo.
 pub spec fn recorded(was: Document, now: Document, before: Focus, after: Focus) -> Bool {
   way_back = Leg {
-    here: Snapshot { sheet: arrangement(now.sheet), focus: after },
-    there: Snapshot { sheet: arrangement(was.sheet), focus: before },
+    here: Snapshot { roster: arrangement(now.roster), focus: after },
+    there: Snapshot { roster: arrangement(was.roster), focus: before },
   }
 
   identical(now.undoable(), was.undoable() + [way_back]) and now.future.is_empty()
 }
 
-pub fn Document.new(take sheet: Alignment) -> Document {
-  claim result.sheet == old sheet and result.beginning() == arrangement(old sheet)
+pub fn Document.new(sheet: Alignment) -> Document {
+  claim result.sheet == sheet and shows(result.beginning(), sheet)
 
-  Document { analysis: analysis.of_rows(sheet.rows), sheet }
+  Document { roster: Roster(sheet), analysis: analysis.of_rows(sheet.rows), sheet }
 }
 
 // Returns none unless every step can be taken, so that a damaged history is found now and not at an
 // undo.
 pub fn Document.restored(
-  take sheet: Alignment,
+  take roster: Roster,
   take past: List<Frozen<Step>>,
   take future: List<Frozen<Step>>,
 ) -> Document? {
   claim (result is not none)
-    == (can_take_all(past, arrangement(sheet)) and can_take_all(future, arrangement(sheet)))
+    == (can_take_all(past, arrangement(roster)) and can_take_all(future, arrangement(roster)))
 
-  _ = try far_end(sheet, past)
-  _ = try far_end(sheet, future)
-  Document { ..Document(sheet), past, future }
+  _ = try far_end(roster, past)
+  _ = try far_end(roster, future)
+  sheet = roster.sheet()
+  Document { roster, analysis: analysis.of_rows(sheet.rows), sheet, past, future }
 }
 
-// The alignment as it was before any change.
-pub fn Document.origin(self) -> Alignment {
-  claim arrangement(result) == @beginning() and result.names == @sheet.names
+// The roster as it was before any change.
+pub fn Document.origin(self) -> Roster {
+  claim arrangement(result) == @beginning()
   claim never panics
 
-  far_end(@sheet, @past) else panic("the history doesn't fit its alignment")
+  far_end(@roster, @past) else panic("the history doesn't fit its alignment")
 }
 
-fn far_end(take sheet: Alignment, steps: [Frozen<Step>]) -> Alignment? {
-  claim (result is not none) == can_take_all(steps, arrangement(old sheet))
+fn far_end(take roster: Roster, steps: [Frozen<Step>]) -> Roster? {
+  claim (result is not none) == can_take_all(steps, arrangement(old roster))
   claim if result is some(end) {
-    arrangement(end) == after_all(steps, arrangement(old sheet)) and end.names == (old sheet).names
+    arrangement(end) == after_all(steps, arrangement(old roster))
   }
 
   for done, step in reverse steps {
-    invariant after_all(steps[..done], arrangement(sheet))
-      == after_all(steps, arrangement(old sheet))
-    invariant can_take_all(steps[..done], arrangement(sheet))
-      == can_take_all(steps, arrangement(old sheet))
+    invariant after_all(steps[..done], arrangement(roster))
+      == after_all(steps, arrangement(old roster))
+    invariant can_take_all(steps[..done], arrangement(roster))
+      == can_take_all(steps, arrangement(old roster))
 
-    if not step.here.fits(sheet) { return none }
-    sheet = step.patch.applied_to(sheet) catch _ { return none }
-    if not step.there.fits(sheet) { return none }
+    if not step.here.fits(roster) { return none }
+    roster = step.patch.applied_to(roster) catch _ { return none }
+    if not step.there.fits(roster) { return none }
   }
 
-  sheet
+  roster
 }
 
-pub fn Document.change(edit self, title: Str, take sheet: Alignment, before: Focus, after: Focus) {
-  proved require has_same_sequences(@sheet, sheet)
-  proved require is_in(before, arrangement(@sheet)) and is_in(after, arrangement(sheet))
-  claim @sheet == old sheet and recorded(old self, self, before, after)
+pub fn Document.change(edit self, title: Str, take roster: Roster, before: Focus, after: Focus) {
+  proved require roster.rows.size >= @roster.rows.size
+  proved require agree(arrangement(@roster), arrangement(roster))
+  proved require is_in(before, arrangement(@roster)) and is_in(after, arrangement(roster))
+  claim @roster == old roster and recorded(old self, self, before, after)
 
-  way_back = patch.between(sheet, @sheet)
+  way_back = patch.between(roster, @roster)
   @past.push(Frozen.of(Step { title, patch: way_back, here: after, there: before }))
   @future.clear()
-  @analysis = analysis.of_rows(sheet.rows)
-  @sheet = sheet
+  @roster = roster
+  @sheet = @roster.sheet()
+  @analysis = analysis.of_rows(@sheet.rows)
 }
 
 // Returns the step that was undone, or none if there's nothing to undo.
 pub fn Document.undo(edit self) -> Frozen<Step>? {
   claim (result is none) == (old @past).is_empty()
   claim if result is some(step) {
-    arrived = Snapshot { sheet: arrangement(@sheet), focus: step.there }
-    is_in(step.there, arrangement(@sheet))
+    arrived = Snapshot { roster: arrangement(@roster), focus: step.there }
+    is_in(step.there, arrangement(@roster))
       and took_last((old self).undoable(), (old self).redoable(), @undoable(), @redoable(), arrived)
   } else {
     identical(self, old self)
   }
 
-  step = try travel(edit @sheet, edit @past, edit @future)
+  step = try travel(edit @roster, edit @past, edit @future)
+  @sheet = @roster.sheet()
   @analysis = analysis.of_rows(@sheet.rows)
   step
 }
@@ -188,30 +197,31 @@ pub fn Document.undo(edit self) -> Frozen<Step>? {
 pub fn Document.redo(edit self) -> Frozen<Step>? {
   claim (result is none) == (old @future).is_empty()
   claim if result is some(step) {
-    arrived = Snapshot { sheet: arrangement(@sheet), focus: step.there }
-    is_in(step.there, arrangement(@sheet))
+    arrived = Snapshot { roster: arrangement(@roster), focus: step.there }
+    is_in(step.there, arrangement(@roster))
       and took_last((old self).redoable(), (old self).undoable(), @redoable(), @undoable(), arrived)
   } else {
     identical(self, old self)
   }
 
-  step = try travel(edit @sheet, edit @future, edit @past)
+  step = try travel(edit @roster, edit @future, edit @past)
+  @sheet = @roster.sheet()
   @analysis = analysis.of_rows(@sheet.rows)
   step
 }
 
 // Takes the last step of `from`, and leaves the way back in `to`.
 fn travel(
-  edit sheet: Alignment,
+  edit roster: Roster,
   edit from: List<Frozen<Step>>,
   edit to: List<Frozen<Step>>,
 ) -> Frozen<Step>? {
-  proved require can_take_all(from, arrangement(sheet))
+  proved require can_take_all(from, arrangement(roster))
   claim never panics
 
   step = try from.pop()
-  arrived = step.patch.applied_to(sheet) catch _ { panic("the history doesn't fit its alignment") }
-  way_back = patch.between(arrived, sheet)
+  arrived = step.patch.applied_to(roster) catch _ { panic("the history doesn't fit its alignment") }
+  way_back = patch.between(arrived, roster)
   to.push(Frozen.of(Step {
     title: step.title,
     patch: way_back,
@@ -219,7 +229,7 @@ fn travel(
     there: step.here,
   }))
 
-  sheet = arrived
+  roster = arrived
   step
 }
 

@@ -1,12 +1,13 @@
 // Where the user is in the alignment, and what they have selected.
 import ./alignment { Alignment, Group, Span }
+import ./roster { Roster, aligned_in }
 import ./tree { Tree }
 
 // Where a selection began, while the cursor is still stretching it. It has no sequence if only
 // columns are being selected.
 pub data Anchor { sequence: Size?, column: Size }
 
-// These name sequences and not lines of the screen, so they follow when the tree changes.
+// These name the alignment's rows and not the screen's lines, so they follow when the tree changes.
 pub data Focus {
   sequence: Size = 0,
   column: Size = 0,
@@ -26,10 +27,10 @@ pub spec fn Focus.is_within(self, height: Int, width: Int) -> Bool {
     }
 }
 
-pub fn Focus.fits(self, sheet: Alignment) -> Bool {
-  claim result == @is_within(sheet.rows.size, sheet.locks.size)
+pub fn Focus.fits(self, roster: Roster) -> Bool {
+  claim result == @is_within(aligned_in(roster.asides).size, roster.locks.size)
 
-  (height, width) = (sheet.rows.size, sheet.width())
+  (height, width) = (roster.aligned().size, roster.locks.size)
   if @span is some(span) and span.end > width { return false }
   if @anchor is some(anchor) {
     if anchor.column >= width or (anchor.sequence is some(first) and first >= height) {

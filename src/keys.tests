@@ -181,7 +181,7 @@ test "whatever is pressed, the residues stay, locks hold, and it can all be undo
     user.press(key)
     expect user.app.has_unsaved_edits == (user.app.work.document != document)
     expect sequences(user.app.work.sheet()) == sequences(original)
-    expect user.app.work.focus.fits(user.app.work.sheet())
+    expect user.app.work.focus.fits(user.app.work.document.roster)
     if not ["L", "u", "U"].has(key) { expect locked_columns(user.app.work.sheet()) == locked }
   }
 

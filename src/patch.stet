@@ -1,38 +1,35 @@
-// The difference between two arrangements of the same sequences. The history keeps these in place
-// of whole alignments.
-import ./alignment { Alignment }
-import ./cells { residues_in }
+// The difference between two versions of a roster. The history keeps these in place of whole ones.
+import ./roster { Arrangement, Aside, Roster, agree, arrangement, is_sound }
 
 // Replaces `removed` items, starting at `at`.
 pub data Splice<T> { at: Size, removed: Size, inserted: List<T> }
 
-// A row that doesn't change has no splice.
-pub data Patch { rows: List<Splice<u8>?>, locks: Splice<Bool>? }
+// What doesn't change has no splice. `rows` has an entry for each row of the outcome, and a
+// newcomer's row starts from nothing.
+pub data Patch {
+  rows: List<Splice<u8>?>,
+  locks: Splice<Bool>?,
+  names: Splice<Text>? = none,
+  asides: Splice<Aside?>? = none,
+}
 
 pub data DoesNotFit {}
 
-// All of an alignment that a change can alter.
-pub spec data Arrangement { rows: List<List<u8>>, locks: List<Bool> }
-
-pub spec fn arrangement(sheet: Alignment) -> Arrangement {
-  Arrangement { rows: sheet.rows, locks: sheet.locks }
-}
-
-spec fn is_inside<T: Copy + Equal + Plain>(splice: Splice<T>?, items: [T]) -> Bool {
+spec fn is_inside<T: Copy + Equal>(splice: Splice<T>?, items: [T]) -> Bool {
   if splice is some(change) { change.at + change.removed <= items.size }
 }
 
-spec fn with_splice<T: Copy + Equal + Plain>(items: [T], splice: Splice<T>?) -> [T] {
+spec fn with_splice<T: Copy + Equal>(items: [T], splice: Splice<T>?) -> [T] {
   change = splice else return items
   if not is_inside(splice, items) { return items }
   items[..change.at] + change.inserted + items[change.at + change.removed..]
 }
 
-spec fn turns_into<T: Copy + Equal + Plain>(splice: Splice<T>?, from: [T], to: [T]) -> Bool {
+spec fn turns_into<T: Copy + Equal>(splice: Splice<T>?, from: [T], to: [T]) -> Bool {
   is_inside(splice, from) and to == with_splice(from, splice)
 }
 
-fn splice_between<T: Copy + Equal + Plain>(from: [T], to: [T]) -> Splice<T>? {
+fn splice_between<T: Copy + Equal>(from: [T], to: [T]) -> Splice<T>? {
   claim turns_into(result, from, to)
 
   if from == to { return none }
@@ -41,7 +38,7 @@ fn splice_between<T: Copy + Equal + Plain>(from: [T], to: [T]) -> Splice<T>? {
   Splice { at, removed: from.size - at - kept, inserted: copy to[at..to.size - kept] }
 }
 
-fn spliced<T: Copy + Equal + Plain>(items: [T], splice: Splice<T>?) -> List<T> {
+fn spliced<T: Copy + Equal>(items: [T], splice: Splice<T>?) -> List<T> {
   claim succeeds == is_inside(splice, items)
   claim if succeeds { result == with_splice(items, splice) }
 
@@ -52,48 +49,57 @@ fn spliced<T: Copy + Equal + Plain>(items: [T], splice: Splice<T>?) -> List<T> {
   changed
 }
 
+spec fn row_in(parts: Arrangement, place: Int) -> [u8] {
+  if 0 <= place < parts.rows.size { parts.rows[place] } else { [] }
+}
+
+fn row_of(from: Roster, place: Size) -> [u8] {
+  claim result == row_in(arrangement(from), place)
+
+  if place < from.rows.size { from.rows[place] } else { [] }
+}
+
 // Where the patch leads, if it fits.
 pub spec fn Patch.outcome(self, from: Arrangement) -> Arrangement {
-  if @rows.size != from.rows.size { return from }
   Arrangement {
-    rows: range_list(0, @rows.size).map(i => with_splice(from.rows[i], @rows[i])),
+    names: with_splice(from.names, @names),
+    rows: range_list(0, @rows.size).map(i => with_splice(row_in(from, i), @rows[i])),
+    asides: with_splice(from.asides, @asides),
     locks: with_splice(from.locks, @locks),
   }
 }
 
-// The patch leads to an alignment of the same sequences.
+// The patch leads to a roster, and changes no sequence's heading or residues.
 pub spec fn Patch.fits(self, from: Arrangement) -> Bool {
-  to = @outcome(from)
-  @rows.size == from.rows.size
+  is_inside(@names, from.names)
+    and is_inside(@asides, from.asides)
     and is_inside(@locks, from.locks)
-    and to.locks.size > 0
-    and every i in 0..@rows.size {
-      is_inside(@rows[i], from.rows[i])
-        and to.rows[i].size == to.locks.size
-        and residues_in(to.rows[i]) == residues_in(from.rows[i])
-    }
+    and (every i in 0..@rows.size { is_inside(@rows[i], row_in(from, i)) })
+    and is_sound(@outcome(from))
+    and agree(from, @outcome(from))
 }
 
-pub fn between(from: Alignment, to: Alignment) -> Patch {
-  require from.rows.size == to.rows.size
+pub fn between(from: Roster, to: Roster) -> Patch {
   claim result.outcome(arrangement(from)) == arrangement(to)
-  claim if alignment.has_same_sequences(from, to) { result.fits(arrangement(from)) }
+  claim if agree(arrangement(from), arrangement(to)) { result.fits(arrangement(from)) }
 
   Patch {
-    rows: List.filled_by(from.rows.size, i => splice_between(from.rows[i], to.rows[i])),
+    names: splice_between(from.names, to.names),
+    rows: List.filled_by(to.rows.size, i => splice_between(row_of(from, i), to.rows[i])),
+    asides: splice_between(from.asides, to.asides),
     locks: splice_between(from.locks, to.locks),
   }
 }
 
-// Fails if the result wouldn't be an alignment of the same sequences, as after a file was damaged.
-pub fn Patch.applied_to(self, from: Alignment) -> Alignment {
+// Fails if the result wouldn't be a version of the same roster, as after a file was damaged.
+pub fn Patch.applied_to(self, from: Roster) -> Roster {
   claim succeeds == @fits(arrangement(from))
-  claim if succeeds {
-    alignment.has_same_sequences(from, result)
-      and arrangement(result) == @outcome(arrangement(from))
-  }
+  claim if succeeds { arrangement(result) == @outcome(arrangement(from)) }
 
-  if @rows.size != from.rows.size { fail DoesNotFit {} }
-  rows = List.filled_by(@rows.size, i => spliced(from.rows[i], @rows[i]))
-  from.rearranged(rows, spliced(from.locks, @locks)) else fail DoesNotFit {}
+  from.revised(
+    spliced(from.names, @names),
+    List.filled_by(@rows.size, i => spliced(row_of(from, i), @rows[i])),
+    spliced(from.asides, @asides),
+    spliced(from.locks, @locks),
+  ) else fail DoesNotFit {}
 }

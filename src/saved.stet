@@ -1,15 +1,14 @@
 // The work file, which is JSON inside a checksum. Earlier builds saved the JSON alone.
 import json { Json }
-import ./alignment { Alignment }
 import ./cells
 import ./checksum
 import ./document { Document, Step, can_take_all, equal_steps_fit_alike }
 import ./focus { Focus }
 import ./motif
-import ./patch { arrangement }
+import ./roster { Aside, Roster, arrangement }
 import ./workspace { Scroll, Workspace }
 
-data Sequence { name: Text, cells: Text }
+data Sequence { name: Text, cells: Text, aside: Aside? = none }
 
 data SavedWork {
   sequences: List<Sequence>,
@@ -43,13 +42,15 @@ pub fn reopens_as_left(work: Workspace) -> Bool {
 
 // The record has all of this work.
 spec fn describes(saved: SavedWork, work: Workspace) -> Bool {
-  sheet = work.document.sheet
-  saved.sequences.size == sheet.rows.size
+  roster = work.document.roster
+  saved.sequences.size == roster.rows.size
     and (every i, sequence in saved.sequences {
-      sequence.name == sheet.names[i] and sequence.cells.bytes == sheet.rows[i]
+      sequence.name == roster.names[i]
+        and sequence.cells.bytes == roster.rows[i]
+        and sequence.aside == roster.asides[i]
     })
-    and saved.locks.size == sheet.locks.size
-    and (every at, is_locked in sheet.locks { (saved.locks.bytes[at] == '#') == is_locked })
+    and saved.locks.size == roster.locks.size
+    and (every at, is_locked in roster.locks { (saved.locks.bytes[at] == '#') == is_locked })
     and saved.focus == work.focus
     and saved.scroll == work.scroll
     and saved.motif == work.motif?.text
@@ -119,12 +120,13 @@ pub fn decode(contents: [u8]) -> Workspace {
 fn packed(work: Workspace) -> SavedWork {
   claim describes(result, work)
 
-  sheet = work.sheet()
-  marks = sheet.locks.map(is_locked => if is_locked { u8('#') } else { u8('.') })
+  roster = work.document.roster
+  marks = roster.locks.map(is_locked => if is_locked { u8('#') } else { u8('.') })
   SavedWork {
-    sequences: List.filled_by(sheet.rows.size, i => Sequence {
-      name: sheet.names[i],
-      cells: sheet.rows[i].utf8_lossy(),
+    sequences: List.filled_by(roster.rows.size, i => Sequence {
+      name: roster.names[i],
+      cells: roster.rows[i].utf8_lossy(),
+      aside: roster.asides[i],
     }),
     locks: marks.utf8_lossy(),
     focus: work.focus,
@@ -142,12 +144,14 @@ fn unpacked(saved: SavedWork) -> Workspace {
 
   rows = saved.sequences.map(sequence => copy sequence.cells.bytes)
   names = saved.sequences.map(sequence => sequence.name)
+  asides = saved.sequences.map(sequence => sequence.aside)
   locks = saved.locks.bytes.map(mark => mark == '#')
   prove every work: Workspace {
     if describes(saved, work) {
-      rows == work.document.sheet.rows
-        and names == work.document.sheet.names
-        and locks == work.document.sheet.locks
+      rows == work.document.roster.rows
+        and names == work.document.roster.names
+        and asides == work.document.roster.asides
+        and locks == work.document.roster.locks
     }
   }
 
@@ -155,20 +159,20 @@ fn unpacked(saved: SavedWork) -> Workspace {
     fail Damaged { reason: "a sequence has a character that's neither a residue nor a gap" }
   }
 
-  sheet = Alignment.of(names, rows, locks)
+  roster = Roster.of(names, rows, asides, locks)
     else fail Damaged { reason: "its rows aren't all the same length" }
   prove every work: Workspace {
     if describes(saved, work) {
-      sheet == work.document.sheet
-        and can_take_all(saved.past, arrangement(sheet))
-        and can_take_all(saved.future, arrangement(sheet))
+      roster == work.document.roster
+        and can_take_all(saved.past, arrangement(roster))
+        and can_take_all(saved.future, arrangement(roster))
     }
   } by {
-    equal_steps_fit_alike(work.document.past, saved.past, arrangement(sheet))
-    equal_steps_fit_alike(work.document.future, saved.future, arrangement(sheet))
+    equal_steps_fit_alike(work.document.past, saved.past, arrangement(roster))
+    equal_steps_fit_alike(work.document.future, saved.future, arrangement(roster))
   }
 
-  document = Document.restored(sheet, saved.past, saved.future)
+  document = Document.restored(roster, saved.past, saved.future)
     else fail Damaged { reason: "its history doesn't fit its alignment" }
   pattern = saved.motif.map(text => motif.parse_saved(text)) catch _ {
     fail Damaged { reason: "its motif isn't valid" }

@@ -5,6 +5,7 @@ import system
 import ./alignment { Alignment }
 import ./app { App, Output, Request }
 import ./formats
+import ./roster { Roster }
 import ./saved
 import ./workspace { Workspace }
 
@@ -36,7 +37,7 @@ pub fn resume(sheet: Alignment, path: Path, edit known: Known) -> Workspace? {
   }
 
   work = open_work(path, contents, edit known)
-  if work.document.origin() != sheet {
+  if work.document.origin() != Roster(sheet) {
     fail Failure {
       message: "{path.display()} holds work on another alignment. Open that file, or choose a new one with --work",
     }

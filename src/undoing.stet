@@ -57,7 +57,7 @@ spec fn leads_back(leg: Leg, change: (Workspace, Workspace)) -> Bool {
 }
 
 fn looks_same(a: Workspace, b: Workspace) -> Bool {
-  a.sheet().rows == b.sheet().rows and a.sheet().locks == b.sheet().locks and a.focus == b.focus
+  a.document.roster == b.document.roster and a.sheet() == b.sheet() and a.focus == b.focus
 }
 
 // Returns whether that was a change.

@@ -2,12 +2,12 @@
 part undoing
 
 import ./alignment { Alignment, Direction, has_same_locked_cells, has_same_sequences }
-import ./document { Document, Leg, Snapshot, recorded, took_last }
+import ./document { Document, Leg, Snapshot, is_in, recorded, took_last }
 import ./edits { Edit }
 import ./focus { Focus }
 import ./motif { Motif }
-import ./patch { arrangement }
 import ./proposal { Block, Proposal }
+import ./roster { Roster, agree, arrangement }
 
 // The first line of the tree, and the first column, that are on the screen.
 pub data Scroll { line: Size = 0, column: Size = 0 }
@@ -22,15 +22,24 @@ pub type Workspace {
   claim @focus.is_within(@document.sheet.rows.size, @document.sheet.locks.size)
 
   // Moving, selecting, searching and scrolling change neither the alignment nor its history.
-  claim every method except [apply, accept, undo, redo] { identical(@document, old @document) }
+  claim every method except [apply, accept, rearrange, record, undo, redo] {
+    identical(@document, old @document)
+  }
 
-  claim every method { has_same_sequences((old @document).sheet, @document.sheet) }
+  // Aside or not, a sequence keeps its heading, its residues and its place in the export's order.
+  claim every method {
+    agree(arrangement((old @document).roster), arrangement(@document.roster))
+  }
+
+  claim every method except [record, undo, redo] {
+    has_same_sequences((old @document).sheet, @document.sheet)
+  }
 
 pub spec fn Workspace.snapshot(self) -> Snapshot {
-  Snapshot { sheet: arrangement(@document.sheet), focus: @focus }
+  Snapshot { roster: arrangement(@document.roster), focus: @focus }
 }
 
-pub fn Workspace.new(take sheet: Alignment) -> Workspace {
+pub fn Workspace.new(sheet: Alignment) -> Workspace {
   Workspace { document: Frozen.of(Document(sheet)) }
 }
 
@@ -41,7 +50,7 @@ pub fn Workspace.restored(
   scroll: Scroll,
   take motif: Motif?,
 ) -> Workspace? {
-  if not focus.fits(document.sheet) { return none }
+  if not focus.fits(document.roster) { return none }
   Workspace { document: Frozen.of(document), focus, scroll, motif }
 }
 
@@ -106,7 +115,28 @@ pub fn Workspace.apply(edit self, kind: Edit) {
   }
 
   (sheet, focus) = edits.apply(kind, @document.sheet, @focus)
-  @document.edit_value(document => document.change(kind.title, sheet, @focus, focus))
+  @rearrange(kind.title, sheet, focus)
+}
+
+fn Workspace.rearrange(edit self, title: Str, sheet: Alignment, focus: Focus) {
+  proved require has_same_sequences(@document.sheet, sheet)
+  proved require focus.is_within(sheet.rows.size, sheet.locks.size)
+  claim @document.sheet == sheet
+  claim recorded((old self).document.value, @document.value, old @focus, @focus)
+
+  var roster = copy @document.roster
+  roster.rearrange(sheet)
+  @record(title, roster, focus)
+}
+
+fn Workspace.record(edit self, title: Str, roster: Roster, focus: Focus) {
+  proved require roster.rows.size >= @document.roster.rows.size
+  proved require agree(arrangement(@document.roster), arrangement(roster))
+  proved require is_in(focus, arrangement(roster))
+  claim @document.roster == roster and identical(@focus, focus)
+  claim recorded((old self).document.value, @document.value, old @focus, @focus)
+
+  @document.edit_value(document => document.change(title, roster, @focus, focus))
   @focus = focus
 }
 
@@ -117,15 +147,14 @@ pub fn Workspace.selected_block(self) -> Block? {
 }
 
 pub fn Workspace.accept(edit self, offer: Proposal) {
-  claim arrangement(@document.sheet) == arrangement(offer.sheet)
+  claim @document.sheet.rows == offer.sheet.rows and @document.sheet.locks == offer.sheet.locks
   claim recorded((old self).document.value, @document.value, old @focus, @focus)
 
   sheet = @sheet().rearranged(offer.sheet.rows, offer.sheet.locks)
     else panic("the offer is for other sequences")
   var focus = Focus { ..@focus, span: @focus.span.map(_ => offer.span) }
   focus.finish_edit(sheet.width())
-  @document.edit_value(document => document.change("a realignment", sheet, @focus, focus))
-  @focus = focus
+  @rearrange("a realignment", sheet, focus)
 }
 
 // Returns what was undone, or none if there's nothing to undo.
