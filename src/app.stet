@@ -20,6 +20,7 @@ pub type Command =
   | move(Motion)
   | select(Selecting)
   | change(Edit)
+  | set_aside
   | undo
   | redo
   | find
@@ -84,6 +85,11 @@ pub fn App.run(edit self, command: Command) {
     :change(kind) => @change(work => {
       work.apply(kind) catch refusal { return :warning(refusal.message) }
       none
+    })
+    :set_aside => @change(work => {
+      count = work.focus.targets(work.sheet()).size
+      work.set_aside() catch refusal { return :warning(refusal.message) }
+      :info("Set aside {count.with_noun("sequence", "sequences")}. Press D to bring any back.")
     })
     :undo => @change(work => if work.undo() is some(title) {
       :info("Undid {title}.")
@@ -205,7 +211,13 @@ pub fn App.back_to_editing(edit self, message: Str) {
 pub fn App.written(edit self, request: Request, name: Str) {
   if request.output == :work { @has_unsaved_edits = false }
   @has_quit = request.then_quit
-  @back_to_editing("{if request.output == :work { "Saved" } else { "Exported" }} to {name}")
+  aside = @work.document.roster.aside().size
+  @back_to_editing(match request.output {
+    :work => "Saved to {name}"
+    :fasta if aside == 0 => "Exported to {name}"
+    // The count comes first, since a long path runs off the screen.
+    :fasta => "Left out {aside.with_commas()} aside. Exported to {name}"
+  })
 }
 
 pub fn App.write_failed(edit self, message: Str) {

@@ -41,6 +41,13 @@ const editing_keys = [
   "t", "u", "U", "\x1b", "r\t\r",
 ]
 
-pub fn some_keys(choices: [u8]) -> List<Text> {
+// These also change which sequences are in the alignment.
+const all_keys = editing_keys.list() + ["d"]
+
+pub fn some_editing_keys(choices: [u8]) -> List<Text> {
   choices.map(choice => copy editing_keys[choice % editing_keys.size])
+}
+
+pub fn some_keys(choices: [u8]) -> List<Text> {
+  choices.map(choice => copy all_keys[choice % all_keys.size])
 }

@@ -48,6 +48,13 @@ fn editing_keys() {
     key("u  U", "Undo. Redo.")
   })
 
+  section("Sequences that come and go (locks don't stop them)", () => {
+    key(
+      "d",
+      "Set aside the selected sequences, or else the cursor's. Until they're back they count for nothing, and aren't exported. Their columns stay until you press z.",
+    )
+  })
+
   section("Selecting", () => {
     key("v", "Start a block, and move to stretch it. Press v again to finish.")
     key("c", "The same for columns, of the group or else of every sequence.")

@@ -28,6 +28,7 @@ table command_for(key: Key, mods: Mods) -> Command? {
   :char('i')                 | :plain          => :change(:insert_column)
   :char('z')                 | :plain          => :change(:remove_empty_columns)
   :char('L')                 | :plain          => :change(:toggle_lock)
+  :char('d')                 | :plain          => :set_aside
   :char('v')                 | :plain          => :select(:block)
   :char('c')                 | :plain          => :select(:columns)
   :char('a')                 | :plain          => :select(:everything)

@@ -1,4 +1,4 @@
-import ./driver { Driver, editing, escape, some_keys }
+import ./driver { Driver, editing, escape, some_editing_keys, some_keys }
 import ./samples { Sample, locked_columns, sequences, shown_locks }
 import ./score
 import ./workspace { Workspace }
@@ -174,7 +174,7 @@ test "whatever is pressed, the residues stay, locks hold, and it can all be undo
 ) {
   original = sample.alignment()
   var user = Driver(Workspace(original), (40, 10))
-  for key in some_keys(choices) {
+  for key in some_editing_keys(choices) {
     locked = locked_columns(user.app.work.sheet())
     document = copy user.app.work.document
     user.app.has_unsaved_edits = false

@@ -3,6 +3,7 @@ import file_details
 import sockets { FakeSignals }
 import system { FakeDisk, FakeEnv, FakeLog, FakeStdin, FakeStdout }
 import unix { FakeTerminal }
+import extra/tui
 import ./samples
 
 with Env = FakeEnv.new(),
@@ -235,4 +236,21 @@ test "a search for a C-terminal signal counts a starred sequence, and the export
   Stdin.after(2s, "eq")
   expect session("/KDEL>\r") == 0 and Stdout.out.contains("match 1 of 2")
   expect Fs.files["family.edited.fasta"] == starred
+}
+
+// Whether any screen had this text. Only the cells that change are sent, so the output is replayed.
+fn has_shown(text: Str) -> Bool {
+  var screen = tui.Pane.new(80, 24, 0)
+  for update in Stdout.out.utf8_lossy().split_text("\x1b[?2026l") {
+    _ = screen.push(update)
+    if screen.frame(0).text().contains(text) { return true }
+  }
+
+  false
+}
+
+test "an export says how many sequences it leaves out" {
+  Stdin.after(2s, "qd")
+  expect session("de") == 0 and Fs.files["family.edited.fasta"] == ">two\nMAK\n"
+  expect has_shown("Left out 1 aside. Exported to")
 }

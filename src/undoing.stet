@@ -2,7 +2,12 @@
 // program never calls this.
 part of workspace
 
-pub type Action = move(line: Int, column: Int) | select(Selecting) | change(Edit) | accept(Proposal)
+pub type Action =
+  | move(line: Int, column: Int)
+  | select(Selecting)
+  | change(Edit)
+  | accept(Proposal)
+  | set_aside
 
 // After any actions, undoing goes back through the alignment, the locks, the cursor and the
 // selection as they were just before each change. Redoing then goes through them as they were just
@@ -73,7 +78,8 @@ fn perform(edit work: Workspace, action: Action) -> Bool {
     :select(how) => work.select(how)
     :change(kind) => work.apply(kind) catch _ { return false }
     :accept(offer) => work.accept(offer)
+    :set_aside => work.set_aside() catch _ { return false }
   }
 
-  action is :change(_) | :accept(_)
+  action is not :move(_, _) | :select(_)
 }

@@ -131,11 +131,20 @@ fn append_hints(edit frame: Frame, list: Str) {
 
 fn signed(number: Int) -> Text { "{if number < 0 { "" } else { "+" }}{number.with_commas()}" }
 
+// How many sequences are aside, the score and its latest change. The change gives way to the count.
+fn standing(app: App, room: Int) -> Text {
+  score = "score {app.work.document.analysis.score.with_commas()}"
+  change = if app.score_change == 0 { "" } else { " ({signed(app.score_change)})" }
+  aside = app.work.document.roster.aside().size
+  if aside == 0 { return score + change }
+  counted = "{aside.with_commas()} aside  {score}"
+  if counted.size + change.size <= room { counted + change } else { counted }
+}
+
 fn draw_title(edit frame: Frame, app: App) {
   sheet = app.work.sheet()
   unsaved = if app.has_unsaved_edits { " (unsaved)" } else { "" }
-  var score = "score {app.work.document.analysis.score.with_commas()}"
-  if app.score_change != 0 { score.add(" ({signed(app.score_change)})") }
+  score = standing(app, frame.columns - 2)
   size = "{sheet.rows.size.with_noun("sequence", "sequences")} × {sheet.width().with_noun("column", "columns")}"
   frame.put(0, 0, " ".repeat(frame.columns), palette.title)
   frame.put(

@@ -22,7 +22,7 @@ pub type Workspace {
   claim @focus.is_within(@document.sheet.rows.size, @document.sheet.locks.size)
 
   // Moving, selecting, searching and scrolling change neither the alignment nor its history.
-  claim every method except [apply, accept, rearrange, record, undo, redo] {
+  claim every method except [apply, accept, set_aside, rearrange, record, undo, redo] {
     identical(@document, old @document)
   }
 
@@ -31,7 +31,7 @@ pub type Workspace {
     agree(arrangement((old @document).roster), arrangement(@document.roster))
   }
 
-  claim every method except [record, undo, redo] {
+  claim every method except [set_aside, record, undo, redo] {
     has_same_sequences((old @document).sheet, @document.sheet)
   }
 
@@ -155,6 +155,26 @@ pub fn Workspace.accept(edit self, offer: Proposal) {
   var focus = Focus { ..@focus, span: @focus.span.map(_ => offer.span) }
   focus.finish_edit(sheet.width())
   @rearrange("a realignment", sheet, focus)
+}
+
+// Sets aside the selected sequences, or else the cursor's.
+pub fn Workspace.set_aside(edit self) {
+  spec was = (old self).document.value
+  claim if fails { identical(self, old self) }
+  claim if succeeds { recorded(was, @document.value, old @focus, @focus) }
+  claim @document.roster.rows == was.roster.rows and @document.sheet.locks == was.sheet.locks
+
+  var roster = copy @document.roster
+  places = roster.aligned()
+  leaving = @focus.targets(@sheet())
+  roster.set_aside(Set.of(leaving.map(sequence => places[sequence])))
+
+  order = @document.analysis.tree.order
+  nearest = order[@line()..].first_where(sequence => not leaving.has(sequence))
+    else order.last_where(sequence => not leaving.has(sequence))
+    else panic("some sequence stays")
+  sequence = roster.aligned().find(places[nearest]) else panic("that one stays")
+  @record("setting aside", roster, Focus { sequence, column: @focus.column })
 }
 
 // Returns what was undone, or none if there's nothing to undo.
