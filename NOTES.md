@@ -61,7 +61,8 @@ The help, in src/help.stet, gives the keys and the methods.
   every sequence is selected. It never narrows one.
 - A slide is refused if a lock is in its way, and widens the alignment at either end.
 - A realignment that needs fewer columns leaves the spare ones empty, for `z` to remove.
-- Merging very long rows only tries paths near the diagonal, so it can miss a huge insertion there.
+- Merging very long rows only tries paths near the diagonal, so it can miss a huge insertion there. So can
+  a fitting of over 50 million residues times columns, which looks where the most words line up.
 - Undo covers gaps, slides, columns, locks, realignments and sequences that come or go, and puts back
   the cursor and selection of that moment. Moving, selecting and searching aren't steps, and don't
   count as unsaved edits. A new edit after an undo drops what could have been redone, and so does an

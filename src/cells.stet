@@ -86,6 +86,34 @@ pub fn without_gap(cells: [u8], at: Int) -> List<u8> {
   shorter
 }
 
+pub spec fn slot_count(slots: [Bool]) -> Int { slots.count(is_slot => is_slot) }
+
+// The items in order wherever `slots` is true, and the filler everywhere else.
+pub spec fn spread_over<T: Exact>(items: [T], slots: [Bool], filler: T) -> [T] {
+  claim result.size == slots.size
+
+  is_slot = slots.last() else return []
+  earlier = slots[..slots.size - 1]
+  if not is_slot or items.size == 0 { return spread_over(items, earlier, filler) + [filler] }
+  spread_over(items[..items.size - 1], earlier, filler) + [items[items.size - 1]]
+}
+
+pub fn spread<T: Copy + Equal + Plain>(items: [T], slots: [Bool], filler: T) -> List<T> {
+  require slots.count(is_slot => is_slot) == items.size
+  claim result == spread_over(items, slots, filler)
+
+  var wider = List.filled(slots.size, filler), next = 0
+  for at, is_slot in slots {
+    invariant next == slot_count(slots[..at])
+    invariant wider[..at] == spread_over(items[..next], slots[..at], filler)
+
+    wider[at] = if is_slot { items[next] } else { filler }
+    next += Int(is_slot)
+  }
+
+  wider
+}
+
 // An unlocked gap can come or go without changing the locked cells.
 pub proof fn unlocked_gap_is_ignored(cells: [u8], locks: [Bool], at: Int) {
   require cells.size == locks.size, 0 <= at < locks.size, not locks[at], cells[at] == gap

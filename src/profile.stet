@@ -144,12 +144,23 @@ fn spread(row: [u8], takes_cell: [Bool]) -> List<u8> {
   cells
 }
 
+// For each group, which of the result's columns are its own. That leaves out the margins.
+pub fn line_up(
+  first: Rows,
+  second: Rows,
+  corridor: Corridor,
+  may_widen: Bool = true,
+) -> (List<Bool>, List<Bool>) {
+  var path = best_path(positions(first), positions(second), corridor, may_widen)
+  path.pop()  // The last move is into the right margin.
+  (path.map(move => move.first == 1), path.map(move => move.second == 1))
+}
+
 // Returns the first group's rows and then the second's. Unless it may widen, the second group's
 // rows come back unchanged, so the first mustn't be wider.
 pub fn merge(first: Rows, second: Rows, corridor: Corridor, may_widen: Bool) -> Rows {
   require may_widen or first[0].size <= second[0].size
 
-  path = best_path(positions(first), positions(second), corridor, may_widen)
-  (in_first, in_second) = (path.map(move => move.first == 1), path.map(move => move.second == 1))
+  (in_first, in_second) = line_up(first, second, corridor, may_widen)
   first.map(row => spread(row, in_first)) + second.map(row => spread(row, in_second))
 }
