@@ -21,6 +21,7 @@ pub type Command =
   | select(Selecting)
   | change(Edit)
   | set_aside
+  | list_aside
   | undo
   | redo
   | find
@@ -47,6 +48,7 @@ pub type Mode =
   | asking(Question, typed: Text)
   | searching(Frozen<Search>)
   | comparing(Comparison)
+  | listing_aside(chosen: Int)
   | reading_help
   | confirming_quit
   | confirming_replace(Request, name: Text)
@@ -70,6 +72,7 @@ pub data App {
 
 pub fn App.fit_to(edit self, layout: Layout) {
   (@page_lines, @page_columns) = (layout.lines, layout.columns * layout.bands)
+  if @mode is :listing_aside(_) { @page_lines = layout.list_lines }
   if edit @mode is :comparing(comparison) {
     @page_columns = layout.columns  // The bands are for before and after.
     comparison.after.scroll_to_cursor(@page_lines, @page_columns)
@@ -91,6 +94,11 @@ pub fn App.run(edit self, command: Command) {
       work.set_aside() catch refusal { return :warning(refusal.message) }
       :info("Set aside {count.with_noun("sequence", "sequences")}. Press D to bring any back.")
     })
+    :list_aside => if @work.document.roster.aside().is_empty() {
+      @warn("No sequence is aside.")
+    } else {
+      @mode = :listing_aside(0)
+    }
     :undo => @change(work => if work.undo() is some(title) {
       :info("Undid {title}.")
     } else {
@@ -118,6 +126,15 @@ fn App.change(edit self, attempt: fn(edit Workspace) -> Notice?) {
   if @notice is some(:warning(_)) { return }
   @score_change = @work.document.analysis.score - before
   @has_unsaved_edits = true
+}
+
+pub fn App.bring_back(edit self, places: [Int]) {
+  @change(work => {
+    work.bring_back(Set.of(places))
+    none
+  })
+
+  @back_to_editing("Brought back {places.size.with_noun("sequence", "sequences")}.")
 }
 
 fn App.move(edit self, motion: Motion) {

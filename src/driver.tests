@@ -42,7 +42,7 @@ const editing_keys = [
 ]
 
 // These also change which sequences are in the alignment.
-const all_keys = editing_keys.list() + ["d"]
+const all_keys = editing_keys.list() + ["d", "jmjmd", "D\r", "Dj\r", "Da"]
 
 pub fn some_editing_keys(choices: [u8]) -> List<Text> {
   choices.map(choice => copy editing_keys[choice % editing_keys.size])

@@ -53,6 +53,10 @@ fn editing_keys() {
       "d",
       "Set aside the selected sequences, or else the cursor's. Until they're back they count for nothing, and aren't exported. Their columns stay until you press z.",
     )
+    key(
+      "D",
+      "List those aside. Arrows choose, Enter brings one back, a brings all, and Esc closes. One gets its old row if no gap has moved and no column has come or gone since it left, not counting what you undid. Otherwise it's fitted.",
+    )
   })
 
   section("Selecting", () => {
@@ -131,6 +135,16 @@ fn methods() {
         + "nothing. The figure after each name is its identity with the cursor's sequence. The tree joins "
         + "the most alike first, by average linkage (UPGMA), and its scale is above it. Rows are listed in "
         + "the tree's order, so they may swap as you edit. It shows similarity, and isn't a phylogeny."
+    ),
+  )
+
+  section(
+    "Fitting",
+    () => ui.text(
+      "A sequence's own gaps are dropped, and it's aligned to the rows as they stand, by dynamic "
+        + "programming for the highest score. It goes in even if the score falls, and may put residues in "
+        + "locked columns. The other rows only gain unlocked columns of gaps, where it needs them. Several "
+        + "are fitted one by one, in the export's order. Those that arrive become the group."
     ),
   )
 

@@ -29,6 +29,7 @@ table command_for(key: Key, mods: Mods) -> Command? {
   :char('z')                 | :plain          => :change(:remove_empty_columns)
   :char('L')                 | :plain          => :change(:toggle_lock)
   :char('d')                 | :plain          => :set_aside
+  :char('D')                 | :plain          => :list_aside
   :char('v')                 | :plain          => :select(:block)
   :char('c')                 | :plain          => :select(:columns)
   :char('a')                 | :plain          => :select(:everything)
@@ -67,6 +68,7 @@ pub fn handle(edit app: App, event: Event) -> Bool {
     :asking(question, typed) => while_asking(edit app, question, typed, event)
     :searching(_) => while_searching(edit app, event)
     :comparing(comparison) => while_comparing(edit app, comparison, event)
+    :listing_aside(chosen) => while_listing_aside(edit app, chosen, event)
     :reading_help => {
       // The help scrolls itself.
       if event is not :key(:escape | :char('q' | '?'), _) { return false }
@@ -117,6 +119,26 @@ fn while_comparing(edit app: App, comparison: Comparison, event: Event) {
     :tab =>
       app.mode = :comparing(Comparison { ..comparison, shows_before: not comparison.shows_before })
     else => if motion_for(key) is some(motion) { app.run(:move(motion)) }
+  }
+}
+
+fn while_listing_aside(edit app: App, chosen: Int, event: Event) {
+  :key(key, :plain) = event else return
+  places = app.work.document.roster.aside()
+  match key {
+    :enter => app.bring_back([places[chosen]])
+    :char('a') => app.bring_back(places)
+    :escape => app.mode = :editing
+    else => if motion_for(key) is some(motion) {
+      wanted = match motion {
+        :step(lines, _) => chosen + lines
+        :page(lines, _) => chosen + lines * app.page_lines
+        :first_column => 0
+        :last_column => places.size - 1
+      }
+
+      app.mode = :listing_aside(wanted.clamp(0, places.size - 1))
+    }
   }
 }
 

@@ -22,6 +22,7 @@ pub data Layout {
   lines: Int,    // Of sequences, in one band.
   bar_height: Int,
   bands: Int,
+  list_lines: Int,  // Of sequences that are aside, whose list takes the place of the bands.
 }
 
 // A FASTA heading's first word is the sequence's name, and the rest describes it.
@@ -45,6 +46,7 @@ pub fn plan(sheet: Alignment, columns: Int, rows: Int) -> Layout? {
     lines,
     bar_height,
     bands: (room + 1) / (lines + trim + 1),
+    list_lines: room,
   }
 }
 

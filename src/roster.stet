@@ -1,7 +1,9 @@
 // Every sequence in the work, whether it's in the alignment or aside. A sequence's place is its
 // position here, which is the export's order and never changes.
 import ./alignment { Alignment }
+import ./amino { gap }
 import ./cells { residues_in }
+import ./fitting
 
 // A sequence that's aside has its old row until a gap moves, or a column comes or goes.
 pub type Aside = has_row | needs_fitting
@@ -203,4 +205,30 @@ pub fn Roster.set_aside(edit self, leaving: Set<Int>) {
   @asides = List.filled_by(@asides.size, place => {
     if @asides[place] is none and leaving.has(place) { some(Aside.has_row) } else { @asides[place] }
   })
+}
+
+// Those that still have their rows go first, since fitting one of the others may add columns.
+pub fn Roster.bring_back(edit self, arriving: Set<Int>) {
+  @asides = List.filled_by(@asides.size, place => {
+    if arriving.has(place) and @asides[place] == :has_row { none } else { @asides[place] }
+  })
+
+  for place in 0..@asides.size {
+    if arriving.has(place) and @asides[place] is not none { @fit(place) }
+  }
+}
+
+fn Roster.fit(edit self, newcomer: Int) {
+  residues = cells.residues(@rows[newcomer])
+  fit = fitting.best(@aligned().map(place => @rows[place]), residues)
+  var rows = copy @rows, asides = copy @asides
+  locks = cells.spread(@locks, fit.is_old, false)
+  if locks.size > @locks.size {
+    for place in @aligned() { rows[place] = cells.spread(@rows[place], fit.is_old, gap) }
+    asides = without_old_rows(@asides)
+  }
+
+  rows[newcomer] = cells.spread(residues, fit.has_residue, gap)
+  asides[newcomer] = none
+  self = Roster { names: @names, rows, asides, locks }
 }

@@ -8,6 +8,7 @@ pub type Action =
   | change(Edit)
   | accept(Proposal)
   | set_aside
+  | bring_back(Set<Int>)
 
 // After any actions, undoing goes back through the alignment, the locks, the cursor and the
 // selection as they were just before each change. Redoing then goes through them as they were just
@@ -79,6 +80,7 @@ fn perform(edit work: Workspace, action: Action) -> Bool {
     :change(kind) => work.apply(kind) catch _ { return false }
     :accept(offer) => work.accept(offer)
     :set_aside => work.set_aside() catch _ { return false }
+    :bring_back(places) => work.bring_back(places)
   }
 
   action is not :move(_, _) | :select(_)

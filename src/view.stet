@@ -11,6 +11,7 @@ import ./help
 import ./keys
 import ./layout { Layout }
 import ./palette
+import ./roster { Roster }
 import ./workspace { Scroll, Workspace }
 
 // `serve` writes the files that the user asks for.
@@ -39,6 +40,8 @@ fn draw(edit frame: Frame, edit app: App) {
   draw_title(edit frame, app)
   if app.mode is :comparing(comparison) {
     draw_comparison(edit frame, app.work, comparison, plan)
+  } else if app.mode is :listing_aside(chosen) {
+    draw_aside(edit frame, app.work.document.roster, chosen, plan)
   } else {
     draw_bands(edit frame, app.work, plan)
   }
@@ -51,6 +54,10 @@ fn draw_status(edit frame: Frame, app: App) {
   y = frame.rows - 2
   match app.mode {
     :editing | :reading_help => frame.put(1, y, position(app.work), palette.plain)
+    :listing_aside(chosen) => {
+      count = app.work.document.roster.aside().size
+      frame.put(1, y, "Set aside: {chosen + 1} of {count}", palette.plain)
+    }
     :confirming_quit => frame.put(1, y, "There are edits that haven't been saved.", palette.warning)
     :confirming_replace(_, name) =>
       frame.put(1, y, "Replace what something else wrote to {name}?", palette.warning)
@@ -115,6 +122,7 @@ fn hints(app: App) -> Str {
     :confirming_quit => "s:save and quit  d:discard them  esc:keep editing"
     :confirming_replace(_, _) => "y:replace it  n:leave it"
     :reading_help => "↑ ↓ pgup pgdn:scroll  esc:back"
+    :listing_aside(_) => "enter:bring back  a:all  esc:close  ↑ ↓:choose"
     :asking(_, _) => "enter:go  esc:cancel"
     :searching(_) => "tab:stop and compare  esc:cancel"
     :comparing(_) => "enter:accept  esc:reject  tab:before/after  arrows:look around"
@@ -178,6 +186,23 @@ fn draw_bands(edit frame: Frame, work: Workspace, plan: Layout) {
     }
 
     band.draw(edit frame)
+  }
+}
+
+// The list scrolls to keep the chosen sequence in the middle.
+fn draw_aside(edit frame: Frame, roster: Roster, chosen: Int, plan: Layout) {
+  places = roster.aside()
+  lines = min(places.size, plan.list_lines)
+  first = (chosen - lines / 2).clamp(0, places.size - lines)
+  name_width = frame.columns / 2 - 3
+  for line, place in places[first..first + lines] {
+    y = layout.title_height + line
+    is_chosen = first + line == chosen
+    style = if is_chosen { palette.member } else { palette.plain }
+    if is_chosen { frame.put(0, y, "▸", style) }
+    frame.put(1, y, tui.truncate(layout.short_name(roster.names[place]), name_width), style)
+    length = cells.residue_count(roster.rows[place])
+    frame.put(name_width + 3, y, length.with_noun("residue", "residues"), style)
   }
 }
 

@@ -22,16 +22,24 @@ pub type Workspace {
   claim @focus.is_within(@document.sheet.rows.size, @document.sheet.locks.size)
 
   // Moving, selecting, searching and scrolling change neither the alignment nor its history.
-  claim every method except [apply, accept, set_aside, rearrange, record, undo, redo] {
-    identical(@document, old @document)
-  }
+  claim every method except [
+    apply,
+    accept,
+    set_aside,
+    bring_back,
+    admit,
+    rearrange,
+    record,
+    undo,
+    redo,
+  ] { identical(@document, old @document) }
 
   // Aside or not, a sequence keeps its heading, its residues and its place in the export's order.
   claim every method {
     agree(arrangement((old @document).roster), arrangement(@document.roster))
   }
 
-  claim every method except [set_aside, record, undo, redo] {
+  claim every method except [set_aside, bring_back, admit, record, undo, redo] {
     has_same_sequences((old @document).sheet, @document.sheet)
   }
 
@@ -175,6 +183,25 @@ pub fn Workspace.set_aside(edit self) {
     else panic("some sequence stays")
   sequence = roster.aligned().find(places[nearest]) else panic("that one stays")
   @record("setting aside", roster, Focus { sequence, column: @focus.column })
+}
+
+// Brings back the sequences that are aside at these places in the roster.
+pub fn Workspace.bring_back(edit self, places: Set<Int>) {
+  claim recorded((old self).document.value, @document.value, old @focus, @focus)
+
+  @admit("bringing back", @document.roster, places)
+}
+
+// Those that arrive become the group, and the first of them has the cursor.
+fn Workspace.admit(edit self, title: Str, take roster: Roster, arriving: Set<Int>) {
+  proved require roster.rows.size >= @document.roster.rows.size
+  proved require agree(arrangement(@document.roster), arrangement(roster))
+  proved require roster.locks == @document.roster.locks
+
+  roster.bring_back(arriving)
+  places = roster.aligned()
+  group = List.filled_by(places.size, i => i).filter(i => arriving.has(places[i]))
+  @record(title, roster, Focus { sequence: group[0], column: @focus.column, group: Set.of(group) })
 }
 
 // Returns what was undone, or none if there's nothing to undo.

@@ -1,6 +1,6 @@
-import ./driver { Driver, editing, some_editing_keys }
+import ./driver { Driver, editing, escape, some_editing_keys }
 import ./formats
-import ./samples { Sample }
+import ./samples { Sample, shown_locks }
 
 const three = ">a\nMKVW--HECF\n>c\nMKIWGGHDCF\n>b\nMRVW--HECF\n"
 
@@ -74,4 +74,71 @@ test "editing goes as if the sequences that are aside had never been there" (
     expect user.app.work.document.analysis == other.app.work.document.analysis
     expect user.screen().lines()[1..] == other.screen().lines()[1..]
   }
+}
+
+test "D and Enter bring a sequence back to its place, as the group" {
+  var user = opened(three)
+  user.press("jjdcD\r")
+  expect top_line(edit user).contains("score 121") and not top_line(edit user).contains("aside")
+  expect exported(user) == three
+    and user.app.work.focus == Focus { sequence: 1, group: Set.of([1]) }
+  user.press("ad")
+  expect user.screen().contains("No residue would remain") and exported(user) == three
+}
+
+test "a sequence gets its old row unless a gap has moved, or a column has come or gone" {
+  (keys, has_old_row) = each(
+    (each("", "Liu", "zu", " uUu", "dDk\r", "D\ru"), true),
+    (each("iz", " \x7f", "><", "zuU", "zD\ru"), false),
+  )
+
+  var user = editing(["MKVWHECF-", "MRVWHECF-", "-MKVWHECF"])
+  user.press("jjd{keys}D\r")
+  expect user.rows()[2].trim_suffix("-") == if has_old_row { "-MKVWHECF" } else { "MKVWHECF" }
+  expect user.app.work.document.analysis.score == if has_old_row { 18 } else { 153 }
+}
+
+test "after z it's fitted into the columns that are left" {
+  var user = editing(["MKVWHECF-", "MRVWHECF-", "-MKVWHECF"])
+  user.press("jjdzD\r")
+  expect user.rows() == ["MKVWHECF", "MRVWHECF", "MKVWHECF"]
+  expect top_line(edit user).contains("score 153")
+}
+
+test "old rows go in before a fitting, and are lost if they stay aside while it adds columns" {
+  var user = editing(["MKIWGGHDCF", "MKVW--HECF", "HECF------"])
+  user.press("dzjd")
+  (keys, fragment) = each(("Da", "HECF------"), ("D\rD\r", "------HECF"))
+  user.press(keys)
+  expect user.rows() == ["MKIWGGHDCF", "MKVW--HECF", fragment]
+}
+
+test "residues leave and enter locked columns, and are then held there" {
+  var user = opened(three)
+  user.press("aLjjdiD\rllll ")
+  expect user.rows() == ["-MKVW--HECF", "-MKIWGGHDCF", "-MRVW--HECF"]
+  expect shown_locks(user.app.work.sheet()) == ".##########"
+  expect user.screen().contains("would change a locked column")
+}
+
+test "the list has names and lengths, and scrolls to the one that's chosen" {
+  var user = opened(List.filled_by(30, i => ">s{i} more\n-{"W".repeat(i + 2)}\n").join(""))
+  user.session.resize((40, 8))
+  user.press("D")
+  expect user.screen().contains("No sequence is aside.")
+  user.press("v{"j".repeat(19)}dD\x1b[A")
+  for i in 0..20 {
+    expect user.screen()
+      .lines()
+      .any(line => line.words().list() == ["▸s{i}", "{i + 2}", "residues"])
+    user.press("\x1b[B")
+  }
+
+  user.press("\x1b[5~")
+  expect user.screen().contains("15 of 20")
+  before = copy user.app.work
+  user.press("dxzu {escape}")
+  expect user.app.work == before and user.screen().contains("consensus")
+  user.press("D$k\r")
+  expect cursor_name(user) == "s18 more" and top_line(edit user).contains("19 aside")
 }
