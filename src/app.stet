@@ -1,9 +1,10 @@
 // The state of the interface, and what each command does to it.
-import ./alignment { Direction }
+import ./alignment { Alignment, Direction }
 import ./comparison { Comparison }
 import ./edits { Edit }
 import ./layout { Layout }
 import ./motif
+import ./newcomers
 import ./search { Search }
 import ./workspace { Selecting, Workspace }
 
@@ -135,6 +136,21 @@ pub fn App.bring_back(edit self, places: [Int]) {
   })
 
   @back_to_editing("Brought back {places.size.with_noun("sequence", "sequences")}.")
+}
+
+// The counts go in front of any notice that the work was resumed.
+pub fn App.add(edit self, file: Alignment) {
+  chosen = newcomers.choose(file, @work.document.roster)
+  var message = "Added {chosen.size} and skipped {file.rows.size - chosen.size}."
+  if @notice is some(:info(earlier)) { message.add(" {earlier}") }
+  if not chosen.is_empty() {
+    @change(work => {
+      work.add(file, chosen)
+      none
+    })
+  }
+
+  @notice = :info(message)
 }
 
 fn App.move(edit self, motion: Motion) {

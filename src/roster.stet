@@ -207,6 +207,16 @@ pub fn Roster.set_aside(edit self, leaving: Set<Int>) {
   })
 }
 
+// Adds these of the file's sequences at the end. They're aside until they've been fitted.
+pub fn Roster.append(edit self, file: Alignment, chosen: [Int]) {
+  self = Roster {
+    names: @names + chosen.map(i => file.names[i]),
+    rows: @rows + chosen.map(i => file.rows[i]),
+    asides: @asides + List.filled(chosen.size, some(Aside.needs_fitting)),
+    locks: @locks,
+  }
+}
+
 // Those that still have their rows go first, since fitting one of the others may add columns.
 pub fn Roster.bring_back(edit self, arriving: Set<Int>) {
   @asides = List.filled_by(@asides.size, place => {

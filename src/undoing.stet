@@ -9,6 +9,7 @@ pub type Action =
   | accept(Proposal)
   | set_aside
   | bring_back(Set<Int>)
+  | add(Alignment, chosen: List<Int>)
 
 // After any actions, undoing goes back through the alignment, the locks, the cursor and the
 // selection as they were just before each change. Redoing then goes through them as they were just
@@ -81,6 +82,7 @@ fn perform(edit work: Workspace, action: Action) -> Bool {
     :accept(offer) => work.accept(offer)
     :set_aside => work.set_aside() catch _ { return false }
     :bring_back(places) => work.bring_back(places)
+    :add(file, chosen) => work.add(file, chosen)
   }
 
   action is not :move(_, _) | :select(_)

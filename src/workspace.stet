@@ -27,6 +27,7 @@ pub type Workspace {
     accept,
     set_aside,
     bring_back,
+    add,
     admit,
     rearrange,
     record,
@@ -39,7 +40,7 @@ pub type Workspace {
     agree(arrangement((old @document).roster), arrangement(@document.roster))
   }
 
-  claim every method except [set_aside, bring_back, admit, record, undo, redo] {
+  claim every method except [set_aside, bring_back, add, admit, record, undo, redo] {
     has_same_sequences((old @document).sheet, @document.sheet)
   }
 
@@ -190,6 +191,16 @@ pub fn Workspace.bring_back(edit self, places: Set<Int>) {
   claim recorded((old self).document.value, @document.value, old @focus, @focus)
 
   @admit("bringing back", @document.roster, places)
+}
+
+// Fits in the sequences that are at these positions in the file.
+pub fn Workspace.add(edit self, file: Alignment, chosen: [Int]) {
+  claim recorded((old self).document.value, @document.value, old @focus, @focus)
+
+  var roster = copy @document.roster
+  places = List.filled_by(chosen.size, i => roster.rows.size + i)
+  roster.append(file, chosen)
+  @admit("adding sequences", roster, Set.of(places))
 }
 
 // Those that arrive become the group, and the first of them has the cursor.
