@@ -41,13 +41,14 @@ const editing_keys = [
   "t", "u", "U", "\x1b", "r\t\r",
 ]
 
-// These also change which sequences are in the alignment.
-const all_keys = editing_keys.list() + ["d", "jmjmd", "D\r", "Dj\r", "Da"]
+// These also change which sequences are in the alignment. Commas part the keys that are pressed one
+// at a time.
+const all_keys = editing_keys.list() + ["d", "j,m,j,m,d", "D\r", "Dj\r", "Da"]
 
 pub fn some_editing_keys(choices: [u8]) -> List<Text> {
   choices.map(choice => copy editing_keys[choice % editing_keys.size])
 }
 
 pub fn some_keys(choices: [u8]) -> List<Text> {
-  choices.map(choice => copy all_keys[choice % all_keys.size])
+  choices.flat_map(choice => all_keys[choice % all_keys.size].split(',').map(key => copy key))
 }

@@ -193,7 +193,7 @@ type Turn = any_key(u8) | deselect | leave | return_one | add([samples.Cell; 8])
 // Returns whether that could only make sequences come or go.
 fn Driver.play(edit self, turn: Turn, number: Int) -> Bool {
   match turn {
-    :any_key(choice) => @press(some_keys([choice])[0])
+    :any_key(choice) => @press(some_keys([choice]).join(""))
     :deselect => @press(escape)
     :leave => @press("d")
     :return_one => @press("D{"j".repeat(number % 3)}\r")
