@@ -57,6 +57,10 @@ fn editing_keys() {
       "D",
       "List those aside. Arrows choose, Enter brings one back, a brings all, and Esc closes. One gets its old row if no gap has moved and no column has come or gone since it left, not counting what you undid. Otherwise it's fitted.",
     )
+    key(
+      "--add FILE",
+      "On the command line, this fits in that file's sequences, which are exported last. It skips one with no residues, or with a name and residues that you already have. If a name is taken by a different sequence, nothing is added. One undo removes them all.",
+    )
   })
 
   section("Selecting", () => {
@@ -81,7 +85,7 @@ fn other_keys() {
 
   section("Files", () => {
     key("s", "Save the work, with its locks, cursor, selection, motif and history.")
-    key("e", "Export the alignment as FASTA. The file that you opened is never changed.")
+    key("e", "Export the alignment as FASTA. A file that you opened or added is never changed.")
     key("q", "Quit.")
     key(
       "",

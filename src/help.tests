@@ -10,8 +10,8 @@ test "the help scrolls through the keys and each method, and its keys edit nothi
   }
 
   for topic in [
-    "Open a gap", "Set aside", "List those aside", "Fitting", "PROSITE", "NAME.rescued.paw",
-    "hydrophobic", "BLOSUM62", "UPGMA", "profiles", "with i.",
+    "Open a gap", "Set aside", "List those aside", "--add FILE", "Fitting", "PROSITE",
+    "NAME.rescued.paw", "hydrophobic", "BLOSUM62", "UPGMA", "profiles", "with i.",
   ] {
     expect seen.contains(topic)
   }

@@ -10,6 +10,7 @@ import terminal
 import extra/term_ui as ui
 import ./app { App, Request }
 import ./formats
+import ./layout
 import ./practice
 import ./saved
 import ./storage { Failure, Known, Places }
@@ -20,6 +21,7 @@ import ./workspace { Workspace }
 data Options {
   file: cli.File?,    // a FASTA, Clustal or Stockholm file, or saved work
   seed: Size?,        // which practice family to invent (default 1)
+  add: cli.File?,     // a sequence file whose sequences are fitted into the work
   work: cli.File?,    // where work is saved and resumed from (default NAME.paw)
   export: cli.File?,  // where FASTA is exported (default NAME.edited.fasta)
 } where file is none or seed is none, "--seed is for a practice family, so it can't go with a FILE"
@@ -37,7 +39,7 @@ const time_to_wait = 5s
 // So the claims on these two cover all that's written.
 claim never uses files except [files.read, storage.serve, storage.save_aside]
 
-data State { app: App, known: Known }
+data State { app: App, known: Known, was_shown: Bool = false }
 
 // The name that the default files are given, which is FILE's without its folder or extension.
 fn base_name(options: Options) -> Text {
@@ -56,6 +58,7 @@ fn open(options: Options) -> (State, Places) {
     "./{name}.edited.fasta"
   }
 
+  added = options.add?.path()
   var known: Known = Map()
 
   sheet = if options.file is some(file) {
@@ -66,7 +69,7 @@ fn open(options: Options) -> (State, Places) {
       }
 
       app = App { title: name, work: storage.open_work(file.path(), contents, edit known) }
-      return (State { app, known }, Places { source: none, work: file.path(), export })
+      return (State { app, known }, Places { source: none, added, work: file.path(), export })
     }
 
     formats.parse(contents) catch e {
@@ -86,13 +89,26 @@ fn open(options: Options) -> (State, Places) {
     App { title: name, work: Workspace(sheet) }
   }
 
-  (State { app, known }, Places { source: options.file?.path(), work: work_path, export })
+  (State { app, known }, Places { source: options.file?.path(), added, work: work_path, export })
+}
+
+fn add_sequences(edit app: App, file: cli.File) {
+  contents = io.read(file.path()) catch e { fail Failure { message: "{e}" } }
+  sequences = formats.parse(contents) catch e {
+    fail Failure { message: "can't add {file}: {system.unquoted_line(e.message())}" }
+  }
+
+  app.add(sequences) catch taken {
+    name = system.unquoted_line(layout.short_name(taken.heading))
+    fail Failure { message: "can't add {file}: the name {name} is taken by a different sequence" }
+  }
 }
 
 // Takes over the terminal, runs the view until it ends, and then puts the terminal back.
 fn run_on_screen(edit state: State, places: Places) -> ui.Ending {
   options = ui.Options { uses_mouse: false, uses_alt: false }
   (ending, received) = terminal.full_screen(time_to_stop, screen => with ScreenIo = screen.io() {
+    state.was_shown = true
     ui.run(edit state, options, (edit draft, edit provider) => with ui.View = edit provider {
       // A signal is noticed only at a wait. After one, the keys that are still queued are dropped.
       if not tasks.yield_now() { return }
@@ -133,8 +149,10 @@ fn rescue(edit state: State, places: Places, name: Str) {
 
 fn run(options: Options) -> u8 {
   var (state, places) = open(options)
+  if options.add is some(file) { add_sequences(edit state.app, file) }
   ending = run_on_screen(edit state, places) catch failure {
-    rescue(edit state, places, base_name(options))
+    // A run that never had a terminal wasn't interrupted, so what it added isn't saved unseen.
+    if state.was_shown { rescue(edit state, places, base_name(options)) }
     fail failure
   }
 

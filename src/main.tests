@@ -254,3 +254,100 @@ test "an export says how many sequences it leaves out" {
   expect session("de") == 0 and Fs.files["family.edited.fasta"] == ">two\nMAK\n"
   expect has_shown("Left out 1 aside. Exported to")
 }
+
+const two = ">a\nMKVWHECF\n>b\nMRVWHECF\n"
+const three = ">a\nMKVW--HECF\n>c\nMKIWGGHDCF\n>b\nMRVW--HECF\n"
+const four = ">a\nMKVW--HECF\n>b\nMRVW--HECF\n>c from yeast\nMKIWGGHDCF\n>f\n------HECF\n"
+const homologs = ">c from yeast\nMK-IWGGHDCF\n>a again\nmkvw-hecf\n>f\nHECF\n"
+const adding = ["two.fa", "--add", "new.fa"]
+
+fn write_examples() {
+  for (name, text) in [("two.fa", two), ("three.fa", three), ("new.fa", homologs)] {
+    Fs.files[name] = copy text.bytes
+  }
+}
+
+// Types the keys, exports, and quits without saving.
+fn export_after(keys: Str, arguments: [Str]) -> Text {
+  _ = Fs.files.swap_remove("out.fa")
+  expect session("{keys}eqd", arguments + ["--export", "out.fa"]) == 0
+  Fs.files["out.fa"].utf8_lossy()
+}
+
+test "a sequence that was saved aside is fitted back, and the history goes on through the save" {
+  write_examples()
+  expect export_after("jjdzs", ["three.fa"]) == two
+  expect export_after(each("D\r", "D\ruuu", "D\ruuuUUD\r"), ["three.fa"]) == three
+  expect export_after("D\ruuusUU", ["three.fa"]) == two
+  expect saved.decode(Fs.files["three.paw"]).document.past.is_empty()
+}
+
+test "--add fits sequences into resumed work, through its locks, and saves nothing by itself" {
+  write_examples()
+  expect session("aLsq", ["two.fa"]) == 0
+  before = copy Fs.files["two.paw"]
+  arguments = [each("two.fa", "two.paw"), "--add", "new.fa"]
+  expect export_after(each("", "uU"), arguments) == four
+  expect has_shown("Added 2 and skipped 1.") and has_shown("score 188") and has_shown("####··####")
+  expect export_after("uDa", arguments) == two and Fs.files["two.paw"] == before
+}
+
+test "--add goes with a practice family too" {
+  write_examples()
+  expect export_after("", ["--add", "new.fa"]).contains(">c from yeast\n")
+}
+
+test "adding a file again changes nothing, and the work doesn't need that file" {
+  write_examples()
+  expect session("dsq", adding) == 0
+  Stdout.out.clear()
+  expect session("q", adding) == 0
+  expect has_shown("Added 0 and skipped 3. Resumed") and has_shown("2 aside")
+  expect not has_shown("unsaved")
+  _ = Fs.files.swap_remove("new.fa")
+  expect export_after("Da", ["two.fa"]) == four
+  expect export_after("Dau", ["two.fa"]) == ">a\nMKVW--HECF\n>b\nMRVW--HECF\n"
+}
+
+test "a file that can't be added is refused, and nothing is written" {
+  write_examples()
+  Fs.files["bad.fa"] = copy ">g\nMKVW\n>b\nMRVWHECY\n".bytes
+  Fs.files["pir.fa"] = copy ">P1;abc\nsome description\nMKV*\n".bytes
+  Fs.files["empty.fa"] = copy ">g\n--\n".bytes
+  Fs.files["other.paw"] = saved.encode(Workspace(formats.parse(three)))
+  (name, complaint) = each(
+    ("bad.fa", "the name b is taken"),
+    ("missing.fa", "no such file"),
+    ("pir.fa", "PIR"),
+    ("empty.fa", "no residues"),
+    ("other.paw", "isn't a FASTA, Clustal or Stockholm file"),
+  )
+
+  Fs.files["family.fa"] = copy family.bytes  // `session` would write this.
+  before = copy Fs.files
+  expect session("", ["two.fa", "--add", name]) == 1 and Fs.files == before
+  expect Log.lines.any(line => line.contains(name) and line.contains(complaint))
+}
+
+test "with no terminal, what was added isn't saved" {
+  write_examples()
+  Terminal.attached = false
+  expect session("", adding) == 1 and not Fs.files.keys().any(name => name.ends_with(".paw"))
+}
+
+test "but it is after a hangup" {
+  write_examples()
+  Signals.after(2s, :hup)
+  _ = session("j", adding)
+  expect formats.to_fasta(saved.decode(Fs.files["two.paw"]).sheet()) == four
+}
+
+test "the added file is never written, under any of its names" {
+  write_examples()
+  file_details.make_symlink("new.fa", "link")
+  name = each("new.fa", "./new.fa", "link")
+  Stdin.after(2s, "yqd")
+  expect session("e", adding.list() + ["--export", name]) == 0 and has_shown("Not written")
+  expect session("", adding.list() + ["--work", name]) == 1
+  expect Fs.files["new.fa"] == homologs
+}

@@ -11,8 +11,9 @@ import ./workspace { Workspace }
 
 pub data Failure { message: LogLine }
 
-// `source` is the sequence file, which is never written.
-pub data Places { source: Path?, work: Path, export: Path }
+// `source` is the sequence file, and `added` is the one that was given to add. Neither is ever
+// written.
+pub data Places { source: Path?, added: Path? = none, work: Path, export: Path }
 
 // What each output held when this run last saw it, and then each write that has failed since. Any
 // of those may have taken effect.
@@ -101,6 +102,11 @@ pub fn serve(
     if places.source is some(source) { io.is_same_file(path, source) returned false }
   }
 
+  // Nor is the added file.
+  claim before write(path, _, _, _, _) {
+    if places.added is some(added) { io.is_same_file(path, added) returned false }
+  }
+
   // What's saved is the work as it stands, and it counts as saved only once it has been written.
   claim before write(path, contents, _, _, _) {
     if request.output == :work {
@@ -118,7 +124,8 @@ pub fn serve(
   name = "{path.display()}"
   {
     if (request.output == :fasta and would_displace_work(path, places.work))
-        or (places.source is some(source) and io.is_same_file(path, source)) {
+        or (places.source is some(source) and io.is_same_file(path, source))
+        or (places.added is some(added) and io.is_same_file(path, added)) {
       return app.write_failed("Not written, since {name} is in use for something else.")
     }
 

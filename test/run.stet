@@ -155,9 +155,35 @@ fn rescue_past_a_link() {
   play_in("taken", "{program()} family.rescued-2.paw", [("u", "Undid"), ("s", "Saved")])
 }
 
+// Adds the last of a family to the rest, and then has as many set aside and fitted back.
+fn come_and_go(count: Int, added: Int, length: Int) {
+  original = family(count + added, length)
+  split = original.find_bytes(">s{count}\n") else panic("the family is too small")
+  io.save("family.fa", original[..split])
+  io.save("shared/new.fa", original[split..])
+  for name in ["family.paw", "family.edited.fasta"] { io.remove("./{name}") }
+
+  // A Command that's interpolated can't be followed by options, so these go in as words.
+  path: Text = "{Env.get("PROGRAM") else panic("PROGRAM isn't set")}"
+  adding =
+    exec.any_command([path, "family.fa", "--add", "shared/new.fa", "--export", "shared/new.fa"])
+  play_in(".", adding, [
+    ("", "Added {added} and skipped 0"),
+    ("e", "Not written"),
+    ("di", "{added} aside"),
+    ("s", "Saved"),
+  ])
+  if io.read_text("shared/new.fa") != original[split..] { panic("the added file changed") }
+  io.remove("shared/new.fa")
+  play([("Da", "Brought back {added}"), ("e", "Exported"), ("s", "Saved")])
+  if without_layout(exported()) != without_layout(original) { panic("the sequences changed") }
+}
+
 fn main() {
   through_links()
   rescue_past_a_link()
+  come_and_go(1000, 50, 300)
+  come_and_go(3, 1, 35_000)
   signal_when_busy("l{" ".repeat(4000)}", :hup)
   signal_when_busy("l {"uU".repeat(2000)}", :term)
   signal_when_busy("a{"r\x03".repeat(2000)}", :hup)
