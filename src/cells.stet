@@ -114,6 +114,52 @@ pub fn spread<T: Copy + Equal + Plain>(items: [T], slots: [Bool], filler: T) -> 
   wider
 }
 
+// Returns the row with a new gap wherever `slots` is false.
+pub fn with_gaps(cells: [u8], slots: [Bool]) -> List<u8> {
+  claim result == spread_over(cells, slots, gap)
+  claim residues_in(result) == residues_in(cells) by { spreading_keeps_residues(cells, slots) }
+
+  spread(cells, slots, gap)
+}
+
+proof fn spreading_keeps_residues(cells: [u8], slots: [Bool]) {
+  require slot_count(slots) == cells.size
+  claim residues_in(spread_over(cells, slots, gap)) == residues_in(cells)
+
+  if slots.last() is some(is_slot) {
+    spreading_keeps_residues(cells[..cells.size - Int(is_slot)], slots[..slots.size - 1])
+  }
+}
+
+pub proof fn no_room_to_spread<T: Exact>(items: [T], slots: [Bool], filler: T) {
+  require slot_count(slots) == items.size, slots.size == items.size
+  claim spread_over(items, slots, filler) == items
+
+  if slots.size > 0 {
+    no_room_to_spread(items[..items.size - 1], slots[..slots.size - 1], filler)
+  }
+}
+
+// Spreading twice comes to the same as spreading once.
+pub proof fn spreads_combine<T: Exact>(items: [T], first: [Bool], second: [Bool], filler: T) {
+  require slot_count(first) == items.size, slot_count(second) == first.size
+
+  spec both = spread_over(first, second, false)
+  claim slot_count(both) == items.size
+  claim spread_over(spread_over(items, first, filler), second, filler)
+    == spread_over(items, both, filler)
+
+  if second.last() is some(is_slot) {
+    earlier = second[..second.size - 1]
+    if is_slot {
+      last = first.size - 1
+      spreads_combine(items[..items.size - Int(first[last])], first[..last], earlier, filler)
+    } else {
+      spreads_combine(items, first, earlier, filler)
+    }
+  }
+}
+
 // An unlocked gap can come or go without changing the locked cells.
 pub proof fn unlocked_gap_is_ignored(cells: [u8], locks: [Bool], at: Int) {
   require cells.size == locks.size, 0 <= at < locks.size, not locks[at], cells[at] == gap

@@ -114,7 +114,9 @@ pub spec fn recorded(was: Document, now: Document, before: Focus, after: Focus) 
 }
 
 pub fn Document.new(sheet: Alignment) -> Document {
-  claim result.sheet == sheet and shows(result.beginning(), sheet)
+  claim result.sheet == sheet
+    and shows(result.beginning(), sheet)
+    and result.beginning().rows == sheet.rows
 
   Document { roster: Roster(sheet), analysis: analysis.of_rows(sheet.rows), sheet }
 }

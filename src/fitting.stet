@@ -14,6 +14,8 @@ const max_table_cells = 50_000_000
 const word_length = 5
 
 pub fn best(rows: Rows, residues: [u8]) -> Fit {
+  claim result.is_old.size == result.has_residue.size
+
   // The score skips empty columns, so the search has to as well.
   occupied = score.occupied_columns(rows)
   filled = score.keep_columns(rows, occupied)

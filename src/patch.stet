@@ -15,18 +15,25 @@ pub data Patch {
 
 pub data DoesNotFit {}
 
-spec fn is_inside<T: Copy + Equal>(splice: Splice<T>?, items: [T]) -> Bool {
-  if splice is some(change) { change.at + change.removed <= items.size }
+spec fn is_inside<T: Copy + Equal>(splice: Splice<T>?, size: Int) -> Bool {
+  if splice is some(change) { change.at + change.removed <= size }
 }
 
 spec fn with_splice<T: Copy + Equal>(items: [T], splice: Splice<T>?) -> [T] {
   change = splice else return items
-  if not is_inside(splice, items) { return items }
+  if not is_inside(splice, items.size) { return items }
   items[..change.at] + change.inserted + items[change.at + change.removed..]
 }
 
+// A proof's texts have no size limit, so they can't be given to the generic version.
+spec fn with_name_splice(names: [Text], splice: Splice<Text>?) -> [Text] {
+  change = splice else return names
+  if not is_inside(splice, names.size) { return names }
+  names[..change.at] + change.inserted + names[change.at + change.removed..]
+}
+
 spec fn turns_into<T: Copy + Equal>(splice: Splice<T>?, from: [T], to: [T]) -> Bool {
-  is_inside(splice, from) and to == with_splice(from, splice)
+  is_inside(splice, from.size) and to == with_splice(from, splice)
 }
 
 fn splice_between<T: Copy + Equal>(from: [T], to: [T]) -> Splice<T>? {
@@ -39,7 +46,7 @@ fn splice_between<T: Copy + Equal>(from: [T], to: [T]) -> Splice<T>? {
 }
 
 fn spliced<T: Copy + Equal>(items: [T], splice: Splice<T>?) -> List<T> {
-  claim succeeds == is_inside(splice, items)
+  claim succeeds == is_inside(splice, items.size)
   claim if succeeds { result == with_splice(items, splice) }
 
   change = splice else return copy items
@@ -62,7 +69,7 @@ fn row_of(from: Roster, place: Size) -> [u8] {
 // Where the patch leads, if it fits.
 pub spec fn Patch.outcome(self, from: Arrangement) -> Arrangement {
   Arrangement {
-    names: with_splice(from.names, @names),
+    names: with_name_splice(from.names, @names),
     rows: range_list(0, @rows.size).map(i => with_splice(row_in(from, i), @rows[i])),
     asides: with_splice(from.asides, @asides),
     locks: with_splice(from.locks, @locks),
@@ -71,10 +78,10 @@ pub spec fn Patch.outcome(self, from: Arrangement) -> Arrangement {
 
 // The patch leads to a roster, and changes no sequence's heading or residues.
 pub spec fn Patch.fits(self, from: Arrangement) -> Bool {
-  is_inside(@names, from.names)
-    and is_inside(@asides, from.asides)
-    and is_inside(@locks, from.locks)
-    and (every i in 0..@rows.size { is_inside(@rows[i], row_in(from, i)) })
+  is_inside(@names, from.names.size)
+    and is_inside(@asides, from.asides.size)
+    and is_inside(@locks, from.locks.size)
+    and (every i in 0..@rows.size { is_inside(@rows[i], row_in(from, i).size) })
     and is_sound(@outcome(from))
     and agree(from, @outcome(from))
 }

@@ -2,7 +2,7 @@
 // position here, which is the export's order and never changes.
 import ./alignment { Alignment }
 import ./amino { gap }
-import ./cells { residues_in }
+import ./cells { residues_in, slot_count, spread_over }
 import ./fitting
 
 // A sequence that's aside has its old row until a gap moves, or a column comes or goes.
@@ -55,6 +55,7 @@ pub spec fn agree(a: Arrangement, b: Arrangement) -> Bool {
 // The places of the sequences that aren't aside, in order.
 pub spec fn aligned_in(asides: [Aside?]) -> [Int] {
   claim result.size <= asides.size
+  claim if (every aside in asides { aside is none }) { result == range_list(0, asides.size) }
   claim every place in result { 0 <= place < asides.size and asides[place] is none }
   claim every place in 0..asides.size {
     if asides[place] is none { result.has(place) }
@@ -185,7 +186,16 @@ pub fn Roster.rearrange(edit self, sheet: Alignment) {
 }
 
 fn without_old_rows(asides: [Aside?]) -> List<Aside?> {
+  claim aligned_in(result) == aligned_in(asides) by { same_are_aligned(asides, result) }
+
   asides.map(aside => aside.map(_ => Aside.needs_fitting))
+}
+
+proof fn same_are_aligned(a: [Aside?], b: [Aside?]) {
+  require a.size == b.size, every place in 0..a.size { (a[place] is none) == (b[place] is none) }
+  claim aligned_in(a) == aligned_in(b)
+
+  if a.size > 0 { same_are_aligned(a[..a.size - 1], b[..b.size - 1]) }
 }
 
 // Fails if no residue would remain.
@@ -217,28 +227,135 @@ pub fn Roster.append(edit self, file: Alignment, chosen: [Int]) {
   }
 }
 
+spec data Marks { is_old: List<Bool> }
+
+// The locks and the aligned sequences of `a` fill the columns of `b` that are marked as old. Each
+// other column is unlocked, and those sequences have gaps in it.
+spec fn is_widened(a: Arrangement, b: Arrangement, marks: Marks) -> Bool {
+  is_old = marks.is_old
+  slot_count(is_old) == a.locks.size
+    and b.locks == spread_over(a.locks, is_old, false)
+    and a.asides.size == a.rows.size
+    and a.rows.size <= b.rows.size
+    and b.asides.size == b.rows.size
+    and every place in 0..a.rows.size {
+      if a.asides[place] is none {
+        b.asides[place] is none and b.rows[place] == spread_over(a.rows[place], is_old, gap)
+      }
+    }
+}
+
+// The aligned sequences and the locks are as they were, apart from new, unlocked columns of gaps.
+pub spec fn only_gains_gaps(a: Arrangement, b: Arrangement) -> Bool {
+  any marks: Marks { is_widened(a, b, marks) }
+}
+
 // Those that still have their rows go first, since fitting one of the others may add columns.
 pub fn Roster.bring_back(edit self, arriving: Set<Int>) {
+  claim only_gains_gaps(arrangement(old self), arrangement(self))
+
+  // Just those come back.
+  claim @asides.size == old @asides.size and every place, was in old @asides {
+    (@asides[place] is none) == (was is none or arriving.has(place))
+  }
+
   @asides = List.filled_by(@asides.size, place => {
     if arriving.has(place) and @asides[place] == :has_row { none } else { @asides[place] }
   })
 
+  proof same_rows_gain_nothing(arrangement(old self), arrangement(self))
   for place in 0..@asides.size {
-    if arriving.has(place) and @asides[place] is not none { @fit(place) }
+    invariant only_gains_gaps(arrangement(old self), arrangement(self))
+    invariant agree(arrangement(old self), arrangement(self))
+    invariant @asides.size == old @asides.size and every other, was in old @asides {
+      if arriving.has(other) {
+        other >= place or @asides[other] is none
+      } else {
+        (@asides[other] is none) == (was is none)
+      }
+    }
+
+    if arriving.has(place) and @asides[place] is not none {
+      spec before = arrangement(self)
+      @fit(place)
+      proof gains_add_up(arrangement(old self), before, arrangement(self))
+    }
   }
 }
 
 fn Roster.fit(edit self, newcomer: Int) {
-  residues = cells.residues(@rows[newcomer])
-  fit = fitting.best(@aligned().map(place => @rows[place]), residues)
-  var rows = copy @rows, asides = copy @asides
-  locks = cells.spread(@locks, fit.is_old, false)
-  if locks.size > @locks.size {
-    for place in @aligned() { rows[place] = cells.spread(@rows[place], fit.is_old, gap) }
-    asides = without_old_rows(@asides)
+  require 0 <= newcomer < @asides.size, @asides[newcomer] is not none
+  claim only_gains_gaps(arrangement(old self), arrangement(self))
+  claim @asides.size == old @asides.size and every place, was in old @asides {
+    (@asides[place] is none) == (was is none or place == newcomer)
   }
 
-  rows[newcomer] = cells.spread(residues, fit.has_residue, gap)
+  residues = cells.residues(@rows[newcomer])
+  fit = fitting.best(@aligned().map(place => @rows[place]), residues)
+  locks = cells.spread(@locks, fit.is_old, false)
+  var rows = List.filled_by(@rows.size, place => {
+    if @asides[place] is none {
+      cells.with_gaps(@rows[place], fit.is_old)
+    } else {
+      copy @rows[place]
+    }
+  })
+
+  rows[newcomer] = cells.with_gaps(residues, fit.has_residue)
+  var asides = if locks.size > @locks.size { without_old_rows(@asides) } else { copy @asides }
   asides[newcomer] = none
   self = Roster { names: @names, rows, asides, locks }
+  prove is_widened(arrangement(old self), arrangement(self), Marks { is_old: fit.is_old })
+}
+
+proof fn same_rows_gain_nothing(a: Arrangement, b: Arrangement) {
+  require is_sound(a), b.rows == a.rows, b.locks == a.locks, b.asides.size == a.asides.size
+  require every place, aside in a.asides {
+    if aside is none { b.asides[place] is none }
+  }
+
+  claim only_gains_gaps(a, b)
+
+  all = a.locks.map(_ => true)
+  cells.no_room_to_spread(a.locks, all, false)
+  prove every place, row in a.rows {
+    if a.asides[place] is none { spread_over(row, all, gap) == row }
+  } by {
+    cells.no_room_to_spread(row, all, gap)
+  }
+
+  prove is_widened(a, b, Marks { is_old: all })
+}
+
+proof fn gains_add_up(a: Arrangement, b: Arrangement, c: Arrangement) {
+  require is_sound(a), only_gains_gaps(a, b), only_gains_gaps(b, c)
+  claim only_gains_gaps(a, c)
+
+  prove every first: Marks {
+    every second: Marks {
+      if is_widened(a, b, first) and is_widened(b, c, second) { only_gains_gaps(a, c) }
+    }
+  } by {
+    widenings_combine(a, b, c, first, second)
+  }
+}
+
+proof fn widenings_combine(
+  a: Arrangement,
+  b: Arrangement,
+  c: Arrangement,
+  first: Marks,
+  second: Marks,
+) {
+  require is_sound(a), is_widened(a, b, first), is_widened(b, c, second)
+
+  spec both = spread_over(first.is_old, second.is_old, false)
+  claim is_widened(a, c, Marks { is_old: both })
+
+  cells.spreads_combine(a.locks, first.is_old, second.is_old, false)
+  prove every place, row in a.rows {
+    if a.asides[place] is none { c.rows[place] == spread_over(row, both, gap) }
+  } by {
+    cells.spreads_combine(row, first.is_old, second.is_old, gap)
+  }
 }

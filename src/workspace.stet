@@ -2,12 +2,13 @@
 part undoing
 
 import ./alignment { Alignment, Direction, has_same_locked_cells, has_same_sequences }
+import ./cells { residues_in }
 import ./document { Document, Leg, Snapshot, is_in, recorded, took_last }
 import ./edits { Edit }
 import ./focus { Focus }
 import ./motif { Motif }
 import ./proposal { Block, Proposal }
-import ./roster { Roster, agree, arrangement }
+import ./roster { Roster, agree, aligned_in, arrangement, only_gains_gaps }
 
 // The first line of the tree, and the first column, that are on the screen.
 pub data Scroll { line: Size = 0, column: Size = 0 }
@@ -38,6 +39,11 @@ pub type Workspace {
   // Aside or not, a sequence keeps its heading, its residues and its place in the export's order.
   claim every method {
     agree(arrangement((old @document).roster), arrangement(@document.roster))
+  }
+
+  // Only the history can remove a sequence, as when an add is undone.
+  claim every method except [undo, redo] {
+    @document.roster.rows.size >= (old @document).roster.rows.size
   }
 
   claim every method except [set_aside, bring_back, add, admit, record, undo, redo] {
@@ -172,11 +178,23 @@ pub fn Workspace.set_aside(edit self) {
   claim if fails { identical(self, old self) }
   claim if succeeds { recorded(was, @document.value, old @focus, @focus) }
   claim @document.roster.rows == was.roster.rows and @document.sheet.locks == was.sheet.locks
+  claim if succeeds {
+    every i, place in aligned_in(was.roster.asides) {
+      (@document.roster.asides[place] is none) != (old @focus).targets(was.sheet).has(i)
+    }
+  }
 
   var roster = copy @document.roster
   places = roster.aligned()
   leaving = @focus.targets(@sheet())
-  roster.set_aside(Set.of(leaving.map(sequence => places[sequence])))
+  var chosen = Set<Int>()
+  for sequence, place in places {
+    invariant every i, other in places { chosen.has(other) == (i < sequence and leaving.has(i)) }
+
+    if leaving.has(sequence) { chosen.add(place) }
+  }
+
+  roster.set_aside(chosen)
 
   order = @document.analysis.tree.order
   nearest = order[@line()..].first_where(sequence => not leaving.has(sequence))
@@ -188,13 +206,25 @@ pub fn Workspace.set_aside(edit self) {
 
 // Brings back the sequences that are aside at these places in the roster.
 pub fn Workspace.bring_back(edit self, places: Set<Int>) {
+  claim only_gains_gaps(arrangement((old @document).roster), arrangement(@document.roster))
   claim recorded((old self).document.value, @document.value, old @focus, @focus)
+  claim every place, was in (old @document).roster.asides {
+    (@document.roster.asides[place] is none) == (was is none or places.has(place))
+  }
 
   @admit("bringing back", @document.roster, places)
 }
 
 // Fits in the sequences that are at these positions in the file.
 pub fn Workspace.add(edit self, file: Alignment, chosen: [Int]) {
+  claim only_gains_gaps(arrangement((old @document).roster), arrangement(@document.roster))
+  claim @document.roster.names == (old @document).roster.names + chosen.map(i => file.names[i])
+  claim every k, i in chosen {
+    place = (old @document).roster.rows.size + k
+    @document.roster.asides[place] is none
+      and residues_in(@document.roster.rows[place]) == residues_in(file.rows[i])
+  }
+
   claim recorded((old self).document.value, @document.value, old @focus, @focus)
 
   var roster = copy @document.roster
