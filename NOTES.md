@@ -76,7 +76,8 @@ The help, in src/help.stet, gives the keys and the methods.
   work in it.
 - A save or an export asks first if its file holds anything that this run didn't read or write.
 - Work doesn't remember its sequence file. If I open the work itself, name that file with `--export`
-  and answer yes, it's replaced.
+  and answer yes, it's replaced. The same goes for a file that an earlier run added.
+- A run that can't get a terminal saves nothing, even with `--add`.
 - An export to the work file is refused. Nothing about the export's path can stop a save.
 - A path on the command line may go through links. But a link in the current folder that's named
   `*.paw` or `*.edited.fasta` is refused, so that it can't redirect a save or an export.

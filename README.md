@@ -8,6 +8,7 @@ score, the conservation bars and the similarity tree follow every edit, and ever
     tmp/main                      # practice on an invented family
     tmp/main --seed 7             # or on another
     tmp/main kinases.fasta        # FASTA (aligned or not), Clustal or Stockholm
+    tmp/main kinases.fasta --add hits.fasta
 
 To try it on the practice family, type `ww` to reach a ragged loop, `cww` to select it and `r` to
 realign it. Tab flips between before and after, and Enter accepts. Then type `/GxxxxGK[ST]` and Enter
@@ -37,6 +38,32 @@ An edit takes about 30 ms at 1,000 sequences by 1,000 columns, and nearly a seco
 Realigning all of 100 by 500 takes a few seconds. Much larger ones take minutes, so Tab stops a search
 and offers the best so far.
 
+## Setting aside, bringing back and adding
+`d` sets aside the selected sequences, or else the cursor's, unless no residue would remain. Until
+they're back, edits, realignment, motifs, the score, the bars, the tree and the export go as if they'd
+never been there. Their columns stay until you press `z`. The top line and the export's message say how
+many are aside.
+
+`D` lists them. Arrows choose, Enter brings one back, `a` brings all, and Esc closes. A sequence gets
+its old row if no gap has moved and no column has come or gone since it left, not counting what you
+undid. Otherwise it's fitted. Either way it has its old place in the export.
+
+`--add FILE` fits a sequence file into whatever is opened or resumed, and says how many were added and
+skipped. They're exported last, in the order given. A name is a heading's first word. A newcomer is
+skipped if it has no residues, or has the name and residues of one that's in the work, aside or not, or
+earlier in its file. Gaps and the residues' case don't count there. If its name is otherwise taken, paw
+says which, exits with 1 and changes nothing. That run never writes the added file, and saved work
+doesn't need it.
+
+Fitting drops a sequence's own gaps, and aligns it to the rows as they stand, seeking the highest score.
+It goes in even if the score falls. The other rows only gain unlocked columns of gaps, where it needs
+them. Those that arrive become the group. Fitting 50 sequences into 1,000 by 300 takes half a second.
+
+Locks stop none of this. A sequence takes its residues out of locked columns, and may put some in as it
+arrives, which are then held like the rest. Each `d`, each bringing back and each `--add` is one unsaved
+step, and undoing an add removes its sequences altogether. Earlier builds can't open work that has such
+a step in its history.
+
 ## What's proved
 The proofs are about the alignment, its history and the saved file, and are for calls that return.
 They assume that working out the score, the bars and the tree does. Which key calls what is only
@@ -51,19 +78,31 @@ tested.
 - An edit that's refused changes nothing. Where an edit puts the residues that it's aimed at is only
   tested, and so is when a slide is refused.
 
+**Sequences that come and go**
+- Aside or not, a sequence keeps its heading, its residues and its place in the order. The alignment
+  that's edited and scored has just the sequences that aren't aside, in that order.
+- Setting aside takes out just the sequences that it's aimed at, and changes no row and no lock.
+  Bringing back returns just those that are asked for. Those that are added come last, with the headings
+  and residues that were read.
+- Bringing back and adding leave the rows that were there, and the locks, as they were, apart from new,
+  unlocked columns in which those rows all have gaps.
+- Which newcomers are skipped or refused, when a sequence gets its old row, where a fitting puts its
+  residues, that each new column has one of them, and where the cursor goes are only tested.
+
 **Undo and saved work**
-- After any number of edits and realignments, undoing goes back through the alignment, the locks, the
-  cursor and the selection as they were before each. Redoing goes through them as they were after each.
-  Moving and selecting leave the history alone, and no step of it can fail to fit.
-- The bytes that a save produces are never refused, and give back the same sequences, locks, history,
-  cursor, selection, scrolling and motif. The history always leads back to the alignment that the
-  work began from. Getting those bytes to the disk and back is only tested.
+- After any number of edits, realignments and sequences that come or go, undoing goes back through the
+  alignment, the sequences that are aside, the locks, the cursor and the selection as they were before
+  each. Redoing goes through them as they were after each. Moving and selecting leave the history alone,
+  and no step of it can fail to fit.
+- The bytes that a save produces are never refused, and give back the same sequences, aside or not, and
+  the same locks, history, cursor, selection, scrolling and motif. The history always leads back to the
+  alignment that the work began from. Getting those bytes to the disk and back is only tested.
 - Every save has a checksum, and a file that begins with one opens only if it matches. The checksum
   notices a change to any one byte of the work inside it. Other damage is only tested, such as to the
   bytes that announce the checksum.
-- If you opened a sequence file, a save or an export writes only after the system has said that its
-  file isn't that one. That the right file is asked about, on starting from the command line, is only
-  tested. Work that's opened by its own name doesn't know its sequence file.
+- If you opened or added a sequence file, a save or an export writes only after the system has said
+  that its file isn't that one. That the right file is asked about, on starting from the command line,
+  is only tested. Work that's opened by its own name doesn't know its sequence file.
 - A rescue file gets all of the work that it's given, and is written only by the library's call for a
   file that doesn't exist yet. When there's a rescue, that it's given the work on the screen, and which
   name it takes are only tested.
@@ -100,6 +139,8 @@ none is offered without passing.
   several copies stop together or one is frozen.
 - The score, the percentages, the motif search and the merging of two profiles agree with slow, plain
   versions. The realignment as a whole is a search, and may miss the best alignment.
+- On small alignments, no other fit of a sequence scores higher than the one that's found. Several are
+  fitted one by one, which may miss the best for them all.
 - A realignment is given the selection that's on the screen, and Enter accepts the one that's shown.
 - The file formats, the keys and the rest of what's drawn. test/run.stet drives the built program, with
   up to 1,000 sequences, and with up to 35,000 columns.

@@ -1,4 +1,4 @@
-// The aligned sequences, and the edits that can be made to them. Only this module can change a row,
+// The aligned sequences, and the edits that can be made to them. Only this module can edit a row,
 // and all that it ever moves is gaps.
 import ./amino { gap }
 import ./cells { locked_in, residues_in }
