@@ -152,6 +152,7 @@ fn far_end(take roster: Roster, steps: [Frozen<Step>]) -> Roster? {
   }
 
   for done, step in reverse steps {
+    // The steps that are left lead to the same end.
     invariant after_all(steps[..done], arrangement(roster))
       == after_all(steps, arrangement(old roster))
     invariant can_take_all(steps[..done], arrangement(roster))

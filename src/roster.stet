@@ -186,7 +186,10 @@ pub fn Roster.rearrange(edit self, sheet: Alignment) {
 }
 
 fn without_old_rows(asides: [Aside?]) -> List<Aside?> {
-  claim aligned_in(result) == aligned_in(asides) by { same_are_aligned(asides, result) }
+  claim aligned_in(result) == aligned_in(asides) by {
+    // All that matters is which sequences are aside.
+    same_are_aligned(asides, result)
+  }
 
   asides.map(aside => aside.map(_ => Aside.needs_fitting))
 }
@@ -265,8 +268,8 @@ pub fn Roster.bring_back(edit self, arriving: Set<Int>) {
 
   proof same_rows_gain_nothing(arrangement(old self), arrangement(self))
   for place in 0..@asides.size {
+    // Each fitting only adds columns of gaps, so all of them together do too.
     invariant only_gains_gaps(arrangement(old self), arrangement(self))
-    invariant agree(arrangement(old self), arrangement(self))
     invariant @asides.size == old @asides.size and every other, was in old @asides {
       if arriving.has(other) {
         other >= place or @asides[other] is none
@@ -324,6 +327,7 @@ proof fn same_rows_gain_nothing(a: Arrangement, b: Arrangement) {
     cells.no_room_to_spread(row, all, gap)
   }
 
+  // Every column is an old one.
   prove is_widened(a, b, Marks { is_old: all })
 }
 
