@@ -42,13 +42,14 @@ test "each bar's height and color are those of the column that's drawn above it"
   user.press(some_keys(choices).join(""))
   if is_comparing { user.press("ar\t") }
 
+  height = sample.height - user.app.work.document.roster.aside().size
   frame = user.frame()
   grid = grid_of(frame)
   expect frame.text().contains("consensus")
   for y, line in frame.text().lines() {
     (label, some(_)) = line.cut_text("consensus") else continue
     for x in label.size + "consensus ".size..frame.columns {
-      column = grid[y - sample.height..y].map(cells => cells[x].0)
+      column = grid[y - height..y].map(cells => cells[x].0)
       bar = grid[y + 1..y + 1 + bar_height].map(cells => cells[x])
       eighths = bar.sum(piece => " ▁▂▃▄▅▆▇█".char_list().find(piece.0) else panic("that's no bar"))
       expect eighths == plain_percent(column) * bar_height * 8 / 100
