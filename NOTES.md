@@ -1,12 +1,13 @@
 # Notes
 
 ## Open questions about the spec
-- When `--add` compares sequences "ignoring case and gaps", does that cover their names? We take it to
-  mean the residues, so `HBA` and `hba` are two names.
-- If an added file has an `x` with no residues, and then an `x` with some, is the name taken? We take
-  "those earlier in its file" to include the skipped ones, so the file is refused.
-- Should an added file with no residues at all be refused, or have its sequences skipped? We refuse it,
-  like any such sequence file.
+- Should a column that few sequences reach be able to look well conserved? Leaving out missing ends
+  would give a full green bar to an overhang that two of ten sequences share, which SPEC.md and rule 4
+  forbid. We keep the rule, so a column that's half gaps or more still compares every sequence. The
+  cost is that fragments do lower a bar once they leave half of its column empty.
+- Is a column that's exactly half gaps "mostly gaps" for that purpose? Rule 4 has always been held to
+  cover it, so we keep that. Three sequences that agree show 100% beside two missing ends, and 20%
+  beside three.
 
 ## Rules that must always hold
 1. No edit adds, drops or reorders a sequence's residues.
@@ -15,7 +16,8 @@
    it arrives. From then on they're held like the rest.
 3. Realignment changes nothing outside my selection, and is offered only if it raises the score
    that's on the screen.
-4. A column that is mostly gaps never passes for well conserved.
+4. A column that is mostly gaps never passes for well conserved. One that's half gaps or more, missing
+   ends included, is under 25%.
 5. Shared gaps never make two sequences close relatives.
 6. Undo takes me back through every change, exactly, with my cursor and selection, and redo brings
    each one back. That includes setting aside, bringing back and adding.
@@ -31,6 +33,10 @@
     apart from new, unlocked columns of gaps.
 13. A sequence that's aside counts for nothing, and always comes back with the very heading and
     residues that it had.
+14. A gap inside a sequence always counts against its column.
+15. A column that every sequence reaches takes its bar, consensus and percentage from all the pairs of
+    sequences. A sequence reaches from its first residue to its last, and is left out of the pairs
+    elsewhere, except in a column that rule 4 covers.
 
 ## Other rules that a user would notice
 The help, in src/help.stet, gives the keys and the methods.
@@ -47,6 +53,8 @@ The help, in src/help.stet, gives the keys and the methods.
   `*` is in editing, scoring and exporting.
 - Rows are shown in the tree's order, but exported in the file's, and then in the order that they were
   added. The cursor and the group stay with their sequences when the order changes.
+- To `--add`, `HBA` and `hba` are two names. A sequence that's skipped for having no residues still takes
+  its name, for later ones in its file. A file with no residues at all is refused.
 - Columns that are selected with no group take in every sequence, so `d` is refused.
 - `D` lists those aside in export order, and closes once any is brought back.
 - A sequence that's aside loses its old row at any edit but a change of locks, even if a later edit
