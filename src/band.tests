@@ -1,5 +1,6 @@
+import ./app { App }
 import ./driver { Driver, some_keys }
-import ./samples { Sample }
+import ./samples { Sample, compared_cells, dotted_column }
 import ./workspace { Workspace }
 
 // Each line of the screen, as its characters and their styles. Trailing spaces are put back.
@@ -13,9 +14,10 @@ fn grid_of(frame: Frame) -> List<List<(Char, Style)>> {
 
 // The help's definition, for the letters that a Sample has.
 fn plain_percent(column: [Char]) -> Int {
+  compared = compared_cells(column)
   var points = 0, pairs = 0
-  for i, a in column {
-    for b in column[..i] {
+  for i, a in compared {
+    for b in compared[..i] {
       pairs += 1
       if ["LL", "ii", "WW", "DD"].has("{a}{b}") { points += 100 }
       if ["Li", "iL"].has("{a}{b}") { points += 50 }
@@ -27,11 +29,19 @@ fn plain_percent(column: [Char]) -> Int {
 
 fn plain_style(column: [Char]) -> Style {
   percent = plain_percent(column)
-  if 2 * column.count(cell => cell == '-') > column.size { return palette.faint }
+  if 2 * column.count(cell => cell is '-' | '.') > column.size { return palette.faint }
   palette.grade(if percent >= 70 { :high } else if percent >= 40 { :moderate } else { :low })
 }
 
-// This reads only the screen, so it covers scrolling, later bands and both sides of a comparison.
+// The work that a band with this ruler shows, and its first column. `passed` is how many columns
+// the bands above it have room for.
+fn source_of(app: App, ruler: Str, passed: Int) -> (Workspace, Int) {
+  :comparing(offer) = app.mode else return (app.work, app.work.scroll.column + passed)
+  (if ruler.contains("BEFORE") { app.work } else { offer.after }, offer.after.scroll.column)
+}
+
+// This reads the screen, so it covers scrolling, later bands and both sides of a comparison. But a
+// sequence's ends may be out of sight, so those come from the work.
 test "each bar's height and color are those of the column that's drawn above it" (
   sample: Sample,
   choices: List<u8>,
@@ -46,14 +56,26 @@ test "each bar's height and color are those of the column that's drawn above it"
   frame = user.frame()
   grid = grid_of(frame)
   expect frame.text().contains("consensus")
+  var passed = 0
   for y, line in frame.text().lines() {
     (label, some(_)) = line.cut_text("consensus") else continue
-    for x in label.size + "consensus ".size..frame.columns {
-      column = grid[y - height..y].map(cells => cells[x].0)
+    left = label.size + "consensus ".size
+    (work, first) =
+      source_of(user.app, frame.text().lines()[y - height - layout.ruler_height], passed)
+    passed += frame.columns - left
+    for x in left..frame.columns {
+      drawn = grid[y - height..y].map(cells => cells[x].0)
       bar = grid[y + 1..y + 1 + bar_height].map(cells => cells[x])
       eighths = bar.sum(piece => " ▁▂▃▄▅▆▇█".char_list().find(piece.0) else panic("that's no bar"))
+      if drawn[0] == ' ' {  // The alignment has ended.
+        expect eighths == 0
+        continue
+      }
+
+      column = dotted_column(work.sheet(), first + x - left)
+      order = work.document.analysis.tree.order
+      expect drawn == order.map(i => if column[i] == '.' { '-' } else { column[i] })
       expect eighths == plain_percent(column) * bar_height * 8 / 100
-      if column[0] == ' ' { continue }  // The alignment has ended.
       expect grid[y][x].1 == plain_style(column)
       expect bar.all(piece => piece.0 == ' ' or piece.1 == plain_style(column))
     }

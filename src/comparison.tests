@@ -25,6 +25,14 @@ test "an offer shows both alignments and their scores, and changes nothing yet" 
   expect user.rows() == ["MW-CH", "MAWCH"] and user.app.work.document.past.is_empty()
 }
 
+test "each side of an offer has the bars for its own sequences' ends" {
+  var user = editing(["MW-CH", "MAWCH", "MAWCH", "MAWCH"])
+  user.press("ar")
+  (before, some(after)) = user.screen().cut_text("AFTER") else panic("nothing was offered")
+  expect before.contains("MW-CH") and before.contains("consensus MawCH")
+  expect after.contains("-MWCH") and after.contains("consensus MaWCH")
+}
+
 test "accepting gives the score that was promised, and is one step to undo" {
   var user = offered()
   user.press("\r")

@@ -1,4 +1,5 @@
 // How well each column is conserved.
+import ./alignment { Span }
 import ./amino { Code, gap, unknown }
 import ./score
 
@@ -40,7 +41,7 @@ fn agreement(a: Code, b: Code) -> Int {
   }
 }
 
-// The mean agreement over all pairs of sequences. A pair with a gap in it counts as disagreeing.
+// The mean agreement over all pairs of `height` sequences. A pair with a gap counts as disagreeing.
 fn percent_of(halves: Int, residues: Int, height: Int) -> Percent {
   require 0 <= residues <= height, 0 <= halves <= residues * (residues - 1)
   claim if 2 * residues <= height { result < 25 }
@@ -49,12 +50,26 @@ fn percent_of(halves: Int, residues: Int, height: Int) -> Percent {
   100 * halves / (height * (height - 1))
 }
 
-// Half or more of the column's cells are gaps.
+// Half or more of the column's cells are gaps, whether inside their sequences or not.
 pub spec fn is_half_gaps(rows: [List<u8>], at: Int) -> Bool {
   2 * rows.count(row => row.get(at) == gap) >= rows.size
 }
 
-pub fn of_column(rows: [List<u8>], at: Int) -> Conservation {
+// The row has a residue in the column, or on both sides of it.
+spec fn reaches(row: [u8], at: Int) -> Bool {
+  (any i in 0..row.size { i <= at and row[i] != gap })
+    and (any i in 0..row.size { i >= at and row[i] != gap })
+}
+
+// The columns from the row's first residue to its last, if it has any.
+fn reach_of(row: [u8]) -> Span? {
+  first = try row.find_where(cell => cell != gap)
+  last = try row.find_last_where(cell => cell != gap)
+  Span { start: first, end: last + 1 }
+}
+
+// `reaching` is how many of the rows reach the column.
+fn of_column(rows: [List<u8>], at: Int, reaching: Int) -> Conservation {
   claim if is_half_gaps(rows, at) { result.is_poor() }
 
   var column = score.Column {}
@@ -63,7 +78,10 @@ pub fn of_column(rows: [List<u8>], at: Int) -> Conservation {
   }
 
   residues = rows.size - rows.count(row => row[at] == gap)
-  percent = percent_of(column.sum_of_pairs((a, b) => agreement(a, b)), residues, rows.size)
+
+  // Missing ends are left out, unless that would let a few residues speak for a column of gaps.
+  compared = if 2 * residues <= rows.size { rows.size } else { reaching }
+  percent = percent_of(column.sum_of_pairs((a, b) => agreement(a, b)), residues, compared)
   grade: Grade = match percent {
     _ if 2 * residues < rows.size => :mostly_gaps
     _ if percent >= high_percent => :high
@@ -80,11 +98,16 @@ fn commonest(counts: score.Counts) -> Char? {
 }
 
 pub fn of_rows(rows: [List<u8>]) -> List<Conservation> {
-  claim result.size == rows[0].size
-    and every at in 0..result.size { result[at] == of_column(rows, at) }
+  claim result.size == rows[0].size and every at in 0..result.size {
+    result[at] == of_column(rows, at, rows.count(row => reaches(row, at)))
+  }
+
   claim every at, measure in result {
     if is_half_gaps(rows, at) { measure.is_poor() }
   }
 
-  List.filled_by(rows[0].size, at => of_column(rows, at))
+  spans = rows.map(row => reach_of(row))
+  List.filled_by(rows[0].size, at => {
+    of_column(rows, at, spans.count(reach => reach is some(span) and span.has(at)))
+  })
 }

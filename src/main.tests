@@ -292,6 +292,24 @@ test "--add fits sequences into resumed work, through its locks, and saves nothi
   expect export_after("uDa", arguments) == two and Fs.files["two.paw"] == before
 }
 
+test "an added fragment doesn't lower the bars, when it arrives or when the work is reopened" {
+  Fs.files["abc.fa"] = copy "{two}>c\nMKIWHDCF\n".bytes
+  Fs.files["new.fa"] = copy ">f\nHECF\n".bytes
+  for (arguments, keys, sixth) in [
+    ("abc.fa --add new.fa", "", 75),
+    ("abc.fa", "", 75),
+    ("abc.fa", "u", 66),
+  ] {
+    Stdout.out.clear()
+    for step in 0..7 { Stdin.after(2s + 1s * step, "l") }
+    Stdin.after(10s, "sq")
+    expect session("{keys}0", arguments.words().list()) == 0 and has_shown("----HECF")
+    for at, percent in [100, 66, 66, 100, 100, sixth, 100, 100] {
+      expect has_shown("column {at + 1} · {percent}% conserved")
+    }
+  }
+}
+
 test "--add goes with a practice family too" {
   write_examples()
   expect export_after("", ["--add", "new.fa"]).contains(">c from yeast\n")

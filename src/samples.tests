@@ -16,6 +16,20 @@ pub fn shown_locks(alignment: Alignment) -> Text {
   alignment.locks.map(is_locked => if is_locked { "#" } else { "." }).join("")
 }
 
+// A column from top to bottom, with a dot for each sequence that doesn't reach it.
+pub fn dotted_column(alignment: Alignment, at: Int) -> List<Char> {
+  alignment.rows.map(row => {
+    is_missing = row[..at + 1].all(cell => cell == '-') or row[at..].all(cell => cell == '-')
+    if is_missing { '.' } else { Char(row[at]) }
+  })
+}
+
+// The cells of a dotted column that the help says are compared.
+pub fn compared_cells(column: [Char]) -> List<Char> {
+  is_half_gaps = 2 * column.count(cell => cell is '-' | '.') >= column.size
+  column.filter(cell => cell != '.' or is_half_gaps)
+}
+
 // A generated alignment has few kinds of cell, so that matches and shared gaps are common.
 pub table Cell | letter: u8 {
   space        | '-'
