@@ -38,6 +38,17 @@ An edit takes about 30 ms at 1,000 sequences by 1,000 columns, and nearly a seco
 Realigning all of 100 by 500 takes a few seconds. Much larger ones take minutes, so Tab stops a search
 and offers the best so far.
 
+## The conservation bars
+A column's bar, consensus and percentage come from the share of pairs that agree, rounded down, among the
+sequences that reach it. A sequence reaches from its first residue to its last, even an `X` or a `*`, as
+its row stands now. So a fragment's missing ends are left out, and so is a sequence with no residues.
+Identical residues count as 1, and similar ones as a half. A pair with a gap inside a sequence, or with
+an unknown residue, counts as 0.
+
+There's one exception, so that a few sequences can't make a column of gaps look well conserved. If half
+or more of a column is gaps, missing ends included, every sequence is compared and every pair with a gap
+counts as 0, which keeps it under 25%. To read such a column without the fragments, set them aside.
+
 ## Setting aside, bringing back and adding
 `d` sets aside the selected sequences, or else the cursor's, unless no residue would remain. Until
 they're back, edits, realignment, motifs, the score, the bars, the tree and the export go as if they'd

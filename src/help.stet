@@ -123,11 +123,14 @@ fn methods() {
   section(
     "Conservation",
     () => ui.text(
-      "A bar is the share of all pairs of sequences that agree in that column. Identical residues count "
-        + "as 1, and those with a positive BLOSUM62 score as a half. A pair with a gap or an unknown "
-        + "residue counts as 0, so a column that's half gaps can't reach 25%. From {high_percent}% the bar is "
-        + "green and the consensus is a capital, and from {moderate_percent}% they're yellow and lower case. "
-        + "Below that the bar is red, or gray if the column is mostly gaps."
+      "A bar is the share of pairs that agree, among the sequences that reach that column. A sequence "
+        + "reaches from its first residue to its last, even an X or a *, so a fragment's missing ends are "
+        + "left out. Identical residues count as 1, and those with a positive BLOSUM62 score as a half. A "
+        + "pair with a gap inside a sequence, or an unknown residue, counts as 0. But if half or more of a "
+        + "column is gaps, missing ends included, every sequence is compared and every gap counts as 0, so "
+        + "it stays under 25%. From {high_percent}% the bar is green and the consensus is a capital, and "
+        + "from {moderate_percent}% they're yellow and lower case. Below that the bar is red, or gray if the "
+        + "column is mostly gaps."
     ),
   )
 

@@ -11,7 +11,7 @@ test "the help scrolls through the keys and each method, and its keys edit nothi
 
   for topic in [
     "Open a gap", "Set aside", "List those aside", "--add FILE", "Fitting", "PROSITE",
-    "NAME.rescued.paw", "hydrophobic", "BLOSUM62", "UPGMA", "profiles", "with i.",
+    "NAME.rescued.paw", "hydrophobic", "BLOSUM62", "fragment's", "UPGMA", "profiles", "with i.",
   ] {
     expect seen.contains(topic)
   }
