@@ -120,11 +120,14 @@ tested.
 
 **The score, the bars and the tree**
 - All three are those of the current alignment, after any edit, undo, redo or reopening. A realignment
-  is offered only if it scores higher. That the score and the percentages follow the help's definitions
-  is only tested.
-- A column that's half gaps or more is under 25% conserved. Its bar is drawn red or gray, below a
-  quarter of full height, with no consensus letter. That every bar is drawn, under its own column and
-  at its exact height, is only tested.
+  is offered only if it scores higher. That the score follows the help's definition is only tested.
+- A column's percentage is its residues' agreement, divided among the pairs of sequences that reach it.
+  If every sequence reaches it, or it's half gaps or more, that's divided among all the pairs. Adding up
+  the agreement is only tested, and so is the color and consensus that a percentage gets.
+- A column with a gap inside a sequence is never 100% conserved.
+- A column that's half gaps or more, missing ends included, is under 25% conserved. Its bar is drawn red
+  or gray, below a quarter of full height, with no consensus letter. That every bar is drawn, under its
+  own column and at its exact height, is only tested.
 - Giving two sequences a gap in the same place doesn't change their identity, and two that share
   nothing but gaps have none.
 - The tree depends only on the pairs' identities, so an empty column doesn't change it. Two branches

@@ -41,10 +41,17 @@ fn agreement(a: Code, b: Code) -> Int {
   }
 }
 
+// What percentage `halves` is of full agreement among `height` sequences, rounded down.
+spec fn share(halves: Int, height: Int) -> Int {
+  if height < 2 { 0 } else { 100 * halves / (height * (height - 1)) }
+}
+
 // The mean agreement over all pairs of `height` sequences. A pair with a gap counts as disagreeing.
 fn percent_of(halves: Int, residues: Int, height: Int) -> Percent {
   require 0 <= residues <= height, 0 <= halves <= residues * (residues - 1)
   claim if 2 * residues <= height { result < 25 }
+  claim if residues < height { result < 100 }
+  claim result == share(halves, height)
 
   if height < 2 { return 0 }
   100 * halves / (height * (height - 1))
@@ -63,25 +70,34 @@ spec fn reaches(row: [u8], at: Int) -> Bool {
 
 // The columns from the row's first residue to its last, if it has any.
 fn reach_of(row: [u8]) -> Span? {
+  claim every at in 0..row.size { (result is some(span) and span.has(at)) == reaches(row, at) }
+
   first = try row.find_where(cell => cell != gap)
   last = try row.find_last_where(cell => cell != gap)
   Span { start: first, end: last + 1 }
 }
 
-// `reaching` is how many of the rows reach the column.
-fn of_column(rows: [List<u8>], at: Int, reaching: Int) -> Conservation {
-  claim if is_half_gaps(rows, at) { result.is_poor() }
-
+fn residues_at(rows: [List<u8>], at: Int) -> score.Column {
   var column = score.Column {}
   for row in rows {
     if row[at] != gap { column.counts[amino.code(row[at])] += 1 }
   }
 
+  column
+}
+
+fn halves_in(column: score.Column) -> Int { column.sum_of_pairs((a, b) => agreement(a, b)) }
+
+// `reaching` is how many of the rows reach the column.
+fn of_column(rows: [List<u8>], at: Int, reaching: Int) -> Conservation {
+  claim if is_half_gaps(rows, at) { result.is_poor() }
+
+  column = residues_at(rows, at)
   residues = rows.size - rows.count(row => row[at] == gap)
 
   // Missing ends are left out, unless that would let a few residues speak for a column of gaps.
   compared = if 2 * residues <= rows.size { rows.size } else { reaching }
-  percent = percent_of(column.sum_of_pairs((a, b) => agreement(a, b)), residues, compared)
+  percent = percent_of(halves_in(column), residues, compared)
   grade: Grade = match percent {
     _ if 2 * residues < rows.size => :mostly_gaps
     _ if percent >= high_percent => :high
@@ -104,6 +120,23 @@ pub fn of_rows(rows: [List<u8>]) -> List<Conservation> {
 
   claim every at, measure in result {
     if is_half_gaps(rows, at) { measure.is_poor() }
+  }
+
+  // The residues' agreement is shared among just the sequences that reach the column, or among all
+  // of them if it's half gaps.
+  claim every at, measure in result {
+    height = if is_half_gaps(rows, at) { rows.size } else { rows.count(row => reaches(row, at)) }
+    measure.percent == share(halves_in(residues_at(rows, at)), height)
+  }
+
+  // Nobody is left out of a column that every sequence reaches.
+  claim every at, measure in result {
+    if rows.all(row => reaches(row, at)) { measure == of_column(rows, at, rows.size) }
+  }
+
+  // A deletion never goes unnoticed, however many sequences agree.
+  claim every at, measure in result {
+    if rows.any(row => row.get(at) == gap and reaches(row, at)) { measure.percent < 100 }
   }
 
   spans = rows.map(row => reach_of(row))
