@@ -76,9 +76,9 @@ step, and undoing an add removes its sequences altogether. Earlier builds can't 
 a step in its history.
 
 ## What's proved
-The proofs are about the alignment, its history and the saved file, and are for calls that return.
-They assume that working out the score, the bars and the tree does. Which key calls what is only
-tested.
+These rules hold whenever a command finishes. It isn't proved that each one does, or how soon. Reading
+a sequence file, what an export holds and which key runs which command are only tested. A few rules also
+rely on the checks in the next section.
 
 **Hand edits**
 - No edit adds, drops or reorders a sequence's residues.
@@ -87,7 +87,7 @@ tested.
   all gain or lose a gap in one column. Adding or removing empty columns changes no other column, and
   locking or unlocking changes no sequence, and no lock outside the columns that you chose.
 - An edit that's refused changes nothing. Where an edit puts the residues that it's aimed at is only
-  tested, and so is when a slide is refused.
+  tested, and so is whether it's refused.
 
 **Sequences that come and go**
 - Aside or not, a sequence keeps its heading, its residues and its place in the order. The alignment
@@ -104,19 +104,18 @@ tested.
 - After any number of edits, realignments and sequences that come or go, undoing goes back through the
   alignment, the sequences that are aside, the locks, the cursor and the selection as they were before
   each. Redoing goes through them as they were after each. Moving and selecting leave the history alone,
-  and no step of it can fail to fit.
+  and every step in it can be undone or redone.
 - The bytes that a save produces are never refused, and give back the same sequences, aside or not, and
   the same locks, history, cursor, selection, scrolling and motif. The history always leads back to the
   alignment that the work began from. Getting those bytes to the disk and back is only tested.
 - Every save has a checksum, and a file that begins with one opens only if it matches. The checksum
   notices a change to any one byte of the work inside it. Other damage is only tested, such as to the
   bytes that announce the checksum.
-- If you opened or added a sequence file, a save or an export writes only after the system has said
-  that its file isn't that one. That the right file is asked about, on starting from the command line,
-  is only tested. Work that's opened by its own name doesn't know its sequence file.
-- A rescue file gets all of the work that it's given, and is written only by the library's call for a
-  file that doesn't exist yet. When there's a rescue, that it's given the work on the screen, and which
-  name it takes are only tested.
+- A save or an export first checks that it isn't writing to the sequence file that this run opened or
+  added. That the check gets those names from the command line is only tested. It doesn't protect a file
+  that an earlier run added, or the sequence file of work that you open by its own name.
+- A rescue writes a complete save, and only to a file that doesn't exist yet. That it happens when it's
+  needed, that it saves the work on the screen, and which name it takes are only tested.
 
 **The score, the bars and the tree**
 - All three are those of the current alignment, after any edit, undo, redo or reopening. A realignment
@@ -129,7 +128,7 @@ tested.
   or gray, below a quarter of full height, with no consensus letter. That every bar is drawn, under its
   own column and at its exact height, is only tested.
 - Giving two sequences a gap in the same place doesn't change their identity, and two that share
-  nothing but gaps have none.
+  nothing but gaps are 0% identical.
 - The tree depends only on the pairs' identities, so an empty column doesn't change it. Two branches
   are joined at the mean identity of their sequences, rounded down, and so at 0% if they share nothing
   but gaps. That the most alike are joined first, the order of the rows and the drawing of the tree are
@@ -142,6 +141,14 @@ none is offered without passing.
 - It leaves the unselected sequences and the columns on either side of the selection as they were.
 - It leaves the same residues in each locked column, and moves none across one.
 
+Two more things are checked on every call.
+- A fitting has a place for each of the sequence's residues, and for each column that was there. The
+  rules for bringing back and adding rely on that.
+- A column's agreement is no more than if all its residues were identical. "Never 100%" and "under 25%"
+  rely on that.
+
+If a check ever fails, the command stops with an error, and its answer isn't used.
+
 ## What's only tested
 - Work with bytes changed, added, lost or swapped opens as it was saved, or is refused as damaged. The
   checksum is a CRC-32, so wider damage has one chance in four billion of matching it.
@@ -150,7 +157,8 @@ none is offered without passing.
 - A save survives a crash, a power cut or a second copy of the program, and asks before it replaces
   someone else's file. Neither a bad export path nor an earlier failure stops it, and a signal saves
   the edits even when the program is busy. If it can't use the work file it rescues them, even when
-  several copies stop together or one is frozen.
+  several copies stop together or one is frozen. But they're lost if the command that's running and the
+  save take over a minute more.
 - The score, the percentages, the motif search and the merging of two profiles agree with slow, plain
   versions. The realignment as a whole is a search, and may miss the best alignment.
 - On small alignments, no other fit of a sequence scores higher than the one that's found. Several are
