@@ -54,3 +54,52 @@ All of it was on the built program, in a terminal.
   files and sequences. Exports to the sequence file, the work file, a pipe and a missing folder.
 - Two copies on one work file, damaged work, rescues, and resizing during an offer and in the help.
 - 500 editing keys at 1,000 by 1,000, which took 30 s with the save. That work reopened in 2 s.
+
+## 2027-01-06, a second review, at d3200b2
+The code is the same as above, so the `z` bug is still open.
+
+### Bug: an offered realignment can move residues without underlining any
+**Input.**
+
+    printf '>a\nMKV---WHECF\n>b\nMKV---WHECF\n>c\nMKVWHE---CF\n' > loop.fa
+    tmp/main loop.fa
+
+Type `jjmr` to realign `c` alone. The offer makes it `MKV---WHECF`, and changes no other row or the width.
+
+**Right answer.** `c`'s `WHE` is underlined in both views. It moves from columns 4 to 6 to columns 7 to 9,
+where it faces other residues, and the screen says "Underlined residues move."
+
+**What it did.** It showed "Score 59 → 159 (+100)  Underlined residues move." with nothing underlined in
+either view. The same happened with `ar`, and when 20 residues moved 20 columns in one of five rows. The rows
+and the score are right and nothing is lost, but a user who checks the marks accepts a move unseen.
+
+### For the owner to decide
+Each of these was seen, and is documented or may be deliberate.
+- **Bringing many sequences back also outlasts a hangup's minute.** Of 2,000 rows of `MKVWHECFAG` × 100, set
+  all but one aside, and type `iDa`. The screen froze for 141 s, where it takes 0.4 s without the `i`. With
+  SIGHUP 2 s in, the program ended a minute later and saved nothing. 1,000 by 1,000 took 50 s, and 5,000 by
+  300 took 66 s. Should a long fitting be one that can be stopped, as a realignment is?
+- **One empty column can make `r` miss an easy gain.** With `FMAFEF----` above two of `FMAFIQ-TEF`, `mr` finds
+  "nothing that scores better" than 70. Four spaces at column 5 give 84, and so does `mzr`. In 16 of 150 such
+  small cases, pressing `i` first made the result worse, though the help advises `i` to give room.
+- **An exact fragment of a stretch that few sequences have is fitted elsewhere.** Add `DDPPNNSG` to
+  `MKVWHECFAGDDPPNNSG` and nine of `MKVWHECFAG`. It lands in columns 3 to 10, at 12% identity with its source,
+  and lowers their bars. Ten random 40-residue pieces of such a tail all missed too, at 17 to 40% identity.
+  Fitting seeks the highest score, which charges for each gap that a residue faces.
+- **There's no limit or warning for a very large family.** 20,000 by 100 took 42 s to open, and then 38 s for
+  one `L`, in 900 MB. Realigning a single column of 5,000 by 300 took 49 s to find nothing.
+- **Small things.** PROSITE's `[F>]`, for a residue or the end, is refused. A Backspace key that sends Ctrl-H
+  closes no gap. The tree's scale showed 49% for a mean of exactly 50%, since each join rounds down.
+
+### Tried, with no other bug found
+All of it was on the built program, in a terminal.
+- What's drawn, against an independent model, on 80 random alignments: the identities, 240 bars' heights, the
+  rows' order in the 68 trees without ties, and the marks and counts of 320 motifs.
+- Ctrl-Z with unsaved edits, and then `fg`, `bg`, `kill`, leaving the shell or closing the terminal.
+- SIGQUIT or a closed terminal in the help, the motif prompt, an offer, the `D` list, and the questions about
+  quitting and replacing. Each left a work file.
+- A save that hits a limit on file size, which kept the earlier save and didn't quit. Folders that were moved,
+  removed or replaced while in use.
+- Realigning exact end fragments of up to 5,000-residue proteins, and an offer that adds 200 columns.
+- Huge and malformed motif counts, pasted text, stray bytes as keys, and terminal escapes in names.
+- Saving and reopening 20,000 steps, and a 200 MB work file. Each took a second or less.
