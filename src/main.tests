@@ -256,6 +256,7 @@ test "an export says how many sequences it leaves out" {
 }
 
 const two = ">a\nMKVWHECF\n>b\nMRVWHECF\n"
+const abc = "{two}>c\nMKIWHDCF\n"
 const three = ">a\nMKVW--HECF\n>c\nMKIWGGHDCF\n>b\nMRVW--HECF\n"
 const four = ">a\nMKVW--HECF\n>b\nMRVW--HECF\n>c from yeast\nMKIWGGHDCF\n>f\n------HECF\n"
 const homologs = ">c from yeast\nMK-IWGGHDCF\n>a again\nmkvw-hecf\n>f\nHECF\n"
@@ -293,7 +294,7 @@ test "--add fits sequences into resumed work, through its locks, and saves nothi
 }
 
 test "an added fragment doesn't lower the bars, when it arrives or when the work is reopened" {
-  Fs.files["abc.fa"] = copy "{two}>c\nMKIWHDCF\n".bytes
+  Fs.files["abc.fa"] = copy abc.bytes
   Fs.files["new.fa"] = copy ">f\nHECF\n".bytes
   for (arguments, keys, sixth) in [
     ("abc.fa --add new.fa", "", 75),
@@ -368,4 +369,28 @@ test "the added file is never written, under any of its names" {
   expect session("e", adding.list() + ["--export", name]) == 0 and has_shown("Not written")
   expect session("", adding.list() + ["--work", name]) == 1
   expect Fs.files["new.fa"] == homologs
+}
+
+test "an option that's given twice is refused by its name, and nothing is written" {
+  Fs.files["abc.fa"] = copy abc.bytes
+  Fs.files["new.fa"] = copy ">f\nHECF\n".bytes
+  Fs.files["g.fa"] = copy ">g\nMKVW\n".bytes
+  Fs.files["family.fa"] = copy family.bytes  // `session` would write this.
+  before = copy Fs.files
+  (line, option) = each(
+    ("abc.fa --add new.fa --add g.fa", "--add"),
+    ("abc.fa --export x.fa --export y.fa", "--export"),
+    ("--work=x.paw abc.fa --work x.paw", "--work"),
+    ("--seed 1 --add new.fa --seed=2", "--seed"),
+  )
+
+  expect session("esq", line.words().list()) == 2 and Fs.files == before
+  expect Log.lines.any(said => said.contains("{option} was given twice"))
+}
+
+test "different options go together" {
+  Fs.files["abc.fa"] = copy abc.bytes
+  Fs.files["new.fa"] = copy ">f\nHECF\n".bytes
+  expect export_after("", ["abc.fa", "--add", "new.fa"]) == "{abc}>f\n----HECF\n"
+  expect has_shown("Added 1 and skipped 0.")
 }
