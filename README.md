@@ -23,7 +23,8 @@ already saved from one still opens by its own name.
 
 The sequence file that you open is never changed. `s` saves your work, history included, as
 `kinases.paw` in the current folder, and opening either file resumes it. `e` exports
-`kinases.edited.fasta`. To put those elsewhere, pass `--work` and `--export`.
+`kinases.edited.fasta`. To put those elsewhere, pass `--work` and `--export`. An option that's given
+twice, `--add` included, is refused with exit code 2.
 
 Saved work has a checksum, so it opens exactly as it was saved, or is refused as damaged and left as it
 is. That's for accidents, not forgery. Work from earlier builds still opens, unchecked, and gains the

@@ -162,6 +162,6 @@ fn run(options: Options) -> u8 {
 }
 
 fn main() -> u8 {
-  options = cli.read<Options>("paw") catch e { return cli.report(e) }
+  options = cli.read<Options>("paw", reject_repeats: true) catch e { return cli.report(e) }
   run(options) catch failure { io.report(1, "paw: {failure.message}") }
 }
