@@ -203,6 +203,22 @@ test "a PIR file is refused, but not a FASTA heading that's like one" {
   expect session("q") == 0
 }
 
+test "a PIR entry after a FASTA one is refused by its line, whether it's opened or added" {
+  Fs.files["family.fa"] = copy family.bytes
+  Fs.files["mixed.fa"] = copy ">g\nMKV\n{each(">P1;x", ">F1;x")}\nsome protein\nMKV*\n".bytes
+  before = copy Fs.files
+  expect session("esq", each("mixed.fa", "family.fa --add mixed.fa").words().list()) == 1
+  expect Log.lines.any(line => line.contains("PIR") and line.contains("line 3"))
+  expect Fs.files == before
+}
+
+test "a later heading that's only like PIR's opens as FASTA" {
+  heading = each(">P12345", ">sp|P1;x")
+  Fs.files["family.fa"] = copy ">g\nMKV\n{heading}\nsome protein\nMKV*\n".bytes
+  expect session("eq") == 0
+  expect Fs.files["family.edited.fasta"] == ">g\nMKV------------\n{heading}\nsomeproteinMKV*\n"
+}
+
 test "a Stockholm file opens only with its closing line" {
   said = refusal("# STOCKHOLM 1.0\na MKV\nb MRV\n")
   expect said.contains("//") and said.contains("may be cut short")
@@ -228,6 +244,11 @@ test "work that was saved from a file that's now refused opens by its own name" 
   Fs.files["family.paw"] = saved.encode(Workspace(sheet))
   expect refusal(">P1;abc\nsome description\nMKV*\n").contains("PIR")
   expect session(" sq", ["family.paw"]) == 0 and saved_rows() == ["-somedescriptionMKV*"]
+}
+
+test "so does work from a file with a later PIR entry" {
+  Fs.files["family.paw"] = saved.encode(Workspace(formats.parse(">g\nMKV\n> P1;x\nitMKV*\n")))
+  expect session(" sq", ["family.paw"]) == 0 and saved_rows() == ["-MKV--", "itMKV*"]
 }
 
 test "a search for a C-terminal signal counts a starred sequence, and the export keeps each star" {
