@@ -76,7 +76,36 @@ test "PIR is refused as that, whatever comes before or after its first heading" 
   before = each("", "\u{feff}", "\r\n; a comment\r\n ")
   heading = each(">P1;", ">F1;")
   expect outcome(concat([before, heading, rest])).contains("PIR")
-  expect outcome("{before}>a\nM\n{heading}b\nK\n") == ">a\nM\n{heading}b\nK\n"
+}
+
+// An entry as it's written, and the name and residues that it holds. One in PIR has no name here.
+table Written  | text: Str             | name: Str? = none | residues: Str = "" {
+  plain        | ">a\nMK\nV\n"         | "a"               | "MKV"
+  commented    | ">b\n; >P1;x\n\nW*\n" | "b"               | "W*"
+  accession    | ">P12345 F1;\nHE\n"   | "P12345 F1;"      | "HE"
+  prefixed     | ">sp|P1;x\nCF\n"      | "sp|P1;x"         | "CF"
+  pir          | ">P1;x\nsome protein\nMKV*\n"
+  pir_fragment | "  >F1;y\n\nMK*\n"
+  pir_numbered | ">P1;z\nkinase 2\nMK*\n"
+}
+
+test "FASTA opens with just the residues that it holds, or is refused at its first PIR heading" (
+  first: Written,
+  rest: List<Written>,
+) {
+  entries = [first].list() + rest
+  file = entries.map(entry => entry.text).join("").replace("\n", each("\n", "\r\n", "\r"))
+  if entries.find_where(entry => entry.name is none) is some(at) {
+    line = 1 + entries[..at].sum(entry => entry.text.count("\n"))
+    expect outcome(file).contains("PIR") and outcome(file).contains("line {line} ")
+  } else {
+    expect parse(file).names == entries.map(entry => copy (entry.name else ""))
+    expect samples.sequences(parse(file)) == entries.map(entry => copy entry.residues)
+  }
+}
+
+test "PIR is named even if an earlier line is wrong too" {
+  expect outcome(">a\nM7\n>P1;x\n\nMKV*\n").contains("PIR")
 }
 
 test "Stockholm that's cut off anywhere opens whole, or is said to be cut short" {
