@@ -44,8 +44,9 @@ The help, in src/help.stet, gives the keys and the methods.
   as `-`. Any other character that isn't a letter or `*` makes the file fail to open, by line number.
 - A line that begins with `#` is an annotation in Stockholm, and a sequence in Clustal. But it's a second
   heading if it begins `# STOCKHOLM`, or ends `# STOCKHOLM 1.0`, as after a cut in an annotation.
-- A first sequence whose name begins `P1;` or `F1;` is exported under that name, though the export then
-  counts as PIR, and doesn't open here.
+- A FASTA file with PIR headings is refused at the first one's line, whatever else is wrong with it.
+- A sequence whose name begins `P1;` or `F1;`, as from Clustal, earlier work or the heading `> P1;x`, is
+  exported under that name, though the export then counts as PIR, and doesn't open here.
 - A motif may have dashes between its elements, but not in a count or a choice. Work that an earlier
   build saved with `x(2-4)` opens with `x(24)`, which is what that build searched for.
 - A `*` that's last in its row, apart from gaps, is matched only by a `*` that the motif asks for, alone

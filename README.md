@@ -14,9 +14,9 @@ To try it on the practice family, type `ww` to reach a ragged loop, `cww` to sel
 realign it. Tab flips between before and after, and Enter accepts. Then type `/GxxxxGK[ST]` and Enter
 to find the P-loop. `?` lists every key, and explains the scoring, alignment and tree methods.
 
-Three kinds of file are refused, since they would open as something that they aren't. Work that was
-already saved from one still opens by its own name.
-- PIR, which is any file whose first heading begins `>P1;` or `>F1;`. Convert it to FASTA.
+Three kinds of file are refused, whether they're opened or added, since they would be read as something
+that they aren't. Work that was already saved from one still opens by its own name.
+- PIR, which is a FASTA file in which any heading begins `>P1;` or `>F1;`. Convert it to FASTA.
 - Stockholm without its closing `//`, or with a second `# STOCKHOLM` before it. It may have been cut
   short.
 - A file with a name or a FASTA heading that isn't UTF-8. Comments and annotations may hold any bytes.

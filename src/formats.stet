@@ -6,7 +6,7 @@ const fasta_line_length = 60
 
 pub type Problem =
   | unknown_format
-  | pir
+  | pir(line: Int)
   | no_residues
   | bad_name(line: Int)
   | bad_character(line: Int)
@@ -20,7 +20,7 @@ pub type Problem =
 pub fn Problem.message(self) -> Text {
   match self {
     :unknown_format => "it isn't a FASTA, Clustal or Stockholm file"
-    :pir => "it's a PIR file, so convert it to FASTA first"
+    :pir(line) => "line {line} begins a PIR entry, so convert it to FASTA first"
     :no_residues => "it has no residues"
     :bad_name(line) => "line {line} has a name or a heading that isn't UTF-8"
     :bad_character(line) => "line {line} has a character that's neither a residue nor a gap"
@@ -48,7 +48,6 @@ pub fn parse(file: [u8]) -> Alignment {
   start = lines.find_where(line => not line.is_empty() and not line.starts_with(";"))
     else fail Problem.no_residues
   first = lines[start]
-  if first.starts_with(">P1;") or first.starts_with(">F1;") { fail Problem.pir }
   var entries = if first.starts_with(">") {
     fasta_entries(lines)
   } else if ["CLUSTAL", "MUSCLE", "# STOCKHOLM"].any(heading => first.starts_with(heading)) {
@@ -80,6 +79,11 @@ fn Entry.add_cells(edit self, text: [u8], line: Int) {
 }
 
 fn fasta_entries(lines: [List<u8>]) -> List<Entry> {
+  // A PIR entry's second line is a description, which would be read as residues.
+  if lines.find_where(line => line.starts_with(">P1;") or line.starts_with(">F1;")) is some(index) {
+    fail Problem.pir(index + 1)
+  }
+
   var entries = List<Entry>()
   for index, line in lines {
     if line.is_empty() or line.starts_with(";") { continue }
