@@ -1,0 +1,55 @@
+// Types into the built program, PROGRAM, on a terminal of its own, for the scripts in this folder.
+import exec
+import net
+import settings
+import tasks
+import extra/tui
+
+pub fn program() -> Command { settings.program("PROGRAM") else panic("PROGRAM isn't set") }
+
+// Plays the program's output on `screen`, which is a terminal emulator, until that shows `text`.
+fn wait_for(terminal: net.Conn, edit screen: tui.Pane, text: Str) {
+  while not screen.frame(0).text().contains(text) {
+    output = tasks.limit_waits(60s, () => terminal.next()) catch _ { none }
+    _ = screen.push(output else panic("it didn't show {text}, but {screen.frame(0).text()}"))
+  }
+}
+
+// Each step is some keys, and what the screen should then show. It ends by quitting.
+pub fn play(steps: [(Str, Str)]) { play_in(".", "{program()} family.fa", steps) }
+
+pub fn play_in(folder: Path, command: Command, steps: [(Str, Str)]) {
+  ending = drive(folder, command, steps, (_, terminal) => terminal.add("q".bytes))
+  if not ending is :exited(0) { panic("it didn't end cleanly") }
+}
+
+// After the steps, `stop` has to make the program end.
+pub fn drive<E>(
+  folder: Path,
+  command: Command,
+  steps: [(Str, Str)],
+  stop: fn(exec.Child, net.Conn) fails E,
+) -> exec.StopResult {
+  options = exec.Start {
+    input: :terminal,
+    output: :terminal,
+    folder,
+    rows: 24,
+    columns: 80,
+    input_permit: exec.any_input(),
+  }
+
+  :started(child) = exec.start(command, options) else panic("it didn't start")
+  terminal = Exec.stream(child, :input) else panic("it has no terminal")
+  var screen = tui.Pane.new(80, 24, 0)
+  wait_for(terminal, edit screen, "consensus")
+  for (keys, text) in steps {
+    terminal.add(keys.bytes)
+    wait_for(terminal, edit screen, text)
+  }
+
+  // Read to the end, since it can't end while the terminal's buffer is full.
+  stop(child, terminal)
+  while tasks.limit_waits(60s, () => terminal.next()) is not none {}
+  exec.wait_for_end(child)
+}
