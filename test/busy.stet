@@ -1,0 +1,48 @@
+// Gives the built program, PROGRAM, its slowest commands, and checks that they neither freeze it
+// nor cost any edits.
+import exec
+import io
+import tasks
+import unix
+import ./typist { drive, play, program }
+
+const page_down = "\x1b[6~"
+
+// Starts afresh, with a family.fa that has these rows.
+fn write_family(rows: [Text]) {
+  io.remove("family.paw")
+  io.save("family.fa", List.filled_by(rows.size, i => ">s{i}\n{rows[i]}\n").join(""))
+}
+
+fn repeats(length: Int) -> Text { "MKVWHECFAG".repeat(length / 10) }
+
+fn expect_quick(what: Str, took: Duration, limit: Duration) {
+  if took > limit { panic("{what} took {took}, which is over {limit}") }
+}
+
+// Sets aside all but the first sequence, adds a column, and sends the signal while they come back.
+fn signal_while_fitting(count: Int, length: Int, signal: unix.SignalKind) {
+  write_family(List.filled(count, repeats(length)))
+  selecting = "jv{page_down.repeat(count / 10)}"
+  var sent = Clock.monotonic()
+  _ = drive(".", "{program()} family.fa", [(selecting, "{count - 1} × 1")], (child, terminal) => {
+    terminal.add("diDa".bytes)
+    _ = tasks.sleep(2s)
+    sent = Clock.monotonic()
+    _ = Exec.signal(child, signal, false)
+  })
+
+  expect_quick("stopping", Clock.monotonic() - sent, 10s)
+  play([
+    ("", "1 sequence × {length + 1} columns"),
+    ("", "{(count - 1).with_commas()} aside"),
+    ("uuu", "nothing to undo"),
+    ("", "{count} sequences × {length} columns"),
+    ("s", "Saved"),
+  ])
+}
+
+fn main() {
+  signal_while_fitting(2000, 1000, :hup)
+  signal_while_fitting(2000, 1000, :term)
+}
