@@ -1,3 +1,4 @@
+import tasks
 import ./driver { Driver, editing, escape, some_editing_keys, some_keys }
 import ./formats
 import ./samples { Sample, shown_locks }
@@ -245,5 +246,29 @@ test "whoever comes and goes, saved work reopens the same, and undoes and redoes
       user.press(key)
       expect user.app.work.document.roster == version
     }
+  }
+}
+
+// A signal cancels the view's task, which looks to it just like a deadline that has passed.
+test "after a signal, a bringing back that needs fitting is given up, and leaves no trace" (
+  sample: Sample,
+  turns: List<Turn>,
+) {
+  var user = Driver(Workspace(sample.alignment()), (40, 10))
+  for number, turn in turns { _ = user.play(turn, number) }
+  user.press("{escape}d{each("", "i")}D")
+  if user.app.mode is not :listing_aside(_) { return }
+
+  user.app.has_unsaved_edits = each(true, false)
+  before = copy user.app
+  roster = before.work.document.roster
+  (key, wanted) = each(("a", roster.aside()), ("\r", roster.aside()[..1].list()))
+  tasks.limit_waits(0s, () => user.press(key))
+  if wanted.any(place => roster.asides[place] == :needs_fitting) {
+    expect user.app.work.document == before.work.document
+    expect user.app.work.focus == before.work.focus
+    expect user.app.has_unsaved_edits == before.has_unsaved_edits
+  } else {
+    expect wanted.all(place => user.app.work.document.roster.asides[place] is none)
   }
 }

@@ -45,4 +45,5 @@ fn signal_while_fitting(count: Int, length: Int, signal: unix.SignalKind) {
 fn main() {
   signal_while_fitting(2000, 1000, :hup)
   signal_while_fitting(2000, 1000, :term)
+  signal_while_fitting(200, 4000, :int)  // Here each fitting is slow.
 }
