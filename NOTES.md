@@ -37,6 +37,8 @@
 15. A column that every sequence reaches takes its bar, consensus and percentage from all the pairs of
     sequences. A sequence reaches from its first residue to its last, and is left out of the pairs
     elsewhere, except in a column that rule 4 covers.
+16. A hangup or a signal during a bringing back keeps my earlier edits, with all of those sequences back
+    or none.
 
 ## Other rules that a user would notice
 The help, in src/help.stet, gives the keys and the methods.
@@ -93,6 +95,8 @@ The help, in src/help.stet, gives the keys and the methods.
 - Quitting asks about unsaved edits. After a hangup or a signal, they're saved or rescued without
   asking, and keys that are still queued are dropped. They're lost only if neither file can be written,
   if the key in hand and the save take over a minute, or if a further SIGINT ends the program first.
+- A hangup or a signal gives up a bringing back as soon as the sequence in hand has been fitted, even if
+  it's the last. No key stops one, and keys that are typed meanwhile wait their turn.
 - A rescue passes over a name that anything has, even a folder or a broken link. It waits 5 seconds
   for a file that another copy is still writing, the work file included, and then goes on to the next.
 - The window has to be at least 40 columns by 8 rows.

@@ -33,7 +33,8 @@ checksum when it's next saved. Those builds can't open it after that.
 A hangup or a signal saves your edits too. If the work file can't take them, as when another copy has
 saved there, they're rescued as `kinases.rescued.paw` in the current folder, or else as the first free
 one of `kinases.rescued-2.paw`, `kinases.rescued-3.paw` and so on. The closing message names the file.
-It's ordinary saved work, which you open by its own name.
+It's ordinary saved work, which you open by its own name. If sequences are being fitted back just then,
+that's given up within seconds, and they all stay aside.
 
 An edit takes about 30 ms at 1,000 sequences by 1,000 columns, and nearly a second at 5,000 sequences.
 Realigning all of 100 by 500 takes a few seconds. Much larger ones take minutes, so Tab stops a search
@@ -98,6 +99,8 @@ rely on the checks in the next section.
   and residues that were read.
 - Bringing back and adding leave the rows that were there, and the locks, as they were, apart from new,
   unlocked columns in which those rows all have gaps.
+- A bringing back that's given up changes nothing. That a signal makes it give up, and how soon, is only
+  tested.
 - Which newcomers are skipped or refused, when a sequence gets its old row, where a fitting puts its
   residues, that each new column has one of them, and where the cursor goes are only tested.
 

@@ -1,4 +1,5 @@
 // The state of the interface, and what each command does to it.
+import tasks
 import ./alignment { Alignment, Direction }
 import ./comparison { Comparison }
 import ./edits { Edit }
@@ -129,13 +130,22 @@ fn App.change(edit self, attempt: fn(edit Workspace) -> Notice?) {
   @has_unsaved_edits = true
 }
 
-pub fn App.bring_back(edit self, places: [Int]) {
-  @change(work => {
-    work.bring_back(Set.of(places))
-    none
-  })
+data Interrupted {}
 
-  @back_to_editing("Brought back {places.size.with_noun("sequence", "sequences")}.")
+// A signal is noticed only at a wait, which this counts as.
+fn stop_at_signal() {
+  if not tasks.yield_now() { fail Interrupted {} }
+}
+
+pub fn App.bring_back(edit self, places: [Int]) {
+  @mode = :editing
+  @change(work => {
+    work.bring_back(Set.of(places), stop_at_signal) catch _ {
+      return :warning("Interrupted, so nothing was brought back.")
+    }
+
+    :info("Brought back {places.size.with_noun("sequence", "sequences")}.")
+  })
 }
 
 // The counts go in front of any notice that the work was resumed.

@@ -89,7 +89,7 @@ fn other_keys() {
     key("q", "Quit.")
     key(
       "",
-      "A hangup or a signal saves your edits. If the work file can't take them, look in the current folder for NAME.rescued.paw, or NAME.rescued-2.paw and so on, and open it by that name.",
+      "A hangup or a signal saves your edits, and leaves aside any sequences that were being fitted back. If the work file can't take them, look in the current folder for NAME.rescued.paw, or NAME.rescued-2.paw and so on, and open it by that name.",
     )
   })
 }

@@ -254,12 +254,15 @@ pub spec fn only_gains_gaps(a: Arrangement, b: Arrangement) -> Bool {
 }
 
 // Those that still have their rows go first, since fitting one of the others may add columns.
-pub fn Roster.bring_back(edit self, arriving: Set<Int>) {
+// Fitting many takes minutes, so `checkpoint` is called after each, and can fail to stop the rest.
+pub fn Roster.bring_back<E>(edit self, arriving: Set<Int>, checkpoint: fn() fails E) {
   claim only_gains_gaps(arrangement(old self), arrangement(self))
 
   // Just those come back.
-  claim @asides.size == old @asides.size and every place, was in old @asides {
-    (@asides[place] is none) == (was is none or arriving.has(place))
+  claim if succeeds {
+    @asides.size == old @asides.size and every place, was in old @asides {
+      (@asides[place] is none) == (was is none or arriving.has(place))
+    }
   }
 
   @asides = List.filled_by(@asides.size, place => {
@@ -282,6 +285,7 @@ pub fn Roster.bring_back(edit self, arriving: Set<Int>) {
       spec before = arrangement(self)
       @fit(place)
       proof gains_add_up(arrangement(old self), before, arrangement(self))
+      checkpoint()
     }
   }
 }

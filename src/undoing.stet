@@ -81,7 +81,7 @@ fn perform(edit work: Workspace, action: Action) -> Bool {
     :change(kind) => work.apply(kind) catch _ { return false }
     :accept(offer) => work.accept(offer)
     :set_aside => work.set_aside() catch _ { return false }
-    :bring_back(places) => work.bring_back(places)
+    :bring_back(places) => work.bring_back(places, () => {})
     :add(file, chosen) => work.add(file, chosen)
   }
 

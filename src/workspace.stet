@@ -204,15 +204,23 @@ pub fn Workspace.set_aside(edit self) {
   @record("setting aside", roster, Focus { sequence, column: @focus.column })
 }
 
-// Brings back the sequences that are aside at these places in the roster.
-pub fn Workspace.bring_back(edit self, places: Set<Int>) {
-  claim only_gains_gaps(arrangement((old @document).roster), arrangement(@document.roster))
-  claim recorded((old self).document.value, @document.value, old @focus, @focus)
-  claim every place, was in (old @document).roster.asides {
-    (@document.roster.asides[place] is none) == (was is none or places.has(place))
+// Brings back the sequences that are aside at these places in the roster, or else none of them, if
+// `checkpoint` fails after a fitting.
+pub fn Workspace.bring_back<E>(edit self, places: Set<Int>, checkpoint: fn() fails E) {
+  spec was = (old self).document.value
+  claim if fails { identical(self, old self) }
+  claim if succeeds {
+    only_gains_gaps(arrangement(was.roster), arrangement(@document.roster))
   }
 
-  @admit("bringing back", @document.roster, places)
+  claim if succeeds { recorded(was, @document.value, old @focus, @focus) }
+  claim if succeeds {
+    every place, aside in was.roster.asides {
+      (@document.roster.asides[place] is none) == (aside is none or places.has(place))
+    }
+  }
+
+  @admit("bringing back", @document.roster, places, checkpoint)
 }
 
 // Fits in the sequences that are at these positions in the file.
@@ -230,16 +238,22 @@ pub fn Workspace.add(edit self, file: Alignment, chosen: [Int]) {
   var roster = copy @document.roster
   places = List.filled_by(chosen.size, i => roster.rows.size + i)
   roster.append(file, chosen)
-  @admit("adding sequences", roster, Set.of(places))
+  @admit("adding sequences", roster, Set.of(places), () => {})
 }
 
 // Those that arrive become the group, and the first of them has the cursor.
-fn Workspace.admit(edit self, title: Str, take roster: Roster, arriving: Set<Int>) {
+fn Workspace.admit<E>(
+  edit self,
+  title: Str,
+  take roster: Roster,
+  arriving: Set<Int>,
+  checkpoint: fn() fails E,
+) {
   proved require roster.rows.size >= @document.roster.rows.size
   proved require agree(arrangement(@document.roster), arrangement(roster))
   proved require roster.locks == @document.roster.locks
 
-  roster.bring_back(arriving)
+  roster.bring_back(arriving, checkpoint)
   places = roster.aligned()
   group = List.filled_by(places.size, i => i).filter(i => arriving.has(places[i]))
   @record(title, roster, Focus { sequence: group[0], column: @focus.column, group: Set.of(group) })

@@ -34,12 +34,14 @@ fn signal_while_fitting(count: Int, length: Int, signal: unix.SignalKind) {
 
   expect_quick("stopping", Clock.monotonic() - sent, 10s)
   play([
-    ("", "1 sequence × {length + 1} columns"),
+    ("", "1 sequence × {(length + 1).with_commas()} columns"),
     ("", "{(count - 1).with_commas()} aside"),
     ("uuu", "nothing to undo"),
-    ("", "{count} sequences × {length} columns"),
     ("s", "Saved"),
   ])
+
+  // Until it's reopened, the top line has no room for the size beside the score's change.
+  play([("", "{count.with_commas()} sequences × {length.with_commas()} columns")])
 }
 
 fn main() {
