@@ -1,24 +1,11 @@
 // Gives the built program, PROGRAM, its slowest commands, and checks that they neither freeze it
 // nor cost any edits.
 import exec
-import io
 import tasks
 import unix
-import ./typist { drive, play, program }
+import ./typist { drive, expect_quick, play, program, repeats, write_family }
 
 const page_down = "\x1b[6~"
-
-// Starts afresh, with a family.fa that has these rows.
-fn write_family(rows: [Text]) {
-  io.remove("family.paw")
-  io.save("family.fa", List.filled_by(rows.size, i => ">s{i}\n{rows[i]}\n").join(""))
-}
-
-fn repeats(length: Int) -> Text { "MKVWHECFAG".repeat(length / 10) }
-
-fn expect_quick(what: Str, took: Duration, limit: Duration) {
-  if took > limit { panic("{what} took {took}, which is over {limit}") }
-}
 
 // Sets aside all but the first sequence, adds a column, and sends the signal while they come back.
 fn signal_while_fitting(count: Int, length: Int, signal: unix.SignalKind) {

@@ -1,5 +1,6 @@
 // Types into the built program, PROGRAM, on a terminal of its own, for the scripts in this folder.
 import exec
+import io
 import net
 import settings
 import tasks
@@ -19,17 +20,22 @@ fn wait_for(terminal: net.Conn, edit screen: tui.Pane, text: Str) {
 pub fn play(steps: [(Str, Str)]) { play_in(".", "{program()} family.fa", steps) }
 
 pub fn play_in(folder: Path, command: Command, steps: [(Str, Str)]) {
-  ending = drive(folder, command, steps, (_, terminal) => terminal.add("q".bytes))
+  (ending, _) = drive(folder, command, steps, (_, terminal) => terminal.add("q".bytes))
   if not ending is :exited(0) { panic("it didn't end cleanly") }
 }
 
-// After the steps, `stop` has to make the program end.
+// Returns how long each step took. It ends by quitting, and discards the edits.
+pub fn time_each(steps: [(Str, Str)]) -> List<Duration> {
+  drive(".", "{program()} family.fa", steps, (_, terminal) => terminal.add("qd".bytes)).1
+}
+
+// After the steps, `stop` has to make the program end. Returns how it ended, and each step's time.
 pub fn drive<E>(
   folder: Path,
   command: Command,
   steps: [(Str, Str)],
   stop: fn(exec.Child, net.Conn) fails E,
-) -> exec.StopResult {
+) -> (exec.StopResult, List<Duration>) {
   options = exec.Start {
     input: :terminal,
     output: :terminal,
@@ -43,13 +49,28 @@ pub fn drive<E>(
   terminal = Exec.stream(child, :input) else panic("it has no terminal")
   var screen = tui.Pane.new(80, 24, 0)
   wait_for(terminal, edit screen, "consensus")
+  var times = List<Duration>()
   for (keys, text) in steps {
+    began = Clock.monotonic()
     terminal.add(keys.bytes)
     wait_for(terminal, edit screen, text)
+    times.push(Clock.monotonic() - began)
   }
 
   // Read to the end, since it can't end while the terminal's buffer is full.
   stop(child, terminal)
   while tasks.limit_waits(60s, () => terminal.next()) is not none {}
-  exec.wait_for_end(child)
+  (exec.wait_for_end(child), times)
+}
+
+// Starts afresh, with a family.fa that has these rows.
+pub fn write_family(rows: [Text]) {
+  io.remove("family.paw")
+  io.save("family.fa", List.filled_by(rows.size, i => ">s{i}\n{rows[i]}\n").join(""))
+}
+
+pub fn repeats(length: Int) -> Text { "MKVWHECFAG".repeat(length / 10) }
+
+pub fn expect_quick(what: Str, took: Duration, limit: Duration) {
+  if took > limit { panic("{what} took {took}, which is over {limit}") }
 }
