@@ -3,7 +3,7 @@
 import exec
 import tasks
 import unix
-import ./typist { drive, expect_quick, play, program, repeats, write_family }
+import ./typist { drive, expect_quick, play, program, repeats, time_each, write_family }
 
 const page_down = "\x1b[6~"
 
@@ -31,7 +31,35 @@ fn signal_while_fitting(count: Int, length: Int, signal: unix.SignalKind) {
   play([("", "{count.with_commas()} sequences × {length.with_commas()} columns")])
 }
 
+// Wherever the empty columns and the cursor are, z, its undo and its redo take about as long as i.
+fn remove_many_columns() {
+  (filled, empty) = (repeats(200), "-".repeat(34_800))
+  for row in [
+    filled + empty,
+    empty + filled,
+    filled[..100] + empty + filled[100..],
+    "W-".repeat(17_500),
+  ] {
+    write_family(List.filled(100, row))
+    left = row.size - row.count("-")
+    steps: List<(Str, Str)> = [
+      ("i", "35,001 columns"),
+      ("z", "× {left.with_commas()} columns"),
+      ("ug17000\r", "column 17000"),
+      ("z", "× {left.with_commas()} columns"),
+      ("u$", "column 35001"),
+      ("z", "× {left.with_commas()} columns"),
+      ("u", "Undid"),
+      ("U", "Redid"),
+    ]
+
+    times = time_each(steps)
+    for i, took in times { expect_quick(steps[i].0, took, times[0] * 3 + 1s) }
+  }
+}
+
 fn main() {
+  remove_many_columns()
   signal_while_fitting(2000, 1000, :hup)
   signal_while_fitting(2000, 1000, :term)
   signal_while_fitting(200, 4000, :int)  // Here each fitting is slow.
