@@ -259,14 +259,25 @@ pub fn Alignment.close_gap(edit self, group: Group, column: Int) {
   if @can_remove_column(last) { @remove_column(last) }
 }
 
-// Removes the span's unlocked columns that hold only gaps.
+// Removes the span's unlocked columns that hold only gaps. There may be tens of thousands, so each
+// row is copied just once.
 pub fn Alignment.remove_empty_columns(edit self, span: Span) {
   require span.end <= @locks.size
   claim columns.have_same_filled(old @rows, @rows)
 
-  for column in reverse span.start..span.end {
-    if @can_remove_column(column) { @remove_column(column) }
+  var is_kept = List.filled_by(@locks.size, at => not (span.has(at) and @can_remove_column(at)))
+  if not is_kept.has(true) { is_kept[0] = true }
+  locks = cells.keep(@locks, is_kept)
+  rows = @rows.map(row => cells.keep(row, is_kept))
+  prove every i in 0..rows.size {
+    residues_in(rows[i]) == residues_in(@rows[i])
+      and locked_in(rows[i], locks) == locked_in(@rows[i], @locks)
+  } by {
+    cells.dropped_gaps_are_ignored(@rows[i], @locks, is_kept)
   }
+
+  proof columns.dropped_empties_are_ignored(@rows, rows, is_kept)
+  self = Alignment { names: @names, rows, locks }
 }
 
 // The unlocked columns around this one in which some of the group have residues. For one sequence,

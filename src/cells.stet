@@ -88,6 +88,29 @@ pub fn without_gap(cells: [u8], at: Int) -> List<u8> {
 
 pub spec fn slot_count(slots: [Bool]) -> Int { slots.count(is_slot => is_slot) }
 
+// The items that are where `slots` is true.
+pub spec fn kept_of<T: Exact>(items: [T], slots: [Bool]) -> [T] {
+  claim if items.size == slots.size { result.size == slot_count(slots) }
+
+  if items.size == 0 or slots.size == 0 { return [] }
+  earlier = kept_of(items[..items.size - 1], slots[..slots.size - 1])
+  if slots[slots.size - 1] { earlier + [items[items.size - 1]] } else { earlier }
+}
+
+pub fn keep<T: Copy + Equal + Plain>(items: [T], slots: [Bool]) -> List<T> {
+  require items.size == slots.size
+  claim result == kept_of(items, slots)
+
+  var kept = List<T>()
+  for at, item in items {
+    invariant kept == kept_of(items[..at], slots[..at])
+
+    if slots[at] { kept.push(item) }
+  }
+
+  kept
+}
+
 // The items in order wherever `slots` is true, and the filler everywhere else.
 pub spec fn spread_over<T: Exact>(items: [T], slots: [Bool], filler: T) -> [T] {
   claim result.size == slots.size
@@ -171,7 +194,20 @@ pub proof fn unlocked_gap_is_ignored(cells: [u8], locks: [Bool], at: Int) {
   }
 }
 
-// So it can move too, as long as it passes no lock.
+// So can any number of them go at once.
+pub proof fn dropped_gaps_are_ignored(cells: [u8], locks: [Bool], slots: [Bool]) {
+  require cells.size == slots.size, locks.size == slots.size
+  require every at in 0..slots.size { slots[at] or (cells[at] == gap and not locks[at]) }
+  claim residues_in(kept_of(cells, slots)) == residues_in(cells)
+  claim locked_in(kept_of(cells, slots), kept_of(locks, slots)) == locked_in(cells, locks)
+
+  if slots.size > 0 {
+    last = slots.size - 1
+    dropped_gaps_are_ignored(cells[..last], locks[..last], slots[..last])
+  }
+}
+
+// And one can move, as long as it passes no lock.
 pub proof fn moved_gap_is_ignored(before: [u8], after: [u8], locks: [Bool], from: Int, to: Int) {
   require before.size == locks.size, after.size == locks.size
   require 0 <= from < locks.size, 0 <= to < locks.size, before[from] == gap, after[to] == gap

@@ -1,6 +1,7 @@
 // Terms for claims about whole columns. A column is empty if it holds only gaps, and otherwise it's
 // filled.
 import ./amino { gap }
+import ./cells { kept_of, slot_count }
 
 // `after` is `before` with an empty column added at this position.
 pub spec fn gains_empty(before: [List<u8>], after: [List<u8>], at: Int) -> Bool {
@@ -44,4 +45,56 @@ proof fn row_ignores_empty(before: [List<u8>], after: [List<u8>], at: Int, row: 
     row_ignores_empty(before, after, at, row[..row.size - 1])
     prove is_filled(after, row.size) == is_filled(before, row.size - 1)
   }
+}
+
+// `after` has the columns of `before` where `slots` is true, and the others were empty.
+spec fn drops_empties(before: [List<u8>], after: [List<u8>], slots: [Bool]) -> Bool {
+  after.size == before.size
+    and (every i in 0..before.size {
+      before[i].size == slots.size and after[i] == kept_of(before[i], slots)
+    })
+    and every at in 0..slots.size { slots[at] or not is_filled(before, at) }
+}
+
+pub proof fn dropped_empties_are_ignored(before: [List<u8>], after: [List<u8>], slots: [Bool]) {
+  require drops_empties(before, after, slots)
+  claim have_same_filled(before, after)
+
+  prove every i in 0..before.size {
+    filled_cells(after, after[i]) == filled_cells(before, before[i])
+  } by {
+    row_ignores_dropped(before, after, slots, before[i])
+  }
+}
+
+proof fn row_ignores_dropped(before: [List<u8>], after: [List<u8>], slots: [Bool], row: [u8]) {
+  require drops_empties(before, after, slots), row.size <= slots.size
+  claim filled_cells(after, kept_of(row, slots[..row.size])) == filled_cells(before, row)
+
+  if row.size > 0 {
+    last = row.size - 1
+    row_ignores_dropped(before, after, slots, row[..last])
+    if slots[last] { kept_column_is_alike(before, after, slots, last) }
+  }
+}
+
+proof fn kept_column_is_alike(before: [List<u8>], after: [List<u8>], slots: [Bool], at: Int) {
+  require drops_empties(before, after, slots), 0 <= at < slots.size, slots[at]
+
+  spec now = slot_count(slots[..at])
+  claim is_filled(after, now) == is_filled(before, at)
+
+  prove every i in 0..before.size { now < after[i].size and after[i][now] == before[i][at] } by {
+    kept_cell_is_at(before[i], slots, at)
+  }
+}
+
+proof fn kept_cell_is_at(row: [u8], slots: [Bool], at: Int) {
+  require row.size == slots.size, 0 <= at < slots.size, slots[at]
+
+  spec now = slot_count(slots[..at])
+  claim now < kept_of(row, slots).size and kept_of(row, slots)[now] == row[at]
+
+  last = slots.size - 1
+  if at < last { kept_cell_is_at(row[..last], slots[..last], at) }
 }

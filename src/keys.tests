@@ -50,6 +50,23 @@ test "removing empty columns leaves the cursor on its residue" {
   expect user.screen().contains("no empty column")
 }
 
+test "z removes just the unlocked empty columns, and the cursor stays with its column or the next" (
+  sample: Sample,
+  moves: u8,
+) {
+  before = sample.alignment()
+  cursor = moves % before.width()
+  var kept = List.filled_by(before.width(), at => at)
+  kept.retain(at => before.locks[at] or before.rows.any(row => row[at] != '-'))
+  if kept.is_empty() { kept.push(0) }
+
+  var user = Driver(Workspace(before), (40, 10))
+  user.press("{"l".repeat(cursor)}z")
+  expect user.app.work.sheet().rows == before.rows.map(row => kept.map(at => row[at]))
+  expect user.app.work.sheet().locks == kept.map(at => before.locks[at])
+  expect user.app.work.focus.column == (kept.find_where(at => at >= cursor) else kept.size - 1)
+}
+
 test "an edit that would change nothing isn't added to the history" {
   var user = editing(["M---", "MAKV"])
   user.press(each("l ", "lx"))
