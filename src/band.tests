@@ -1,16 +1,7 @@
 import ./app { App }
-import ./driver { Driver, some_keys }
+import ./driver { Driver, grid_of, some_keys }
 import ./samples { Sample, compared_cells, dotted_column }
 import ./workspace { Workspace }
-
-// Each line of the screen, as its characters and their styles. Trailing spaces are put back.
-fn grid_of(frame: Frame) -> List<List<(Char, Style)>> {
-  frame.runs().map(runs => {
-    var line = runs.flat_map(run => run.text.char_list().map(letter => (letter, run.style)))
-    line.grow_to(frame.columns, (' ', palette.plain))
-    line
-  })
-}
 
 // The help's definition, for the letters that a Sample has.
 fn plain_percent(column: [Char]) -> Int {

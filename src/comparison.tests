@@ -1,4 +1,5 @@
-import ./driver { Driver, editing, escape }
+import ./driver { Driver, editing, escape, grid_of }
+import ./layout
 import ./practice
 import ./samples { Cell, aligned }
 
@@ -100,4 +101,76 @@ test "the cursor's sequence is on a short screen, while editing and on both side
     lines = user.screen().lines().map(line => line.char_list())
     expect lines[3..lines.size - 4].any(line => line[6] == name)
   }
+}
+
+// For each row and column of a view, whether the screen underlines it.
+fn underlines(edit user: Driver, heading: Str, work: Workspace) -> List<List<Bool>> {
+  frame = user.frame()
+  (lines, grid) = (frame.text().lines(), grid_of(frame))
+  ruler = lines.find_where(line => line.contains(heading)) else panic("there's no {heading}")
+  top = ruler + layout.ruler_height
+  sheet = work.sheet()
+  left = lines[top + sheet.rows.size].cut_text("consensus").0.size + "consensus ".size
+  List.filled_by(sheet.rows.size, i => {
+    drawn = grid[top + work.document.analysis.tree.position(i)][left..left + sheet.width()]
+    expect drawn.map(cell => cell.0) == sheet.rows[i].map(cell => Char(cell))
+    drawn.map(cell => cell.1.underline)
+  })
+}
+
+// The view's rows, with brackets around what's underlined.
+fn bracketed(edit user: Driver, heading: Str, work: Workspace) -> Text {
+  marks = underlines(edit user, heading, work)
+  List
+    .filled_by(marks.size, i => {
+      cells = work.sheet().rows[i].utf8_lossy()
+      List
+        .filled_by(cells.size, at => if marks[i][at] {
+          "[{cells[at..at + 1]}]"
+        } else {
+          "{cells[at..at + 1]}"
+        })
+        .join("")
+        .replace("][", "")
+    })
+    .join(" ")
+}
+
+fn expect_offer(keys: Str, scores: Str, before: Str, after: Str) {
+  rows = before.replace("[", "").replace("]", "")
+  var user = editing(rows.words().list())
+  user.press(keys)
+  :comparing(offer) = copy user.app.mode else panic("nothing was offered")
+  work = copy user.app.work
+  expect user.screen().contains("Score {scores} ")
+  expect bracketed(edit user, "BEFORE", work) == before
+  expect bracketed(edit user, "AFTER", offer.after) == after
+}
+
+test "a stretch that moves is underlined, even if it had its columns to itself" {
+  before = "MKV---WHECF MKV---WHECF MKV[WHE]---CF"
+  expect_offer("jjmr", "59 → 159", before, "MKV---WHECF MKV---WHECF MKV---[WHE]CF")
+  expect_offer("ar", "59 → 159", before, "MKVWHECF--- MKVWHECF--- MKV[WHE]CF---")
+}
+
+test "the selected sequences are underlined, even if they outnumber the rest" {
+  expect_offer(
+    "mjmr",
+    "41 → 159",
+    "MKV[WHECF]- MKV[WHECF]- MKV-WHECF",
+    "MKV-[WHECF] MKV-[WHECF] MKV-WHECF",
+  )
+}
+
+test "a whole stretch is underlined, under the cursor too" {
+  expect_offer(
+    "jjllllmr",
+    "41 → 159",
+    "MKVWHECF- MKVWHECF- MKV-[WHECF]",
+    "MKVWHECF- MKVWHECF- MKV[WHECF]-",
+  )
+}
+
+test "a new column doesn't underline everything to its right" {
+  expect_offer("ar", "59 → 123", "MKVWHECF MKVWHECF MKV[AWHEC]", "MKV-WHECF MKV-WHECF MKV[AWHEC]-")
 }

@@ -1,7 +1,8 @@
 // Runs the interface with no terminal, for the tests.
 import extra/term_ui as ui
-import extra/tui { Frame }
+import extra/tui { Frame, Style }
 import ./app { App }
+import ./palette
 import ./samples
 import ./view
 import ./workspace { Workspace }
@@ -27,6 +28,15 @@ pub fn Driver.frame(edit self) -> Frame {
 }
 
 pub fn Driver.screen(edit self) -> Text { @frame().text() }
+
+// Each line of the screen, as its characters and their styles. Trailing spaces are put back.
+pub fn grid_of(frame: Frame) -> List<List<(Char, Style)>> {
+  frame.runs().map(runs => {
+    var line = runs.flat_map(run => run.text.char_list().map(letter => (letter, run.style)))
+    line.grow_to(frame.columns, (' ', palette.plain))
+    line
+  })
+}
 
 pub fn Driver.press(edit self, keys: Str) {
   @session.send_keys(keys, uses_alt: false)
