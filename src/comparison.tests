@@ -174,3 +174,44 @@ test "a whole stretch is underlined, under the cursor too" {
 test "a new column doesn't underline everything to its right" {
   expect_offer("ar", "59 → 123", "MKVWHECF MKVWHECF MKV[AWHEC]", "MKV-WHECF MKV-WHECF MKV[AWHEC]-")
 }
+
+// For each residue of the row, whether it's marked. A gap never is.
+fn by_residue(row: [u8], marks: [Bool]) -> List<Bool> {
+  columns = List.filled_by(row.size, at => at)
+  expect not columns.any(at => marks[at] and row[at] == '-')
+  columns.filter(at => row[at] != '-').map(at => marks[at])
+}
+
+// The columns as they'd be without the marked residues, leaving out the empty ones.
+fn unmarked_columns(sheet: Alignment, marks: [List<Bool>]) -> List<List<u8>> {
+  List
+    .filled_by(sheet.width(), at => List.filled_by(marks.size, i => {
+      if marks[i][at] { u8('-') } else { sheet.rows[i][at] }
+    }))
+    .filter(column => column.any(cell => cell != '-'))
+}
+
+test "the underlines account for the whole change, and are only on what could have moved" (
+  cells: [[Cell; 8]; 4],
+) {
+  rows = cells.map(row => row.map(cell => cell.letter).utf8_lossy())
+  var user = Driver(Workspace(aligned(rows.map(row => row[..]), each("", "...#"))), (60, 26))
+  user.press(each("a", "jm", "mjmjm", "lvjllll", "llcllll"))
+  block = user.app.work.selected_block() else panic("those keys select something")
+  user.press("r")
+  :comparing(offer) = copy user.app.mode else return
+  work = copy user.app.work
+  (before, after) = (work.sheet(), offer.after.sheet())
+  departures = underlines(edit user, "BEFORE", work)
+  arrivals = underlines(edit user, "AFTER", offer.after)
+
+  expect unmarked_columns(before, departures) == unmarked_columns(after, arrivals)
+  for i, marks in departures {
+    expect by_residue(before.rows[i], marks) == by_residue(after.rows[i], arrivals[i])
+    for at, is_marked in marks {
+      if is_marked {
+        expect block.group.has(i) and block.span.has(at) and not before.locks[at]
+      }
+    }
+  }
+}
