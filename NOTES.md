@@ -39,6 +39,9 @@
     elsewhere, except in a column that rule 4 covers.
 16. A hangup or a signal during a bringing back keeps my earlier edits, with all of those sequences back
     or none.
+17. An offer never changes which residues face each other without underlining the change. Both views
+    underline the same residues, and without those and the empty columns they're the same alignment.
+18. A sequence that isn't selected is never underlined in an offer.
 
 ## Other rules that a user would notice
 The help, in src/help.stet, gives the keys and the methods.
@@ -72,6 +75,9 @@ The help, in src/help.stet, gives the keys and the methods.
   every sequence is selected. It never narrows one.
 - A slide is refused if a lock is in its way, and widens the alignment at either end.
 - A realignment that needs fewer columns leaves the spare ones empty, for `z` to remove.
+- An offer underlines as few residues as rules 17 and 18 allow, and none that's locked or outside the
+  block. So a residue that keeps its column's number is underlined if more of the others shift past it.
+  In a tie, those that go the shortest way are left unmarked.
 - Merging very long rows only tries paths near the diagonal, so it can miss a huge insertion there. So can
   a fitting of over 50 million residues times columns, which looks where the most words line up.
 - Undo covers gaps, slides, columns, locks, realignments and sequences that come or go, and puts back

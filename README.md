@@ -11,8 +11,10 @@ score, the conservation bars and the similarity tree follow every edit, and ever
     tmp/main kinases.fasta --add hits.fasta
 
 To try it on the practice family, type `ww` to reach a ragged loop, `cww` to select it and `r` to
-realign it. Tab flips between before and after, and Enter accepts. Then type `/GxxxxGK[ST]` and Enter
-to find the P-loop. `?` lists every key, and explains the scoring, alignment and tree methods.
+realign it. Tab flips between before and after, with the residues that move underlined, and Enter
+accepts. Then type `/GxxxxGK[ST]` and Enter to find the P-loop.
+
+`?` lists every key, and explains the scoring, alignment and tree methods.
 
 Three kinds of file are refused, whether they're opened or added, since they would be read as something
 that they aren't. Work that was already saved from one still opens by its own name.
@@ -103,6 +105,12 @@ rely on the checks in the next section.
   tested.
 - Which newcomers are skipped or refused, when a sequence gets its old row, where a fitting puts its
   residues, that each new column has one of them, and where the cursor goes are only tested.
+
+**An offer's underlines**
+- The residues that are marked as moving account for the whole change. Any two others face each other
+  afterward just if they did before, and are otherwise in the same order.
+- Marking every residue would meet that. That as few as possible are marked, that none is unselected or
+  locked, and that the marks are drawn as underlines in both views are only tested.
 
 **Undo and saved work**
 - After any number of edits, realignments and sequences that come or go, undoing goes back through the

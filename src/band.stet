@@ -1,13 +1,15 @@
 // Draws one band: a run of the alignment's columns, with the tree and names beside it and the
 // conservation below.
 import extra/tui { Frame, Run, Style }
-import ./comparison { Moved }
+import ./amino { gap }
+import ./cells
 import ./conservation
 import ./dendrogram
 import ./document { Document }
 import ./focus { Focus }
 import ./layout { Layout }
 import ./motif { Motif }
+import ./moves { Moved }
 import ./palette
 import ./similarity { Comparable }
 import ./workspace { Scroll }
@@ -40,8 +42,10 @@ fn Band.draw_cells(self, edit frame: Frame, sequence: Int, y: Int) {
   row = @document.sheet.rows[sequence]
   matches = if @motif is some(pattern) { pattern.find(row) } else { [] }
   visible = matches.filter(span => span.end > @scroll.column and span.start < @end_column())
+  moved = @moved.map(marks => cells.spread(marks[sequence], row.map(cell => cell != gap), false))
   for column in @scroll.column..@end_column() {
-    style = @cell_style(sequence, column, visible.any(span => span.has(column)))
+    is_moved = moved is some(marks) and marks[column]
+    style = @cell_style(sequence, column, visible.any(span => span.has(column)), is_moved)
     frame.put(@x(column), y, "{Char(row[column])}", style)
   }
 }
@@ -177,12 +181,12 @@ fn Band.draw_name(self, edit frame: Frame, sequence: Int, y: Int) {
   frame.put(@layout.tree_width + layout.mark_width, y, name, style)
 }
 
-fn Band.cell_style(self, sequence: Int, column: Int, is_match: Bool) -> Style {
+fn Band.cell_style(self, sequence: Int, column: Int, is_match: Bool, is_moved: Bool) -> Style {
   cell = @document.sheet.rows[sequence][column]
   style = if sequence == @focus.sequence and column == @focus.column {
     palette.cursor
-  } else if @moved is some(marks) {
-    return if marks[sequence][column] { palette.moved(cell) } else { palette.unmoved(cell) }
+  } else if @moved is not none {
+    return if is_moved { palette.moved(cell) } else { palette.unmoved(cell) }
   } else if @focus.is_in_block(sequence, column) {
     palette.selected(cell)
   } else if is_match {
@@ -191,5 +195,9 @@ fn Band.cell_style(self, sequence: Int, column: Int, is_match: Bool) -> Style {
     palette.residue(cell)
   }
 
-  Style { ..style, bold: style.bold or @document.sheet.locks[column], underline: is_match }
+  Style {
+    ..style,
+    bold: style.bold or @document.sheet.locks[column],
+    underline: is_match or is_moved,
+  }
 }

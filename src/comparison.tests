@@ -2,13 +2,7 @@ import ./driver { Driver, editing, escape, grid_of }
 import ./layout
 import ./practice
 import ./samples { Cell, aligned }
-
-test "only the residues that leave their column's others are marked" {
-  (before, after) = moved(aligned(["MK-W", "MK-W", "MK-W"]), aligned(["-MK-W", "-MK-W", "-M-KW"]))
-  expect before.map(row => row.find(true)) == [none, none, 1]
-  expect after.map(row => row.find(true)) == [none, none, 3]
-  expect (before + after).flatten().count(is_moved => is_moved) == 2
-}
+import ./alignment { Alignment }
 
 fn offered() -> Driver {
   var user = editing(["MW-CH", "MAWCH"])

@@ -163,7 +163,9 @@ fn methods() {
         + "own version are polished, by taking out each branch and fitting it back until the score stops "
         + "rising. The better one is offered only if it beats the score on the screen. It's a search, so "
         + "it may miss the very best. No residue enters or crosses a locked column. The block can widen "
-        + "only if every sequence is selected, and otherwise you can give it room with i."
+        + "only if every sequence is selected, and otherwise you can give it room with i. An offer "
+        + "underlines the same residues before and after, and only in the selection. Without them, and "
+        + "without empty columns, the two are the same alignment."
     ),
   )
 }

@@ -231,7 +231,7 @@ fn draw_comparison(edit frame: Frame, before: Workspace, comparison: Comparison,
       document: work.document.value,
       focus,
       motif: none,
-      moved: if is_before { comparison.moved_before.value } else { comparison.moved_after.value },
+      moved: comparison.moved.value,
       heading: [
         Run { text: if is_before { " BEFORE " } else { " AFTER " }, style: palette.title },
         Run { text: " {work.document.analysis.score.with_commas()}", style: palette.strong },
