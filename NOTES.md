@@ -1,13 +1,7 @@
 # Notes
 
 ## Open questions about the spec
-- Should a column that few sequences reach be able to look well conserved? Leaving out missing ends
-  would give a full green bar to an overhang that two of ten sequences share, which SPEC.md and rule 4
-  forbid. We keep the rule, so a column that's half gaps or more still compares every sequence. The
-  cost is that fragments do lower a bar once they leave half of its column empty.
-- Is a column that's exactly half gaps "mostly gaps" for that purpose? Rule 4 has always been held to
-  cover it, so we keep that. Three sequences that agree show 100% beside two missing ends, and 20%
-  beside three.
+None.
 
 ## Rules that must always hold
 1. No edit adds, drops or reorders a sequence's residues.

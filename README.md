@@ -79,6 +79,14 @@ arrives, which are then held like the rest. Each `d`, each bringing back and eac
 step, and undoing an add removes its sequences altogether. Earlier builds can't open work that has such
 a step in its history.
 
+## Known limits
+- A fragment from a stretch that few sequences have may be fitted elsewhere, and a very long sequence
+  may be fitted badly.
+- Fragments that don't overlap count as 0% alike, which can push one outward in the tree.
+- An empty column can make a realignment miss a gain, which it may find after `z`.
+- A FASTA or Clustal file that's cut short can open without warning.
+- At 20,000 sequences, each edit takes about half a minute.
+
 ## What's proved
 These rules hold whenever a command finishes. It isn't proved that each one does, or how soon. Reading
 a sequence file, what an export holds and which key runs which command are only tested. A few rules also
