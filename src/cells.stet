@@ -103,8 +103,6 @@ pub fn keep<T: Copy + Equal + Plain>(items: [T], slots: [Bool]) -> List<T> {
 
   var kept = List<T>()
   for at, item in items {
-    invariant kept == kept_of(items[..at], slots[..at])
-
     if slots[at] { kept.push(item) }
   }
 

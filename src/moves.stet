@@ -130,6 +130,7 @@ fn best_matching(routes: [Map<Int, Worth>]) -> List<Int?> {
 
   var table = Table {}
   for from, choices in routes {
+    // So whatever a new link follows is from an earlier column.
     invariant every link in table.links { link.from < from }
 
     // None is added until all are made, since a column has only one match.
@@ -138,6 +139,7 @@ fn best_matching(routes: [Map<Int, Worth>]) -> List<Int?> {
 
   var matches: List<Int?> = List.filled(routes.size, none), next = table.leaders.last()
   while next is some(at) {
+    // Each link is left of all that are matched so far, so the matches stay in order.
     invariant matches.size == routes.size and is_rising(matches)
     invariant if next is some(last) {
       0 <= last < table.links.size and every from, found in matches {
