@@ -1,6 +1,14 @@
 // Helpers that build and show small alignments for the tests.
 import ./alignment { Alignment }
 
+// Some FASTA files. Adding `homologs` to `two` gives `four`.
+pub const family = ">one\nMKV\n>two\nMAK\n"
+pub const two = ">a\nMKVWHECF\n>b\nMRVWHECF\n"
+pub const abc = "{two}>c\nMKIWHDCF\n"
+pub const three = ">a\nMKVW--HECF\n>c\nMKIWGGHDCF\n>b\nMRVW--HECF\n"
+pub const homologs = ">c from yeast\nMK-IWGGHDCF\n>a again\nmkvw-hecf\n>f\nHECF\n"
+pub const four = ">a\nMKVW--HECF\n>b\nMRVW--HECF\n>c from yeast\nMKIWGGHDCF\n>f\n------HECF\n"
+
 // The sequences are named a, b, c and so on. `locks` has a # for each locked column.
 pub fn aligned(rows: [Str], locks: Str = "") -> Alignment {
   Alignment.of(

@@ -1,10 +1,8 @@
 import tasks
 import ./driver { Driver, editing, escape, some_editing_keys, some_keys }
 import ./formats
-import ./samples { Sample, shown_locks }
+import ./samples { Sample, homologs, shown_locks, three }
 import ./saved
-
-const three = ">a\nMKVW--HECF\n>c\nMKIWGGHDCF\n>b\nMRVW--HECF\n"
 
 fn opened(file: Str) -> Driver { Driver(Workspace(formats.parse(file))) }
 
@@ -148,7 +146,7 @@ test "the list has names and lengths, and scrolls to the one that's chosen" {
 test "adding is one step, and undoing it removes the sequences altogether" {
   var user = editing(["MKVWHECF", "MRVWHECF"], "########")
   before = copy user.app.work
-  user.app.add(formats.parse(">c from yeast\nMK-IWGGHDCF\n>a again\nmkvw-hecf\n>f\nHECF\n"))
+  user.app.add(formats.parse(homologs))
   expect user.screen().contains("Added 2 and skipped 1.") and user.screen().contains("score 188")
   expect user.rows() == ["MKVW--HECF", "MRVW--HECF", "MKIWGGHDCF", "------HECF"]
   after = copy user.app.work
