@@ -1,10 +1,12 @@
-// What the real main does with --add.
+// Adding the sequences of another file, mostly by running the real main with --add.
 import file_details
 import sockets { FakeSignals }
 import system { FakeDisk, FakeEnv, FakeLog, FakeStdin, FakeStdout }
 import unix { FakeTerminal }
+import ./driver { editing }
+import ./focus { Focus }
 import ./formats
-import ./samples { abc, four, homologs, three, two }
+import ./samples { abc, four, homologs, shown_locks, three, two }
 import ./saved
 import ./session { export_after, has_said, has_shown, run_paw, write_file }
 import ./workspace { Workspace }
@@ -109,4 +111,26 @@ test "the added file is never written, under any of its names" {
   expect run_paw("{adding} --export {name}", "e") == 0 and has_shown("Not written")
   expect run_paw("{adding} --work {name}") == 1
   expect Fs.files["new.fa"] == homologs
+}
+
+fn looks_same(a: Workspace, b: Workspace) -> Bool {
+  a.document.roster == b.document.roster and a.sheet() == b.sheet() and a.focus == b.focus
+}
+
+test "adding is one step, and undoing it removes the sequences altogether" {
+  var user = editing(["MKVWHECF", "MRVWHECF"], "########")
+  before = copy user.app.work
+  user.app.add(formats.parse(homologs))
+  expect user.screen().contains("Added 2 and skipped 1.") and user.screen().contains("score 188")
+  expect user.rows() == ["MKVW--HECF", "MRVW--HECF", "MKIWGGHDCF", "------HECF"]
+  after = copy user.app.work
+  expect shown_locks(after.sheet()) == "####..####" and user.app.has_unsaved_edits
+  expect after.focus == Focus { sequence: 2, group: Set.of([2, 3]) }
+  user.press("u")
+  expect looks_same(user.app.work, before) and user.app.work.document.past.is_empty()
+
+  // Adding none isn't an edit, so there's still something to redo.
+  user.app.add(before.sheet())
+  user.press("U")
+  expect looks_same(user.app.work, after)
 }

@@ -1,5 +1,5 @@
 import ./app { App }
-import ./driver { Driver, grid_of, some_keys }
+import ./driver { Driver, editing, grid_of, some_keys }
 import ./samples { Sample, compared_cells, dotted_column }
 import ./workspace { Workspace }
 
@@ -70,5 +70,50 @@ test "each bar's height and color are those of the column that's drawn above it"
       expect grid[y][x].1 == plain_style(column)
       expect bar.all(piece => piece.0 == ' ' or piece.1 == plain_style(column))
     }
+  }
+}
+
+fn family_with(row: Str) -> Driver { editing(["MKVWHECF", "MRVWHECF", "MKIWHDCF", row]) }
+
+test "a fragment's missing end leaves the bars full, and still costs in the score" {
+  var user = family_with("----HECF")
+  expect user.screen().lines()[7..11] == [
+    "         consensus MkvWHECF",
+    "                   █  ██▂██",
+    "                   █▇▇█████",
+    "         conserved ████████",
+  ]
+
+  expect user.frame().runs()[8].first_where(run => run.text.contains("█"))?.style
+    == palette.grade(:high)
+  expect user.screen().contains("column 1 · 100% conserved (high)")
+  expect user.screen().contains("score 214")
+}
+
+test "a sequence with no residues leaves the bars as they were, and still costs in the score" {
+  var user = family_with("--------")
+  expect user.screen().contains("consensus MkvWHeCF") and user.screen().contains("score 121")
+}
+
+test "a deletion makes a column low and red, beside a missing end" {
+  var user = editing(["MKVWHECF", "MRVWHECF", "MKIWHDCF", "---WHE--", "M-VWHECF"])
+  user.press("l")
+  expect user.screen().contains("column 2 · 33% conserved (low)")
+  expect user.screen().lines()[11] == "         conserved █▇██████"
+  expect user.frame().runs()[11].first_where(run => run.text == "▇")?.style == palette.grade(:low)
+}
+
+test "the bars follow a sequence's end through edits, undo and redo" {
+  var user = family_with("MKVWHE--")
+  for (keys, row, percents) in [
+    ("", "MKVWHE--", [75, 100, 100]),
+    ("jlllll ", "MKVWH-E-", [33, 50, 100]),
+    (" ", "MKVWH--E", [33, 50, 50]),
+    ("uu", "MKVWHE--", [75, 100, 100]),
+    ("U", "MKVWH-E-", [33, 50, 100]),
+  ] {
+    user.press(keys)
+    expect user.rows()[3] == row
+    expect user.app.work.document.analysis.conservation[5..].map(found => found.percent) == percents
   }
 }

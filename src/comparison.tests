@@ -38,7 +38,7 @@ test "accepting gives the score that was promised, and is one step to undo" {
   expect user.rows() == ["MW-CH", "MAWCH"]
 }
 
-test "on a short screen, Tab flips between the two" {
+test "on a short screen, Tab flips between before and after" {
   var user = offered()
   user.session.resize((80, 10))
   expect user.screen().contains("-MWCH") and not user.screen().contains("MW-CH")

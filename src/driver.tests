@@ -2,6 +2,7 @@
 import extra/term_ui as ui
 import extra/tui { Frame, Style }
 import ./app { App }
+import ./formats
 import ./palette
 import ./samples
 import ./view
@@ -20,6 +21,8 @@ pub fn Driver.new(take work: Workspace, size: (Int, Int) = (80, 24)) -> Driver {
 pub fn editing(rows: [Str], locks: Str = "") -> Driver {
   Driver(Workspace(samples.aligned(rows, locks)))
 }
+
+pub fn opened(file: Str) -> Driver { Driver(Workspace(formats.parse(file))) }
 
 pub fn Driver.frame(edit self) -> Frame {
   @session.render((edit provider) => with ui.View = edit provider {

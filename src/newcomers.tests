@@ -8,12 +8,12 @@ fn chosen_from(file: Str) -> List<Int> {
   choose(formats.parse(file) catch _ { panic("it's FASTA") }, roster)
 }
 
-test "one with a known name and the same residues is skipped, and so is one with none" {
+test "a newcomer is skipped if it has no residues, or a known name and the same residues" {
   skipped = each(">a again\nmk-", ">a\nW.W", ">b\tback\nMR", ">new\nm-k", ">b\n--", ">other")
   expect chosen_from(">new\nMK\n{skipped}\n>last\nMK") == [0, 2]
 }
 
-test "otherwise a name that's in the work, or earlier in the file, is refused" {
+test "a different sequence is refused if its name is in the work, or earlier in its file" {
   heading = each("a", "b back", "new one", "empty")
   expect chosen_from(">new\nMK\n>empty\n>{heading}\nMK*") fails NameTaken { .. }
 }

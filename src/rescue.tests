@@ -186,7 +186,7 @@ test "a copy that's frozen partway through its save can't cost another its edits
   })
 }
 
-test "if the edits can't be written anywhere, it says so" with scenarios {
+test "the closing message says if the edits can't be written anywhere" with scenarios {
   in_folder(() => {
     paw = with_gaps(1)
     before = holdings()

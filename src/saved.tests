@@ -74,7 +74,10 @@ test "a damaged file from an earlier build is refused" {
   expect false
 }
 
-test "one with any byte changed is refused, or else is safe to use" (place: u16, byte: u8) {
+test "work with no checksum and any byte changed is refused, or else is safe to use" (
+  place: u16,
+  byte: u8,
+) {
   var contents = edited_file().into_bytes()
   contents[place % contents.size] = byte
   var user = Driver(decode(contents) catch _ { return })
@@ -95,7 +98,7 @@ fn Damage.done_to(self, file: [u8], at: Int) -> List<u8> {
   }
 }
 
-test "whatever the work and the damage, it opens as it was saved or not at all" (
+test "whatever the damage, any work opens as it was saved or not at all" (
   sample: Sample,
   choices: List<u8>,
   damage: Damage,
@@ -109,7 +112,7 @@ test "whatever the work and the damage, it opens as it was saved or not at all" 
   }
 }
 
-test "so does work with any one byte changed to any other, or any stretch lost" {
+test "work with any one byte changed, or any stretch lost, opens as it was saved or not at all" {
   var user = editing(["MKV", "MAK"])
   user.press("/V\r0l Lu")
   file = encode(user.app.work)

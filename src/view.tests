@@ -1,6 +1,5 @@
 import ./document { Document }
-import ./driver { Driver, editing, some_keys }
-import ./formats
+import ./driver { Driver, editing, opened, some_keys }
 import ./practice
 import ./samples { Sample }
 import ./score
@@ -91,7 +90,7 @@ test "sequences that share only gaps are drawn apart, with no identity" {
 fn crowd(height: Int, width: Int) -> Driver {
   row = "WC".repeat(width / 2)
   file = ">s\n{row}-\n".repeat(height - 1) + ">s\n-{row}\n"
-  Driver(Workspace(formats.parse(file)))
+  opened(file)
 }
 
 test "a ruler's number doesn't run into the score of a comparison" {
@@ -119,50 +118,5 @@ test "at any scroll, a band's heading stands apart, and each number is whole and
       x = plan.gutter() + (word.to_int() else panic("that's no number")) - 1 - work.scroll.column
       expect line.char_list()[x + 1 - word.size..x + 1] == word.char_list()
     }
-  }
-}
-
-fn family_with(row: Str) -> Driver { editing(["MKVWHECF", "MRVWHECF", "MKIWHDCF", row]) }
-
-test "a fragment's missing end leaves the bars full, and still costs in the score" {
-  var user = family_with("----HECF")
-  expect user.screen().lines()[7..11] == [
-    "         consensus MkvWHECF",
-    "                   █  ██▂██",
-    "                   █▇▇█████",
-    "         conserved ████████",
-  ]
-
-  expect user.frame().runs()[8].first_where(run => run.text.contains("█"))?.style
-    == palette.grade(:high)
-  expect user.screen().contains("column 1 · 100% conserved (high)")
-  expect user.screen().contains("score 214")
-}
-
-test "so does a sequence with no residues" {
-  var user = family_with("--------")
-  expect user.screen().contains("consensus MkvWHeCF") and user.screen().contains("score 121")
-}
-
-test "a deletion makes a column low and red, beside a missing end" {
-  var user = editing(["MKVWHECF", "MRVWHECF", "MKIWHDCF", "---WHE--", "M-VWHECF"])
-  user.press("l")
-  expect user.screen().contains("column 2 · 33% conserved (low)")
-  expect user.screen().lines()[11] == "         conserved █▇██████"
-  expect user.frame().runs()[11].first_where(run => run.text == "▇")?.style == palette.grade(:low)
-}
-
-test "the bars follow a sequence's end through edits, undo and redo" {
-  var user = family_with("MKVWHE--")
-  for (keys, row, percents) in [
-    ("", "MKVWHE--", [75, 100, 100]),
-    ("jlllll ", "MKVWH-E-", [33, 50, 100]),
-    (" ", "MKVWH--E", [33, 50, 50]),
-    ("uu", "MKVWHE--", [75, 100, 100]),
-    ("U", "MKVWH-E-", [33, 50, 100]),
-  ] {
-    user.press(keys)
-    expect user.rows()[3] == row
-    expect user.app.work.document.analysis.conservation[5..].map(found => found.percent) == percents
   }
 }
