@@ -1,12 +1,11 @@
 // Generated sessions in which sequences are set aside, brought back and added among other edits.
 import tasks
 import ./alignment { Alignment }
-import ./driver { Driver, escape, some_keys }
+import ./driver { Driver, editing_sample, escape, on_small_screen, some_keys }
 import ./formats
 import ./roster { Roster }
 import ./samples { Sample }
 import ./saved
-import ./workspace { Workspace }
 
 // Each column's lock, and the cells that these sequences have in it.
 fn columns_of(sheet: Alignment, names: [Text]) -> List<(Bool, List<u8>)> {
@@ -54,7 +53,7 @@ test "whoever comes and goes, the others are spared, and all come back as they w
   sample: Sample,
   turns: List<Turn>,
 ) {
-  var user = Driver(Workspace(sample.alignment()), (40, 10))
+  var user = editing_sample(sample)
   var everyone = records_in(sample.alignment())
   for number, turn in turns {
     if turn is :any_key(choice) and some_keys([choice]) == ["u"] { continue }
@@ -75,7 +74,7 @@ test "whoever comes and goes, saved work reopens the same, and undoes and redoes
   sample: Sample,
   turns: List<Turn>,
 ) {
-  var user = Driver(Workspace(sample.alignment()), (40, 10))
+  var user = editing_sample(sample)
   var versions = List.filled(1, user.app.work.document.roster)
   for number, turn in turns {
     _ = user.play(turn, number)
@@ -86,7 +85,7 @@ test "whoever comes and goes, saved work reopens the same, and undoes and redoes
   for (key, expected) in [("u", versions.reversed()), ("U", versions)] {
     reopened = saved.decode(saved.encode(user.app.work))
     expect reopened == user.app.work and reopened.document.origin() == Roster(sample.alignment())
-    user = Driver(reopened, (40, 10))
+    user = on_small_screen(reopened)
     for version in expected[1..] {
       user.press(key)
       expect user.app.work.document.roster == version
@@ -99,7 +98,7 @@ test "after a signal, a bringing back that needs fitting is given up, and leaves
   sample: Sample,
   turns: List<Turn>,
 ) {
-  var user = Driver(Workspace(sample.alignment()), (40, 10))
+  var user = editing_sample(sample)
   for number, turn in turns { _ = user.play(turn, number) }
   user.press("{escape}d{each("", "i")}D")
   if user.app.mode is not :listing_aside(_) { return }

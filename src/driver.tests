@@ -4,7 +4,7 @@ import extra/tui { Frame, Style }
 import ./app { App }
 import ./formats
 import ./palette
-import ./samples
+import ./samples { Sample }
 import ./view
 import ./workspace { Workspace }
 
@@ -21,6 +21,11 @@ pub fn Driver.new(take work: Workspace, size: (Int, Int) = (80, 24)) -> Driver {
 pub fn editing(rows: [Str], locks: Str = "") -> Driver {
   Driver(Workspace(samples.aligned(rows, locks)))
 }
+
+// A small screen is quick to draw, and makes even a generated alignment scroll.
+pub fn on_small_screen(take work: Workspace) -> Driver { Driver(work, (40, 10)) }
+
+pub fn editing_sample(sample: Sample) -> Driver { on_small_screen(Workspace(sample.alignment())) }
 
 pub fn opened(file: Str) -> Driver { Driver(Workspace(formats.parse(file))) }
 

@@ -1,6 +1,6 @@
 import random
 import ./cells { spread }
-import ./samples { Cell, Sample, aligned }
+import ./samples { Cell, Sample, aligned, every_path }
 
 // The rows, and then the newcomer's.
 fn Fit.laid_out(self, rows: Rows, residues: [u8]) -> Rows {
@@ -24,23 +24,11 @@ test "empty columns are used first, next to the rest of the sequence" {
   expect fitted(["--WH--"], "AWHA") == ["--WH--", "-AWHA-"]
 }
 
-fn every_fit(columns: Int, residues: Int) -> List<Fit> {
-  if columns + residues == 0 { return [Fit {}] }
-  var fits = List<Fit>()
-  for (is_old, has_residue) in [(true, true), (true, false), (false, true)] {
-    if (is_old and columns == 0) or (has_residue and residues == 0) { continue }
-    for fit in every_fit(columns - Int(is_old), residues - Int(has_residue)) {
-      fits.push(Fit { is_old: fit.is_old + [is_old], has_residue: fit.has_residue + [has_residue] })
-    }
-  }
-
-  fits
-}
-
 test "no other fit scores higher" (block: [[Cell; 5]; 3], newcomer: [Cell; 4]) {
   rows = block[..each(1..=3)].map(row => row.map(cell => cell.letter))
   residues = cells.residues(newcomer.map(cell => cell.letter))
-  highest = every_fit(5, residues.size).map(fit => score.total(fit.laid_out(rows, residues))).max()
+  fits = every_path(5, residues.size).map(((is_old, has_residue)) => Fit { is_old, has_residue })
+  highest = fits.map(fit => score.total(fit.laid_out(rows, residues))).max()
   expect score.total(best(rows, residues).laid_out(rows, residues)) == highest
 }
 

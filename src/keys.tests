@@ -1,4 +1,4 @@
-import ./driver { Driver, editing, escape, some_editing_keys, some_keys }
+import ./driver { editing, editing_sample, escape, some_editing_keys, some_keys }
 import ./samples { Sample, locked_columns, sequences, shown_locks }
 import ./score
 import ./workspace { Workspace }
@@ -60,7 +60,7 @@ test "z removes just the unlocked empty columns, and the cursor stays with its c
   kept.retain(at => before.locks[at] or before.rows.any(row => row[at] != '-'))
   if kept.is_empty() { kept.push(0) }
 
-  var user = Driver(Workspace(before), (40, 10))
+  var user = editing_sample(sample)
   user.press("{"l".repeat(cursor)}z")
   expect user.app.work.sheet().rows == before.rows.map(row => kept.map(at => row[at]))
   expect user.app.work.sheet().locks == kept.map(at => before.locks[at])
@@ -146,7 +146,7 @@ test "undo and redo go through the cursor and the selection of each change" (
   sample: Sample,
   choices: List<u8>,
 ) {
-  var user = Driver(Workspace(sample.alignment()), (40, 10))
+  var user = editing_sample(sample)
   var changes = List<(Workspace, Workspace)>()
   for key in some_keys(choices).filter(key => key != "u" and key != "U") {
     var before = copy user.app.work
@@ -170,7 +170,7 @@ test "a realignment from the keyboard raises the score, and keeps to what was se
   sample: Sample,
   choices: List<u8>,
 ) {
-  var user = Driver(Workspace(sample.alignment()), (40, 10))
+  var user = editing_sample(sample)
   user.press(some_keys(choices).join("") + each("", "vjw", "cw", "m"))
   (before, focus) = (copy user.app.work.sheet(), copy user.app.work.focus)
   user.press("r\t\r")
@@ -190,7 +190,7 @@ test "whatever is pressed, the residues stay, locks hold, and it can all be undo
   choices: List<u8>,
 ) {
   original = sample.alignment()
-  var user = Driver(Workspace(original), (40, 10))
+  var user = editing_sample(sample)
   for key in some_editing_keys(choices) {
     locked = locked_columns(user.app.work.sheet())
     document = copy user.app.work.document

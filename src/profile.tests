@@ -1,4 +1,4 @@
-import ./samples { Cell }
+import ./samples { Cell, every_path }
 
 fn merged(first: Str, second: Str, may_widen: Bool = true) -> List<Text> {
   (a, b) = (concat(["--", first, "--"]), concat(["--", second, "--"]))
@@ -20,20 +20,6 @@ test "the second group can be kept as it is" {
 test "long rows are aligned within a corridor" {
   half = "MKWCHDEFLY".repeat(200)
   expect merged("{half}{half}", "{half}PPP{half}")[0] == "{half}---{half}"
-}
-
-// Every way to interleave this many columns of each group, as the two groups' patterns of columns.
-fn every_path(a: Int, b: Int) -> List<(List<Bool>, List<Bool>)> {
-  if a + b == 0 { return [([], [])] }
-  var paths = List<(List<Bool>, List<Bool>)>()
-  for (uses_a, uses_b) in [(true, true), (true, false), (false, true)] {
-    if (uses_a and a == 0) or (uses_b and b == 0) { continue }
-    for (left, right) in every_path(a - Int(uses_a), b - Int(uses_b)) {
-      paths.push((left + [uses_a], right + [uses_b]))
-    }
-  }
-
-  paths
 }
 
 // Two rows with margins, and with no empty column between those.

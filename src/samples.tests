@@ -78,3 +78,17 @@ pub fn locked_columns(alignment: Alignment) -> List<List<(Text, u8)>> {
     .filter(column => alignment.locks[column])
     .map(column => shown(alignment).map(row => (row[..column].replace("-", ""), row[column])))
 }
+
+// Every way to interleave this many columns of each group, as the two groups' patterns of columns.
+pub fn every_path(a: Int, b: Int) -> List<(List<Bool>, List<Bool>)> {
+  if a + b == 0 { return [([], [])] }
+  var paths = List<(List<Bool>, List<Bool>)>()
+  for (uses_a, uses_b) in [(true, true), (true, false), (false, true)] {
+    if (uses_a and a == 0) or (uses_b and b == 0) { continue }
+    for (left, right) in every_path(a - Int(uses_a), b - Int(uses_b)) {
+      paths.push((left + [uses_a], right + [uses_b]))
+    }
+  }
+
+  paths
+}

@@ -1,13 +1,13 @@
-import ./driver { Driver, editing, some_keys }
+import ./driver { Driver, editing, editing_sample, on_small_screen, some_keys }
 import ./samples { Sample, shown_locks }
 
 test "reopened work is the same, looks the same and undoes the same" (
   sample: Sample,
   choices: List<u8>,
 ) {
-  var user = Driver(Workspace(sample.alignment()), (40, 10))
+  var user = editing_sample(sample)
   user.press("/L[WD]\r{some_keys(choices).join("")}")
-  var later = Driver(decode(encode(user.app.work)), (40, 10))
+  var later = on_small_screen(decode(encode(user.app.work)))
   expect later.app.work == user.app.work
   expect later.screen().lines()[1..9] == user.screen().lines()[1..9]
 
@@ -103,7 +103,7 @@ test "whatever the damage, any work opens as it was saved or not at all" (
   choices: List<u8>,
   damage: Damage,
 ) {
-  var user = Driver(Workspace(sample.alignment()), (40, 10))
+  var user = editing_sample(sample)
   user.press("/L[WD]\r{some_keys(choices).join("")}")
   file = encode(user.app.work)
   for at in 0..file.size by file.size / 200 + 1 {
