@@ -187,5 +187,5 @@ If a check ever fails, the command stops with an error, and its answer isn't use
 - The file formats, the keys and the rest of what's drawn. test/run.stet drives the built program, with
   up to 2,000 sequences, and with up to 35,000 columns.
 - `z` takes about as long as another edit, and a signal stops a bringing back within seconds.
-  test/busy.stet times those. So does slow/long_sequence.stet for `z` at 1,000 by 35,000, which is run by
+  test/empty_columns.stet and test/busy.stet time those. So does slow/long_sequence.stet for `z` at 1,000 by 35,000, which is run by
   hand in an empty folder, with the built program's path in `PROGRAM`.

@@ -1,11 +1,26 @@
-// Gives the built program, PROGRAM, its slowest commands, and checks that they neither freeze it
-// nor cost any edits.
+// Sends a signal to the built program, PROGRAM, during its slowest commands, and checks that no
+// edit is lost.
 import exec
+import io
 import tasks
 import unix
-import ./typist { drive, expect_quick, play, program, repeats, time_each, write_family }
+import ./typist { drive, expect_quick, family, play, program, repeats, write_family }
 
 const page_down = "\x1b[6~"
+
+// The keys give the program minutes of work. The edit before them has to survive the signal.
+fn signal_when_busy(keys: Str, signal: unix.SignalKind) {
+  io.save("family.fa", family(2000, 200))
+  io.remove("family.paw")
+  _ = drive(".", "{program()} family.fa", [("L", "locked")], (child, terminal) => {
+    terminal.add(keys.bytes)
+    _ = tasks.sleep(500ms)
+    _ = Exec.signal(child, signal, false)
+  })
+
+  if not io.exists("family.paw") { panic("the edits were lost") }
+  play([("", "Resumed"), ("0", "locked")])
+}
 
 // Sets aside all but the first sequence, adds a column, and sends the signal while they come back.
 fn signal_while_fitting(count: Int, length: Int, signal: unix.SignalKind) {
@@ -31,35 +46,11 @@ fn signal_while_fitting(count: Int, length: Int, signal: unix.SignalKind) {
   play([("", "{count.with_commas()} sequences × {length.with_commas()} columns")])
 }
 
-// Wherever the empty columns and the cursor are, z, its undo and its redo take about as long as i.
-fn remove_many_columns() {
-  (filled, empty) = (repeats(200), "-".repeat(34_800))
-  for row in [
-    filled + empty,
-    empty + filled,
-    filled[..100] + empty + filled[100..],
-    "W-".repeat(17_500),
-  ] {
-    write_family(List.filled(100, row))
-    left = row.size - row.count("-")
-    steps: List<(Str, Str)> = [
-      ("i", "35,001 columns"),
-      ("z", "× {left.with_commas()} columns"),
-      ("ug17000\r", "column 17000"),
-      ("z", "× {left.with_commas()} columns"),
-      ("u$", "column 35001"),
-      ("z", "× {left.with_commas()} columns"),
-      ("u", "Undid"),
-      ("U", "Redid"),
-    ]
-
-    times = time_each(steps)
-    for i, took in times { expect_quick(steps[i].0, took, times[0] * 3 + 1s) }
-  }
-}
-
 fn main() {
-  remove_many_columns()
+  signal_when_busy("l{" ".repeat(4000)}", :hup)
+  signal_when_busy("l {"uU".repeat(2000)}", :term)
+  signal_when_busy("a{"r\x03".repeat(2000)}", :hup)
+  signal_when_busy("ar", :int)
   signal_while_fitting(2000, 1000, :hup)
   signal_while_fitting(2000, 1000, :term)
   signal_while_fitting(200, 4000, :int)  // Here each fitting is slow.

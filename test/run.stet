@@ -3,30 +3,7 @@
 import exec
 import file_details
 import io
-import random
-import tasks
-import unix
-import ./typist { drive, play, play_in, program }
-
-const letters = "ARNDCQEGHILKMFPSTWYV"
-
-// Unaligned relatives, as FASTA. Each is a copy of an earlier one, with changes and a deletion.
-fn family(count: Int, length: Int) -> Text {
-  var rng = random.new(1), file = ""
-  var members = List.filled(1, List.filled_by(length, _ => letters[rng.below(letters.size)]))
-  for number in 0..count {
-    var member = copy members[rng.below(members.size)]
-    for _ in 0..length / 20 {
-      member[rng.below(member.size)] = letters[rng.below(letters.size)]
-    }
-
-    member.remove(rng.below(member.size))
-    file.add(">s{number}\n{member.utf8_lossy()}\n")
-    members.push(member)
-  }
-
-  file
-}
+import ./typist { drive, family, play, play_in, program }
 
 fn exported() -> Text { io.read_text("family.edited.fasta") }
 
@@ -70,20 +47,6 @@ fn through_links() {
   if not io.read_text("project/family.edited.fasta").contains("\n----") {
     panic("an edit wasn't saved through its link")
   }
-}
-
-// The keys give the program minutes of work. The edit before them has to survive the signal.
-fn signal_when_busy(keys: Str, signal: unix.SignalKind) {
-  io.save("family.fa", family(2000, 200))
-  io.remove("family.paw")
-  _ = drive(".", "{program()} family.fa", [("L", "locked")], (child, terminal) => {
-    terminal.add(keys.bytes)
-    _ = tasks.sleep(500ms)
-    _ = Exec.signal(child, signal, false)
-  })
-
-  if not io.exists("family.paw") { panic("the edits were lost") }
-  play([("", "Resumed"), ("0", "locked")])
 }
 
 // The limits don't let the program follow this link, which mustn't stop it from trying the next
@@ -133,10 +96,6 @@ fn main() {
   rescue_past_a_link()
   come_and_go(1000, 50, 300)
   come_and_go(3, 1, 35_000)
-  signal_when_busy("l{" ".repeat(4000)}", :hup)
-  signal_when_busy("l {"uU".repeat(2000)}", :term)
-  signal_when_busy("a{"r\x03".repeat(2000)}", :hup)
-  signal_when_busy("ar", :int)
   round_trip(60, 400, [("ar", "AFTER")])
 
   // These searches would take a while, so they're cut short.

@@ -1,7 +1,9 @@
-// Types into the built program, PROGRAM, on a terminal of its own, for the scripts in this folder.
+// Types into the built program, PROGRAM, on a terminal of its own, for the scripts in this folder,
+// and makes the families that they open.
 import exec
 import io
 import net
+import random
 import settings
 import tasks
 import extra/tui
@@ -61,6 +63,26 @@ pub fn drive<E>(
   stop(child, terminal)
   while tasks.limit_waits(60s, () => terminal.next()) is not none {}
   (exec.wait_for_end(child), times)
+}
+
+const letters = "ARNDCQEGHILKMFPSTWYV"
+
+// Unaligned relatives, as FASTA. Each is a copy of an earlier one, with changes and a deletion.
+pub fn family(count: Int, length: Int) -> Text {
+  var rng = random.new(1), file = ""
+  var members = List.filled(1, List.filled_by(length, _ => letters[rng.below(letters.size)]))
+  for number in 0..count {
+    var member = copy members[rng.below(members.size)]
+    for _ in 0..length / 20 {
+      member[rng.below(member.size)] = letters[rng.below(letters.size)]
+    }
+
+    member.remove(rng.below(member.size))
+    file.add(">s{number}\n{member.utf8_lossy()}\n")
+    members.push(member)
+  }
+
+  file
 }
 
 // Starts afresh, with a family.fa that has these rows.
