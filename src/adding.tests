@@ -6,7 +6,7 @@ import unix { FakeTerminal }
 import ./driver { editing }
 import ./focus { Focus }
 import ./formats
-import ./samples { abc, four, homologs, shown_locks, three, two }
+import ./samples { abc, four, homologs, nameless, shown_locks, three, two }
 import ./saved
 import ./session { export_after, has_said, has_shown, run_paw, write_file }
 import ./workspace { Workspace }
@@ -88,6 +88,12 @@ test "a file that can't be added is refused, and nothing is written" {
   before = copy Fs.files
   expect run_paw("two.fa --add {name}") == 1 and Fs.files == before
   expect Log.lines.any(line => line.contains(name) and line.contains(complaint))
+}
+
+test "two headings with no name count as having the same one" {
+  write_file("n.fa", nameless)
+  write_file("new.fa", ">\nHECF\n")
+  expect run_paw("n.fa --add new.fa") == 1 and has_said("the name (unnamed) is taken")
 }
 
 test "with no terminal, what was added isn't saved" {

@@ -1,5 +1,4 @@
-import ./driver { Driver, editing, escape, grid_of }
-import ./layout
+import ./driver { Driver, bracketed, editing, escape, underlines }
 import ./practice
 import ./samples { Cell, aligned }
 import ./alignment { Alignment }
@@ -97,48 +96,13 @@ test "the cursor's sequence is on a short screen, while editing and on both side
   }
 }
 
-// For each row and column of a view, whether the screen underlines it.
-fn underlines(edit user: Driver, heading: Str, work: Workspace) -> List<List<Bool>> {
-  frame = user.frame()
-  (lines, grid) = (frame.text().lines(), grid_of(frame))
-  ruler = lines.find_where(line => line.contains(heading)) else panic("there's no {heading}")
-  top = ruler + layout.ruler_height
-  sheet = work.sheet()
-  left = lines[top + sheet.rows.size].cut_text("consensus").0.size + "consensus ".size
-  List.filled_by(sheet.rows.size, i => {
-    drawn = grid[top + work.document.analysis.tree.position(i)][left..left + sheet.width()]
-    expect drawn.map(cell => cell.0) == sheet.rows[i].map(cell => Char(cell))
-    drawn.map(cell => cell.1.underline)
-  })
-}
-
-// The view's rows, with brackets around what's underlined.
-fn bracketed(edit user: Driver, heading: Str, work: Workspace) -> Text {
-  marks = underlines(edit user, heading, work)
-  List
-    .filled_by(marks.size, i => {
-      cells = work.sheet().rows[i].utf8_lossy()
-      List
-        .filled_by(cells.size, at => if marks[i][at] {
-          "[{cells[at..at + 1]}]"
-        } else {
-          "{cells[at..at + 1]}"
-        })
-        .join("")
-        .replace("][", "")
-    })
-    .join(" ")
-}
-
 fn expect_offer(keys: Str, scores: Str, before: Str, after: Str) {
   rows = before.replace("[", "").replace("]", "")
   var user = editing(rows.words().list())
   user.press(keys)
-  :comparing(offer) = copy user.app.mode else panic("nothing was offered")
-  work = copy user.app.work
   expect user.screen().contains("Score {scores} ")
-  expect bracketed(edit user, "BEFORE", work) == before
-  expect bracketed(edit user, "AFTER", offer.after) == after
+  expect bracketed(edit user, "BEFORE") == before
+  expect bracketed(edit user, "AFTER") == after
 }
 
 test "a stretch that moves is underlined, even if it had its columns to itself" {
@@ -169,6 +133,17 @@ test "a new column doesn't underline everything to its right" {
   expect_offer("ar", "59 → 123", "MKVWHECF MKVWHECF MKV[AWHEC]", "MKV-WHECF MKV-WHECF MKV[AWHEC]-")
 }
 
+test "an offer underlines its moves in place of the motif, which comes back if it's rejected" {
+  var user = editing(["MKV---WHECF", "MKV---WHECF", "MKVWHE---CF"])
+  user.press("/MKV\rjjmr")
+  expect bracketed(edit user, "BEFORE") == "MKV---WHECF MKV---WHECF MKV[WHE]---CF"
+  expect bracketed(edit user, "AFTER") == "MKV---WHECF MKV---WHECF MKV---[WHE]CF"
+  user.press("n")
+  expect bracketed(edit user) == "[MKV]---WHECF [MKV]---WHECF [MKV]WHE---CF"
+  user.press("ry")
+  expect user.screen().contains("Realigned. Press u to undo, or z to remove the empty columns.")
+}
+
 // For each residue of the row, whether it's marked. A gap never is.
 fn by_residue(row: [u8], marks: [Bool]) -> List<Bool> {
   columns = List.filled_by(row.size, at => at)
@@ -196,8 +171,8 @@ test "the underlines account for the whole change, and are only on what could ha
   :comparing(offer) = copy user.app.mode else return
   work = copy user.app.work
   (before, after) = (work.sheet(), offer.after.sheet())
-  departures = underlines(edit user, "BEFORE", work)
-  arrivals = underlines(edit user, "AFTER", offer.after)
+  departures = underlines(edit user, "BEFORE")
+  arrivals = underlines(edit user, "AFTER")
 
   expect unmarked_columns(before, departures) == unmarked_columns(after, arrivals)
   for i, marks in departures {

@@ -3,6 +3,7 @@ import extra/term_ui as ui
 import extra/tui { Frame, Style }
 import ./app { App }
 import ./formats
+import ./layout
 import ./palette
 import ./samples { Sample }
 import ./view
@@ -52,6 +53,47 @@ pub fn Driver.press(edit self, keys: Str) {
 }
 
 pub fn Driver.rows(self) -> List<Text> { samples.shown(@app.work.sheet()) }
+
+// For each row and column, whether the screen underlines it. An offer has a `side`, which is BEFORE
+// or AFTER.
+pub fn underlines(edit user: Driver, side: Str? = none) -> List<List<Bool>> {
+  frame = user.frame()
+  (lines, grid) = (frame.text().lines(), grid_of(frame))
+  ruler = if side is some(heading) {
+    lines.find_where(line => line.contains(heading)) else panic("there's no {heading}")
+  } else {
+    layout.title_height
+  }
+
+  top = ruler + layout.ruler_height
+  work = user.work_on(side)
+  sheet = work.sheet()
+  left = lines[top + sheet.rows.size].cut_text("consensus").0.size + "consensus ".size
+  List.filled_by(sheet.rows.size, i => {
+    drawn = grid[top + work.document.analysis.tree.position(i)][left..left + sheet.width()]
+    expect drawn.map(cell => cell.0) == sheet.rows[i].map(cell => Char(cell))
+    drawn.map(cell => cell.1.underline)
+  })
+}
+
+fn Driver.work_on(self, side: Str?) -> Workspace {
+  if side == "AFTER" and @app.mode is :comparing(offer) { offer.after } else { @app.work }
+}
+
+// The rows, with brackets around what the screen underlines.
+pub fn bracketed(edit user: Driver, side: Str? = none) -> Text {
+  marks = underlines(edit user, side)
+  var rows = List<Text>()
+  for i, row in user.work_on(side).sheet().rows {
+    cells = List.filled_by(row.size, at => {
+      if marks[i][at] { "[{Char(row[at])}]" } else { "{Char(row[at])}" }
+    })
+
+    rows.push(cells.join("").replace("][", ""))
+  }
+
+  rows.join(" ")
+}
 
 // Each of these leaves the keys talking to the editor. The last realigns, and accepts any offer.
 const editing_keys = [

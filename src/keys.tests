@@ -1,5 +1,6 @@
-import ./driver { editing, editing_sample, escape, some_editing_keys, some_keys }
-import ./samples { Sample, locked_columns, sequences, shown_locks }
+import ./alignment { Span }
+import ./driver { bracketed, editing, editing_sample, escape, opened, some_editing_keys, some_keys }
+import ./samples { Sample, abc, locked_columns, sequences, shown_locks }
 import ./score
 import ./workspace { Workspace }
 
@@ -85,6 +86,14 @@ test "undo and redo say what they did, and bring the cursor back" {
   expect user.rows() == ["M-KV", "MAK-"]
 }
 
+test "a dash opens a gap, and Ctrl-R redoes it" {
+  var user = opened(abc)
+  user.press("l-")
+  expect user.rows()[0] == "M-KVWHECF" and user.screen().contains("score 4 ")
+  user.press("u\x12")
+  expect user.rows()[0] == "M-KVWHECF" and user.screen().contains("Redid opening a gap.")
+}
+
 test "a block slides as one, and stays selected" {
   var user = editing(["MKV--W", "MKV--W", "M--KVW"])
   user.press("lvjl")
@@ -92,6 +101,16 @@ test "a block slides as one, and stays selected" {
   user.press(">>")
   expect user.rows() == ["M--KVW", "M--KVW", "M--KVW"]
   expect user.screen().contains("2 × 2 selected") and user.screen().contains("b V3 · column 5")
+}
+
+test "a new column widens the selection from inside, moves it from the left, and else leaves it" {
+  var user = opened(abc)
+  for (keys, first, last) in [("llcllc", 3, 5), ("hi", 3, 6), ("0i", 4, 7), ("$i", 4, 7)] {
+    user.press(keys)
+    expect user.app.work.focus.span == Span { start: first - 1, end: last }
+  }
+
+  expect user.rows()[0] == "-MKV-WHEC-F"
 }
 
 test "a group needn't be neighbors, and Esc dissolves it" {
@@ -140,6 +159,22 @@ test "a bad answer can be corrected, and typing it edits nothing" {
   expect user.screen().contains("The columns go from 1 to 4.")
   user.press("{backspace}4\r")
   expect user.screen().contains("a V3") and user.rows() == ["M-KV"]
+}
+
+test "Ctrl-U clears a motif, a pasted one loses its white space, and its matches are underlined" {
+  var user = opened(abc)
+  user.press("/zz\x15\x1b[200~W H\nE\x1b[201~")
+  expect user.screen().lines().has(" Motif: WHE")
+  user.press("\r")
+  expect user.screen().contains("match 1 of 2") and user.screen().contains("a W4")
+  expect bracketed(edit user) == "MKV[WHE]CF MRV[WHE]CF MKIWHDCF"
+}
+
+test "a column that isn't a number leaves the question open" {
+  var user = opened(abc)
+  user.press("gabc\r")
+  expect user.screen().contains("That isn't a number.")
+  expect user.screen().contains("Go to column: abc")
 }
 
 test "undo and redo go through the cursor and the selection of each change" (

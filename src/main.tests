@@ -62,3 +62,15 @@ test "--add and --export can be given together" {
   expect export_after("abc.fa --add new.fa") == "{abc}>f\n----HECF\n"
   expect has_shown("Added 1 and skipped 0.")
 }
+
+test "--work can't go with a file that's already saved work" {
+  write_file("abc.fa", abc)
+  expect run_paw("abc.fa", "sq") == 0
+  expect run_paw("abc.paw --work x.paw") == 1
+  expect has_said("abc.paw is already saved work, so leave out --work")
+}
+
+test "--seed can't go with a file" {
+  write_file("abc.fa", abc)
+  expect run_paw("abc.fa --seed 7") == 2 and has_said("--seed")
+}

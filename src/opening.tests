@@ -3,9 +3,9 @@ import sockets { FakeSignals }
 import system { FakeDisk, FakeEnv, FakeLog, FakeStdin, FakeStdout }
 import unix { FakeTerminal }
 import ./formats
-import ./samples { family }
+import ./samples { family, nameless }
 import ./saved
-import ./session { has_said, run_paw, saved_rows, write_file }
+import ./session { export_after, has_said, has_shown, run_paw, saved_rows, write_file }
 import ./workspace { Workspace }
 
 with Env = FakeEnv.new(),
@@ -70,6 +70,18 @@ test "a heading in Latin-1 is refused, and one in UTF-8 is exported as it was" {
   in_utf8 = ">a\nMKV\n>b Müller\nMRV\n"
   write_file("family.fa", in_utf8)
   expect run_paw("family.fa", "eq") == 0 and Fs.files["family.edited.fasta"] == in_utf8
+}
+
+test "a heading with no name is shown as unnamed, and exported as it was" {
+  write_file("n.fa", nameless)
+  expect export_after("n.fa") == nameless and has_shown("(unnamed) M1 · column 1")
+}
+
+test "MUSCLE's output opens, and the work and the export take all of its name but the extension" {
+  write_file("my.kinases.aln", "MUSCLE (3.8)\n\na MK~V\nb MAKV\n")
+  expect run_paw("my.kinases.aln", "seq") == 0 and has_shown("MK-V") and has_shown("score -3")
+  expect saved_rows("my.kinases.paw") == ["MK-V", "MAKV"]
+  expect Fs.files["my.kinases.edited.fasta"] == ">a\nMK-V\n>b\nMAKV\n"
 }
 
 test "saved work is resumed, by either name, with its history" {

@@ -3,6 +3,7 @@ import ./alignment { Alignment }
 
 // Some FASTA files. Adding `homologs` to `two` gives `four`.
 pub const family = ">one\nMKV\n>two\nMAK\n"
+pub const nameless = ">\nMKVW\n>b\nMRVW\n"
 pub const two = ">a\nMKVWHECF\n>b\nMRVWHECF\n"
 pub const abc = "{two}>c\nMKIWHDCF\n"
 pub const three = ">a\nMKVW--HECF\n>c\nMKIWGGHDCF\n>b\nMRVW--HECF\n"

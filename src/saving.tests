@@ -3,9 +3,9 @@ import file_details
 import sockets { FakeSignals }
 import system { FakeDisk, FakeEnv, FakeLog, FakeStdin, FakeStdout }
 import unix { FakeTerminal }
-import ./samples { family, three, two }
+import ./samples { abc, family, three, two }
 import ./saved
-import ./session { export_after, run_paw, saved_rows, write_file }
+import ./session { export_after, has_shown, run_paw, saved_rows, write_file }
 
 with Env = FakeEnv.new(),
   Fs, Disk, FileInfo, FileControl = FakeDisk.new(),
@@ -20,6 +20,21 @@ test "opening and saving again changes nothing" {
   expect run_paw("family.fa", "l Lu/K\rvjsq") == 0
   first = copy Fs.files["family.paw"]
   expect run_paw("family.fa", "sq") == 0 and Fs.files["family.paw"] == first
+}
+
+test "Ctrl-S saves, and says where" {
+  write_file("abc.fa", abc)
+  Stdin.after(2s, "q")
+  expect run_paw("abc.fa", "l-u\x12\x13") == 0 and has_shown("Saved to ./abc.paw")
+  expect saved_rows("abc.paw")[0] == "M-KVWHECF"
+}
+
+test "the practice family can be realigned and searched, and is saved under its seed" {
+  set_time_limit(120s)
+  for i, keys in ["\r", "/GxxxxGK[ST]\r", "sq"] { Stdin.after(10s + 1s * i, keys) }
+  expect run_paw("", "wwcwwr") == 0
+  expect has_shown("19,787 → 22,533") and has_shown("match 2 of 16")
+  expect Fs.files.has("practice-1.paw")
 }
 
 test "a sequence that was saved aside is fitted back, and the history goes on through the save" {
