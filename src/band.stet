@@ -7,6 +7,7 @@ import ./conservation
 import ./dendrogram
 import ./document { Document }
 import ./focus { Focus }
+import ./headings
 import ./layout { Layout }
 import ./motif { Motif }
 import ./moves { Moved }
@@ -170,7 +171,7 @@ fn Band.draw_bar(self, edit frame: Frame, column: Int, floor: Int) {
 }
 
 fn Band.draw_name(self, edit frame: Frame, sequence: Int, y: Int) {
-  name = tui.truncate(layout.short_name(@document.sheet.names[sequence]), @layout.name_width)
+  name = tui.truncate(headings.label(@document.sheet.names[sequence]), @layout.name_width)
   is_member = @focus.group.has(sequence)
   if is_member { frame.put(@layout.tree_width, y, "▸", palette.member) }
   style = Style {

@@ -37,6 +37,40 @@ pub fn residue_count(cells: [u8]) -> Int {
   cells.count(cell => cell != gap)
 }
 
+// The column that each residue is in.
+pub fn residue_columns(cells: [u8]) -> List<Int> {
+  claim every at: Int {
+    result.has(at) == (0 <= at < cells.size and cells[at] != gap)
+  }
+
+  claim every i in 1..result.size { result[i - 1] < result[i] }
+
+  List.filled_by(cells.size, at => at).filter(at => cells[at] != gap)
+}
+
+// The row has a residue in the column, or on both sides of it.
+pub spec fn reaches(cells: [u8], at: Int) -> Bool {
+  (any i in 0..cells.size { i <= at and cells[i] != gap })
+    and (any i in 0..cells.size { i >= at and cells[i] != gap })
+}
+
+// The columns of a row's first residue and its last.
+pub data Reach { first: Int, last: Int }
+
+pub fn Reach.has(self, column: Int) -> Bool { @first <= column <= @last }
+
+// Returns none if the row has no residues.
+pub fn reach_of(cells: [u8]) -> Reach? {
+  claim every at in 0..cells.size {
+    (result is some(reach) and reach.has(at)) == reaches(cells, at)
+  }
+
+  Reach {
+    first: try cells.find_where(cell => cell != gap),
+    last: try cells.find_last_where(cell => cell != gap),
+  }
+}
+
 pub fn locked_cells(cells: [u8], locks: [Bool]) -> List<(Int, u8)> {
   require cells.size == locks.size
   claim result == locked_in(cells, locks)

@@ -1,6 +1,6 @@
 // How well each column is conserved.
-import ./alignment { Span }
 import ./amino { Code, gap, unknown }
+import ./cells { reaches }
 import ./score
 
 pub type Percent = Int where 0 <= it <= 100
@@ -60,21 +60,6 @@ fn percent_of(halves: Int, residues: Int, height: Int) -> Percent {
 // Half or more of the column's cells are gaps, whether inside their sequences or not.
 pub spec fn is_half_gaps(rows: [List<u8>], at: Int) -> Bool {
   2 * rows.count(row => row.get(at) == gap) >= rows.size
-}
-
-// The row has a residue in the column, or on both sides of it.
-spec fn reaches(row: [u8], at: Int) -> Bool {
-  (any i in 0..row.size { i <= at and row[i] != gap })
-    and (any i in 0..row.size { i >= at and row[i] != gap })
-}
-
-// The columns from the row's first residue to its last, if it has any.
-fn reach_of(row: [u8]) -> Span? {
-  claim every at in 0..row.size { (result is some(span) and span.has(at)) == reaches(row, at) }
-
-  first = try row.find_where(cell => cell != gap)
-  last = try row.find_last_where(cell => cell != gap)
-  Span { start: first, end: last + 1 }
 }
 
 fn residues_at(rows: [List<u8>], at: Int) -> score.Column {
@@ -139,8 +124,8 @@ pub fn of_rows(rows: [List<u8>]) -> List<Conservation> {
     if rows.any(row => row.get(at) == gap and reaches(row, at)) { measure.percent < 100 }
   }
 
-  spans = rows.map(row => reach_of(row))
+  spans = rows.map(row => cells.reach_of(row))
   List.filled_by(rows[0].size, at => {
-    of_column(rows, at, spans.count(reach => reach is some(span) and span.has(at)))
+    of_column(rows, at, spans.count(span => span is some(reach) and reach.has(at)))
   })
 }

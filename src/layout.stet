@@ -2,6 +2,7 @@
 // bands. Each has a ruler, the sequences, the consensus and the conservation bars.
 import extra/tui
 import ./alignment { Alignment }
+import ./headings
 
 pub const title_height = 1
 pub const status_height = 2
@@ -25,14 +26,11 @@ pub data Layout {
   list_lines: Int,  // Of sequences that are aside, whose list takes the place of the bands.
 }
 
-// A FASTA heading's first word is the sequence's name, and the rest describes it.
-pub fn short_name(heading: Str) -> Str { heading.words().first() else "(unnamed)" }
-
 // Returns none if the screen is too small.
 pub fn plan(sheet: Alignment, columns: Int, rows: Int) -> Layout? {
   if columns < min_columns or rows < min_rows { return none }
   tree_width = min(columns / 7, 24)
-  longest = sheet.names.map(name => tui.display_width(short_name(name))).max() else 0
+  longest = sheet.names.map(name => tui.display_width(headings.label(name))).max() else 0
   name_width = min(longest, columns / 6)
 
   room = rows - title_height - status_height

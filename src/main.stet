@@ -10,7 +10,7 @@ import terminal
 import extra/term_ui as ui
 import ./app { App, Request }
 import ./formats
-import ./layout
+import ./headings
 import ./practice
 import ./saved
 import ./storage { Failure, Known, Places }
@@ -99,7 +99,7 @@ fn add_sequences(edit app: App, file: cli.File) {
   }
 
   app.add(sequences) catch taken {
-    name = system.unquoted_line(layout.short_name(taken.heading))
+    name = system.unquoted_line(headings.label(taken.heading))
     fail Failure { message: "can't add {file}: the name {name} is taken by a different sequence" }
   }
 }

@@ -1,7 +1,8 @@
 // Finds motifs, which are written as in PROSITE. A match is in a sequence's residues, so it can run
 // across gaps.
 import ./alignment { Span }
-import ./amino { gap }
+import ./amino
+import ./cells
 
 // Between `fewest` and `most` residues, which are all in `letters`, or else all not in it.
 data Element { letters: List<u8>, is_negated: Bool, fewest: Size = 1, most: Size = 1 }
@@ -97,7 +98,7 @@ fn Element.accepts(self, residue: u8, is_stop: Bool) -> Bool {
 
 // Returns the columns of the shortest match from each residue that starts one, from left to right.
 pub fn Motif.find(self, row: [u8]) -> List<Span> {
-  columns = List.filled_by(row.size, at => at).filter(at => row[at] != gap)
+  columns = cells.residue_columns(row)
   count = columns.size
 
   // A final * marks where the protein stops, so it ends on either side of that.

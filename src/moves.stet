@@ -4,7 +4,7 @@
 // are matched with new ones, in order, and a residue has moved if it doesn't go to its column's
 // match. Of all such matchings, this takes the one that's worth the most.
 import ./alignment { Alignment, Group }
-import ./amino { gap }
+import ./cells { residue_columns }
 
 // For each sequence, whether each of its residues moves.
 pub type Moved = List<List<Bool>>
@@ -23,21 +23,13 @@ fn Worth.plus(self, other: Worth) -> Worth {
   }
 }
 
-// The column that each residue is in.
-fn columns_of(row: [u8]) -> List<Int> {
-  claim every at: Int { result.has(at) == (0 <= at < row.size and row[at] != gap) }
-  claim every i in 1..result.size { result[i - 1] < result[i] }
-
-  List.filled_by(row.size, at => at).filter(at => row[at] != gap)
-}
-
 // Of any two residues that aren't marked, one is left of the other afterward just if it was before.
 // So they face each other just if they did.
 pub spec fn accounts_for(moved: Moved, before: Alignment, after: Alignment) -> Bool {
   keeps_order(
     moved,
-    before.rows.map(row => columns_of(row)),
-    after.rows.map(row => columns_of(row)),
+    before.rows.map(row => residue_columns(row)),
+    after.rows.map(row => residue_columns(row)),
   )
 }
 
@@ -62,8 +54,8 @@ pub fn between(before: Alignment, after: Alignment, selected: Group) -> Moved {
   require before.rows.size == after.rows.size
   claim accounts_for(result, before, after)
 
-  starts = before.rows.map(row => columns_of(row))
-  ends = after.rows.map(row => columns_of(row))
+  starts = before.rows.map(row => residue_columns(row))
+  ends = after.rows.map(row => residue_columns(row))
   var routes = List.filled(before.width(), Map<Int, Worth>())
   for i, columns in starts {
     unselected = Int(not selected.has(i))

@@ -1,18 +1,17 @@
 // Decides which of a file's sequences are to be added to the work.
 import ./alignment { Alignment }
 import ./cells
+import ./headings { name_in }
 import ./roster { Roster }
 
 pub data NameTaken { heading: Text }
-
-fn name_in(heading: Str) -> Str { heading.words().first() else "" }
 
 fn letters_in(row: [u8]) -> List<u8> { cells.residues(row).upper_ascii() }
 
 // Returns their positions in the file. The others are skipped.
 pub fn choose(file: Alignment, roster: Roster) -> List<Int> {
   // The file that the work began from may have given several sequences one name.
-  var known = Map<Text, List<List<u8>>>()
+  var known = Map<Text?, List<List<u8>>>()
   for place, heading in roster.names {
     known.get_or_insert(name_in(heading), []).push(letters_in(roster.rows[place]))
   }

@@ -1,6 +1,7 @@
 // Aligns two groups of rows to each other, by dynamic programming over their columns. The path that
 // it finds is the best by the very score that score.stet gives.
 import ./amino { Code, gap, unknown }
+import ./cells
 import ./score { Counts, Shape }
 
 pub type Rows = List<List<u8>>
@@ -45,7 +46,7 @@ fn positions(rows: Rows) -> List<Position> {
   columns = score.tally(rows)
   var endings = List.filled(columns.size, 0)
   for row in rows {
-    if row.find_last_where(cell => cell != gap) is some(last) { endings[last] += 1 }
+    if cells.reach_of(row) is some(reach) { endings[reach.last] += 1 }
   }
 
   List.filled_by(inner_width(rows) + 2, offset => {

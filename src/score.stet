@@ -6,6 +6,7 @@
 // residue in the column before. So a column's score follows from counts, without visiting each
 // pair.
 import ./amino { Code, gap, unknown }
+import ./cells { Reach }
 
 pub const gap_cost = 1
 pub const opening_cost = 10
@@ -40,8 +41,7 @@ pub data Column { counts: Counts = [0; unknown + 1], shape: Shape = Shape {} }
 pub fn tally(rows: [List<u8>]) -> List<Column> {
   var columns = List.filled(rows[0].size, Column {})
   for row in rows {
-    first = row.find_where(cell => cell != gap) else continue
-    last = row.find_last_where(cell => cell != gap) else continue
+    Reach { first, last } = cells.reach_of(row) else continue
     for at in first..=last {
       edit column = columns[at]
       follows_residue = at > first and row[at - 1] != gap

@@ -7,6 +7,7 @@ import ./band { Band }
 import ./cells
 import ./comparison { Comparison }
 import ./focus { Focus }
+import ./headings
 import ./help
 import ./keys
 import ./layout { Layout }
@@ -200,7 +201,7 @@ fn draw_aside(edit frame: Frame, roster: Roster, chosen: Int, plan: Layout) {
     is_chosen = first + line == chosen
     style = if is_chosen { palette.member } else { palette.plain }
     if is_chosen { frame.put(0, y, "▸", style) }
-    frame.put(1, y, tui.truncate(layout.short_name(roster.names[place]), name_width), style)
+    frame.put(1, y, tui.truncate(headings.label(roster.names[place]), name_width), style)
     length = cells.residue_count(roster.rows[place])
     frame.put(name_width + 3, y, length.with_noun("residue", "residues"), style)
   }
@@ -258,7 +259,7 @@ fn position(work: Workspace) -> Text {
     "{Char(row[column])}{cells.residue_count(row[..column + 1])}"
   }
 
-  name = tui.truncate(layout.short_name(work.sheet().names[work.focus.sequence]), 24)
+  name = tui.truncate(headings.label(work.sheet().names[work.focus.sequence]), 24)
   lock = if work.sheet().locks[column] { " · locked" } else { "" }
   measure = work.document.analysis.conservation[column]
   "{name} {cell} · column {column + 1} · {measure.percent}% conserved ({measure.grade.title}){lock}"
