@@ -267,8 +267,8 @@ pub fn Alignment.remove_empty_columns(edit self, span: Span) {
 
   var is_kept = List.filled_by(@locks.size, at => not (span.has(at) and @can_remove_column(at)))
   if not is_kept.has(true) { is_kept[0] = true }
-  locks = cells.keep(@locks, is_kept)
-  rows = @rows.map(row => cells.keep(row, is_kept))
+  locks = columns.keep([@locks], is_kept)[0]
+  rows = columns.keep(@rows, is_kept)
   prove every i in 0..rows.size {
     residues_in(rows[i]) == residues_in(@rows[i])
       and locked_in(rows[i], locks) == locked_in(@rows[i], @locks)

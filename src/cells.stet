@@ -131,18 +131,6 @@ pub spec fn kept_of<T: Exact>(items: [T], slots: [Bool]) -> [T] {
   if slots[slots.size - 1] { earlier + [items[items.size - 1]] } else { earlier }
 }
 
-pub fn keep<T: Copy + Equal + Plain>(items: [T], slots: [Bool]) -> List<T> {
-  require items.size == slots.size
-  claim result == kept_of(items, slots)
-
-  var kept = List<T>()
-  for at, item in items {
-    if slots[at] { kept.push(item) }
-  }
-
-  kept
-}
-
 // The items in order wherever `slots` is true, and the filler everywhere else.
 pub spec fn spread_over<T: Exact>(items: [T], slots: [Bool], filler: T) -> [T] {
   claim result.size == slots.size

@@ -1,7 +1,52 @@
-// Terms for claims about whole columns. A column is empty if it holds only gaps, and otherwise it's
+// The whole columns of some rows. A column is empty if it holds only gaps, and otherwise it's
 // filled.
 import ./amino { gap }
 import ./cells { kept_of, slot_count }
+
+// For each column, whether it's filled.
+pub fn filled(rows: [List<u8>]) -> List<Bool> {
+  var has_residue = List.filled(rows[0].size, false)
+  for row in rows {
+    for at, cell in row { has_residue[at] |= cell != gap }
+  }
+
+  has_residue
+}
+
+// The kept columns are listed first, so that a row's other cells are never visited.
+pub fn keep<T: Copy + Equal + Plain>(rows: [List<T>], is_kept: [Bool]) -> List<List<T>> {
+  require every i in 0..rows.size { rows[i].size == is_kept.size }
+  claim result.size == rows.size
+  claim every i in 0..rows.size { result[i] == kept_of(rows[i], is_kept) } by {
+    picking_keeps(rows[i], is_kept)
+  }
+
+  var kept = List<Int>()
+  for at, is_slot in is_kept {
+    invariant kept == slot_positions(is_kept[..at])
+
+    if is_slot { kept.push(at) }
+  }
+
+  rows.map(row => kept.map(at => row[at]))
+}
+
+spec fn slot_positions(slots: [Bool]) -> [Int] {
+  claim every at in result { 0 <= at < slots.size }
+
+  is_slot = slots.last() else return []
+  earlier = slot_positions(slots[..slots.size - 1])
+  if is_slot { earlier + [slots.size - 1] } else { earlier }
+}
+
+proof fn picking_keeps<T: Exact>(row: [T], slots: [Bool]) {
+  require slots.size <= row.size
+  claim slot_positions(slots).map(at => row[at]) == kept_of(row[..slots.size], slots)
+
+  if slots.size > 0 { picking_keeps(row, slots[..slots.size - 1]) }
+}
+
+pub fn without_empty(rows: [List<u8>]) -> List<List<u8>> { keep(rows, filled(rows)) }
 
 // `after` is `before` with an empty column added at this position.
 pub spec fn gains_empty(before: [List<u8>], after: [List<u8>], at: Int) -> Bool {

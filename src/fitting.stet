@@ -1,8 +1,8 @@
 // Finds where one more sequence goes among rows that stay as they are. It only chooses columns, so
 // it has no way to change a row.
 import ./amino { gap }
+import ./columns
 import ./profile { Corridor, Rows, margin }
-import ./score
 
 // For each column of the result, whether it's one of the rows' own, and whether the newcomer has a
 // residue in it.
@@ -17,8 +17,8 @@ pub fn best(rows: Rows, residues: [u8]) -> Fit {
   claim result.is_old.size == result.has_residue.size
 
   // The score skips empty columns, so the search has to as well.
-  occupied = score.occupied_columns(rows)
-  filled = score.keep_columns(rows, occupied)
+  is_filled = columns.filled(rows)
+  filled = columns.keep(rows, is_filled)
   (takes_residue, takes_column) = profile.line_up(
     [with_margins(residues)],
     filled.map(row => with_margins(row)),
@@ -32,7 +32,7 @@ pub fn best(rows: Rows, residues: [u8]) -> Fit {
       continue
     }
 
-    empty = occupied[next..].find(true) else panic("each filled column is taken once")
+    empty = is_filled[next..].find(true) else panic("each filled column is taken once")
     fit.add_unmatched(unmatched, empty, keeps_left: has_begun)
     fit.is_old.push(true)
     fit.has_residue.push(is_residue)
@@ -41,7 +41,7 @@ pub fn best(rows: Rows, residues: [u8]) -> Fit {
     unmatched = 0
   }
 
-  fit.add_unmatched(unmatched, occupied.size - next, keeps_left: true)
+  fit.add_unmatched(unmatched, is_filled.size - next, keeps_left: true)
   fit
 }
 

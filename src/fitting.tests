@@ -1,6 +1,7 @@
 import random
 import ./cells { spread }
 import ./samples { Cell, Sample, aligned, every_path }
+import ./score
 
 // The rows, and then the newcomer's.
 fn Fit.laid_out(self, rows: Rows, residues: [u8]) -> Rows {
@@ -39,11 +40,11 @@ test "a column is added only for a residue, and never beside one that's left emp
   rows = sample.alignment().rows
   residues = cells.residues(newcomer.map(cell => cell.letter))
   fit = best(rows, residues)
-  occupied = score.occupied_columns(fit.laid_out(rows, residues))
+  is_filled = columns.filled(fit.laid_out(rows, residues))
   for column, is_old in fit.is_old {
     if is_old { continue }
     expect fit.has_residue[column]
-    expect occupied.get(column - 1) != false and occupied.get(column + 1) != false
+    expect is_filled.get(column - 1) != false and is_filled.get(column + 1) != false
   }
 }
 

@@ -3,7 +3,7 @@ import random { Rng }
 import ./alignment { Alignment }
 import ./amino { gap }
 import ./cells
-import ./score
+import ./columns
 
 const names = [
   "Griffin", "Hippogriff", "Pegasus", "Unicorn", "Kelpie", "Selkie", "Kraken", "Hydra", "Basilisk",
@@ -122,7 +122,7 @@ fn misalign(edit rng: Rng, edit window: [u8]) {
 }
 
 fn finished(rows: List<List<u8>>) -> Alignment {
-  kept = score.keep_columns(rows, score.occupied_columns(rows))
+  kept = columns.without_empty(rows)
   Alignment.of(names.map(name => copy name), kept, List.filled(kept[0].size, false))
     else panic("the rows are all one width")
 }

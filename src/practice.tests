@@ -1,4 +1,5 @@
 import ./samples { sequences }
+import ./score
 
 test "a seed always gives the same family, and another seed gives another" {
   expect family(1) == family(1)

@@ -1,3 +1,4 @@
+import ./columns
 import ./samples { Cell, every_path }
 
 fn merged(first: Str, second: Str, may_widen: Bool = true) -> List<Text> {
@@ -25,8 +26,8 @@ test "long rows are aligned within a corridor" {
 // Two rows with margins, and with no empty column between those.
 fn group_from(cells: [[Cell; 7]; 2]) -> Rows {
   rows = cells.map(row => row.map(cell => cell.letter))
-  occupied = score.occupied_columns(rows)
-  score.keep_columns(rows, List.filled_by(7, at => at < 2 or at >= 5 or occupied[at]))
+  is_filled = columns.filled(rows)
+  columns.keep(rows, List.filled_by(7, at => at < 2 or at >= 5 or is_filled[at]))
 }
 
 test "no other way to line up the two groups scores higher" (a: [[Cell; 7]; 2], b: [[Cell; 7]; 2]) {

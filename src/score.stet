@@ -7,6 +7,7 @@
 // pair.
 import ./amino { Code, gap, unknown }
 import ./cells { Reach }
+import ./columns
 
 pub const gap_cost = 1
 pub const opening_cost = 10
@@ -39,11 +40,11 @@ pub inline fn Shape.plus(self, other: Shape) -> Shape {
 pub data Column { counts: Counts = [0; unknown + 1], shape: Shape = Shape {} }
 
 pub fn tally(rows: [List<u8>]) -> List<Column> {
-  var columns = List.filled(rows[0].size, Column {})
+  var tallies = List.filled(rows[0].size, Column {})
   for row in rows {
     Reach { first, last } = cells.reach_of(row) else continue
     for at in first..=last {
-      edit column = columns[at]
+      edit column = tallies[at]
       follows_residue = at > first and row[at - 1] != gap
       if row[at] == gap {
         column.shape.inner_gaps += 1
@@ -56,7 +57,7 @@ pub fn tally(rows: [List<u8>]) -> List<Column> {
     }
   }
 
-  columns
+  tallies
 }
 
 // Adds up `value` over every pair of the column's residues.
@@ -78,21 +79,6 @@ fn Column.score(self, height: Int) -> Int {
     - opening_cost * @shape.openings()
 }
 
-// For each column, whether any row has a residue in it.
-pub fn occupied_columns(rows: [List<u8>]) -> List<Bool> {
-  var occupied = List.filled(rows[0].size, false)
-  for row in rows {
-    for at, cell in row { occupied[at] |= cell != gap }
-  }
-
-  occupied
-}
-
-pub fn keep_columns(rows: [List<u8>], is_kept: [Bool]) -> List<List<u8>> {
-  kept = List.filled_by(is_kept.size, at => at).filter(at => is_kept[at])
-  rows.map(row => kept.map(at => row[at]))
-}
-
 pub fn total(rows: [List<u8>]) -> Int {
-  tally(keep_columns(rows, occupied_columns(rows))).sum(column => column.score(rows.size))
+  tally(columns.without_empty(rows)).sum(column => column.score(rows.size))
 }

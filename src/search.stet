@@ -4,6 +4,7 @@
 // locked column, or cross one.
 import ./alignment { Alignment, Span }
 import ./amino { gap }
+import ./columns
 import ./document { Document }
 import ./profile { Rows, margin }
 import ./proposal { Block, Proposal }
@@ -94,9 +95,9 @@ fn padded(take rows: Rows, width: Int) -> Rows {
 // All that the score needs to know about each side of the run is which sequences have a residue in
 // the nearest column that isn't empty, and which have any residue there at all.
 fn with_margins(sheet: Alignment, run: Span) -> Rows {
-  occupied = score.occupied_columns(sheet.rows)
-  left = occupied[..run.start].find_last(true)
-  right = occupied[run.end..].find(true).map(offset => run.end + offset)
+  is_filled = columns.filled(sheet.rows)
+  left = is_filled[..run.start].find_last(true)
+  right = is_filled[run.end..].find(true).map(offset => run.end + offset)
   sheet.rows.map(row => {
     before = [any_residue(row[..run.start]), if left is some(at) { row[at] } else { gap }]
     after = [if right is some(at) { row[at] } else { gap }, any_residue(row[run.end..])]

@@ -5,6 +5,7 @@
 // that stops helping.
 import ./amino
 import ./cells
+import ./columns
 import ./profile { Corridor, Rows, margin }
 import ./score
 import ./similarity
@@ -71,7 +72,7 @@ data Cluster { members: List<Int>, rows: Rows }
 
 // For each column, whether it's in a margin or has a residue.
 fn needed_columns(rows: Rows) -> List<Bool> {
-  var needed = score.occupied_columns(rows)
+  var needed = columns.filled(rows)
   needed.first_items(margin).fill(true)
   needed.last_items(margin).fill(true)
   needed
@@ -84,7 +85,7 @@ fn Cluster.of(rows: Rows, members: [Int]) -> Cluster {
 // Returns which columns were kept.
 fn Cluster.drop_empty_columns(edit self) -> List<Bool> {
   kept = needed_columns(@rows)
-  @rows = score.keep_columns(@rows, kept)
+  @rows = columns.keep(@rows, kept)
   kept
 }
 
