@@ -1,8 +1,8 @@
 // Finds where one more sequence goes among rows that stay as they are. It only chooses columns, so
 // it has no way to change a row.
-import ./amino { gap }
 import ./columns
-import ./profile { Corridor, Rows, margin }
+import ./margins
+import ./profile { Corridor, Rows }
 
 // For each column of the result, whether it's one of the rows' own, and whether the newcomer has a
 // residue in it.
@@ -20,8 +20,8 @@ pub fn best(rows: Rows, residues: [u8]) -> Fit {
   is_filled = columns.filled(rows)
   filled = columns.keep(rows, is_filled)
   (takes_residue, takes_column) = profile.line_up(
-    [with_margins(residues)],
-    filled.map(row => with_margins(row)),
+    margins.add_blank([copy residues]),
+    margins.add_blank(filled),
     corridor(filled, residues, max_table_cells),
   )
 
@@ -54,8 +54,6 @@ fn Fit.add_unmatched(edit self, residues: Int, empty: Int, keeps_left: Bool) {
     @has_residue.push(distance < residues)
   }
 }
-
-fn with_margins(row: [u8]) -> List<u8> { concat([[gap; margin], row, [gap; margin]]) }
 
 // A fragment may belong anywhere, so a narrow corridor can't just follow the table's diagonal.
 fn corridor(rows: Rows, residues: [u8], max_cells: Int) -> Corridor {

@@ -1,4 +1,5 @@
 import random
+import ./amino { gap }
 import ./cells { spread }
 import ./samples { Cell, Sample, aligned, every_path }
 import ./score

@@ -1,15 +1,11 @@
 // Aligns two groups of rows to each other, by dynamic programming over their columns. The path that
-// it finds is the best by the very score that score.stet gives.
-import ./amino { Code, gap, unknown }
+// it finds is the best by the very score that score.stet gives. All rows here have margins.
+import ./amino { Code, unknown }
 import ./cells
+import ./margins { inner_width, margin }
 import ./score { Counts, Shape }
 
 pub type Rows = List<List<u8>>
-
-// Every row has this many cells at each end that stand for what's outside the block. They stay
-// lined up with each other, so that a gap at the block's edge costs what it would in the whole
-// alignment.
-pub const margin = 2
 
 // Where to look: the first group's column i is expected just after `guide[i]` of the second's, and
 // paths that stray more than `radius` columns from that aren't tried. Neither counts the margins.
@@ -24,8 +20,6 @@ pub fn diagonal(first_width: Int, second_width: Int) -> Corridor {
     radius: max(64, max_table_cells / (first_width + 1) / 2),
   }
 }
-
-pub fn inner_width(rows: Rows) -> Int { rows[0].size - 2 * margin }
 
 // Which groups give a column of their own to a column of the result. The other gets gaps.
 table Move    | first: Int | second: Int {
@@ -134,17 +128,6 @@ fn best_path(
   path.reversed()
 }
 
-fn spread(row: [u8], takes_cell: [Bool]) -> List<u8> {
-  var cells = copy row[..margin], next = margin
-  for is_taken in takes_cell {
-    cells.push(if is_taken { row[next] } else { gap })
-    next += Int(is_taken)
-  }
-
-  cells.extend(row[next..])
-  cells
-}
-
 // For each group, which of the result's columns are its own. That leaves out the margins.
 pub fn line_up(
   first: Rows,
@@ -163,5 +146,11 @@ pub fn merge(first: Rows, second: Rows, corridor: Corridor, may_widen: Bool) -> 
   require may_widen or first[0].size <= second[0].size
 
   (in_first, in_second) = line_up(first, second, corridor, may_widen)
-  first.map(row => spread(row, in_first)) + second.map(row => spread(row, in_second))
+  widened(first, in_first) + widened(second, in_second)
+}
+
+// The group's rows, with a gap in each of the result's inner columns that isn't its own.
+fn widened(group: Rows, is_own: [Bool]) -> Rows {
+  slots = margins.included_with(is_own)
+  group.map(row => cells.with_gaps(row, slots))
 }

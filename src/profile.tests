@@ -2,9 +2,9 @@ import ./columns
 import ./samples { Cell, every_path }
 
 fn merged(first: Str, second: Str, may_widen: Bool = true) -> List<Text> {
-  (a, b) = (concat(["--", first, "--"]), concat(["--", second, "--"]))
-  merge([a], [b], diagonal(first.size, second.size), may_widen)
-    .map(row => row[2..row.size - 2].utf8_lossy())
+  (a, b) = (margins.add_blank([copy first.bytes]), margins.add_blank([copy second.bytes]))
+  rows = merge(a, b, diagonal(first.size, second.size), may_widen)
+  margins.remove(rows).map(row => row.utf8_lossy())
 }
 
 test "a deletion becomes one gap, and a fragment stays in one piece" {
@@ -30,6 +30,14 @@ fn group_from(cells: [[Cell; 7]; 2]) -> Rows {
   columns.keep(rows, List.filled_by(7, at => at < 2 or at >= 5 or is_filled[at]))
 }
 
+// `merge` does this too, but a slip there mustn't change the best score that's expected of it.
+fn laid_out(group: Rows, is_own: [Bool]) -> Rows {
+  group.map(row => {
+    end = row.size - 2
+    concat([row[..2], cells.spread(row[2..end], is_own, '-'), row[end..]])
+  })
+}
+
 test "no other way to line up the two groups scores higher" (a: [[Cell; 7]; 2], b: [[Cell; 7]; 2]) {
   // An empty column beside the block would be skipped by the score, so one extra row fills both.
   first = group_from(a)
@@ -38,9 +46,7 @@ test "no other way to line up the two groups scores higher" (a: [[Cell; 7]; 2], 
 
   (n, m) = (inner_width(first), inner_width(second))
   best = every_path(n, m)
-    .map(((left, right)) => {
-      score.total(first.map(row => spread(row, left)) + second.map(row => spread(row, right)))
-    })
+    .map(((left, right)) => score.total(laid_out(first, left) + laid_out(second, right)))
     .max()
 
   expect score.total(merge(first, second, diagonal(n, m), true)) == best

@@ -4,9 +4,9 @@
 // locked column, or cross one.
 import ./alignment { Alignment, Span }
 import ./amino { gap }
-import ./columns
 import ./document { Document }
-import ./profile { Rows, margin }
+import ./margins
+import ./profile { Rows }
 import ./proposal { Block, Proposal }
 import ./score
 import ./solver { Plan, Solver }
@@ -47,7 +47,7 @@ pub fn Search.activity(self) -> Text {
 pub fn Search.advance(edit self, budget: Int) {
   var spent = 0
   while spent < budget and @runs.last() is some(run) {
-    if @solver is none { @solver = Solver(with_margins(@draft, run), @plan) }
+    if @solver is none { @solver = Solver(margins.cut_out(@draft.rows, run), @plan) }
     edit solver = @solver else panic("it was just started")
     spent += solver.step(@plan)
     if solver.is_done() {
@@ -72,8 +72,7 @@ pub fn Search.offer(self, document: Document) -> Proposal? {
 fn Search.best_so_far(self) -> Alignment {
   solver = @solver else return @draft
   run = @runs[@runs.size - 1]
-  inside =
-    padded(solver.best_rows().map(row => copy row[margin..row.size - margin]), run.end - run.start)
+  inside = padded(margins.remove(solver.best_rows()), run.end - run.start)
   var rows = copy @draft.rows, locks = copy @draft.locks
   for i, edit row in rows { row.replace_range(run.start, run.end, inside[i]) }
   locks.replace_range(run.start, run.end, List.filled(inside[0].size, false))
@@ -90,21 +89,4 @@ fn padded(take rows: Rows, width: Int) -> Rows {
   at = residues.find_where(count => count == fewest and count < rows.size) else residues.size
   for edit row in rows { row.replace_range(at, at, List.filled(spare, gap)) }
   rows
-}
-
-// All that the score needs to know about each side of the run is which sequences have a residue in
-// the nearest column that isn't empty, and which have any residue there at all.
-fn with_margins(sheet: Alignment, run: Span) -> Rows {
-  is_filled = columns.filled(sheet.rows)
-  left = is_filled[..run.start].find_last(true)
-  right = is_filled[run.end..].find(true).map(offset => run.end + offset)
-  sheet.rows.map(row => {
-    before = [any_residue(row[..run.start]), if left is some(at) { row[at] } else { gap }]
-    after = [if right is some(at) { row[at] } else { gap }, any_residue(row[run.end..])]
-    concat([before, row[run.start..run.end], after])
-  })
-}
-
-fn any_residue(cells: [u8]) -> u8 {
-  if cells.all(cell => cell == gap) { gap } else { 'X' }
 }

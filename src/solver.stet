@@ -6,7 +6,8 @@
 import ./amino
 import ./cells
 import ./columns
-import ./profile { Corridor, Rows, margin }
+import ./margins { inner_width, margin }
+import ./profile { Corridor, Rows }
 import ./score
 import ./similarity
 import ./tree
@@ -70,21 +71,14 @@ fn Plan.may_widen(self) -> Bool { @fixed.is_empty() }
 // Some sequences that are aligned with each other.
 data Cluster { members: List<Int>, rows: Rows }
 
-// For each column, whether it's in a margin or has a residue.
-fn needed_columns(rows: Rows) -> List<Bool> {
-  var needed = columns.filled(rows)
-  needed.first_items(margin).fill(true)
-  needed.last_items(margin).fill(true)
-  needed
-}
-
 fn Cluster.of(rows: Rows, members: [Int]) -> Cluster {
   Cluster { members, rows: members.map(i => rows[i]) }
 }
 
-// Returns which columns were kept.
+// Returns which columns were kept. The margins always are.
 fn Cluster.drop_empty_columns(edit self) -> List<Bool> {
-  kept = needed_columns(@rows)
+  is_filled = columns.filled(@rows)
+  kept = margins.included_with(is_filled[margin..is_filled.size - margin])
   @rows = columns.keep(@rows, kept)
   kept
 }
@@ -156,7 +150,7 @@ fn Solver.build(edit self, plan: Plan) {
   (from, into) = plan.merges[@merges_done]
   joining = @clusters.swap_remove(from) else panic("each cluster is merged once")
   edit cluster = @clusters[into]
-  corridor = profile.diagonal(profile.inner_width(joining.rows), profile.inner_width(cluster.rows))
+  corridor = profile.diagonal(inner_width(joining.rows), inner_width(cluster.rows))
   cluster.absorb(joining, corridor, plan.may_widen())
   @merges_done += 1
   if @merges_done == plan.merges.size {

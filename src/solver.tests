@@ -1,12 +1,10 @@
 import ./practice
 
-fn with_margins(rows: Rows) -> Rows { rows.map(row => concat(["--", row, "--"])) }
-
 fn solved(rows: Rows, group: [Int]) -> Rows {
   plan = Plan(rows, Set.of(group))
-  var solver = Solver(with_margins(rows), plan)
+  var solver = Solver(margins.add_blank(rows), plan)
   while not solver.is_done() { _ = solver.step(plan) }
-  solver.best_rows().map(row => copy row[2..row.size - 2])
+  margins.remove(solver.best_rows())
 }
 
 fn solved_text(rows: [Str], group: [Int]) -> List<Text> {
