@@ -1,5 +1,6 @@
-// The aligned sequences, and the edits that can be made to them. Only this module can edit a row,
-// and all that it ever moves is gaps.
+// The aligned sequences, and the edits that can be made to them by hand, which only ever move gaps.
+// Rows also change when roster.stet fits a sequence in, when patch.stet undoes or redoes a step,
+// and when a realignment is accepted. Each of those has to keep the residues too.
 import ./amino { gap }
 import ./cells { locked_in, residues_in }
 import ./columns

@@ -12,11 +12,12 @@ import ./workspace { Selecting, Workspace }
 // How much of a search is done between two looks at the keyboard, in cells.
 const search_slice = 500_000
 
+// The start and the end are those of the row, or of the list of sequences that are aside.
 pub type Motion =
   | step(lines: Int, columns: Int)
   | page(lines: Int, columns: Int)
-  | first_column
-  | last_column
+  | to_start
+  | to_end
 
 pub type Command =
   | move(Motion)
@@ -96,7 +97,7 @@ pub fn App.run(edit self, command: Command) {
       work.set_aside() catch refusal { return :warning(refusal.message) }
       :info("Set aside {count.with_noun("sequence", "sequences")}. Press D to bring any back.")
     })
-    :list_aside => if @work.document.roster.aside().is_empty() {
+    :list_aside => if @work.document.roster.places_aside().is_empty() {
       @warn("No sequence is aside.")
     } else {
       @mode = :listing_aside(0)
@@ -170,8 +171,8 @@ fn App.move(edit self, motion: Motion) {
     :step(lines, columns) => work.move_to(line + lines, column + columns)
     :page(lines, columns) =>
       work.move_to(line + lines * @page_lines, column + columns * @page_columns)
-    :first_column => work.move_to(line, 0)
-    :last_column => work.move_to(line, work.sheet().width() - 1)
+    :to_start => work.move_to(line, 0)
+    :to_end => work.move_to(line, work.sheet().width() - 1)
   }
 }
 
@@ -254,7 +255,7 @@ pub fn App.back_to_editing(edit self, message: Str) {
 pub fn App.written(edit self, request: Request, name: Str) {
   if request.output == :work { @has_unsaved_edits = false }
   @has_quit = request.then_quit
-  aside = @work.document.roster.aside().size
+  aside = @work.document.roster.places_aside().size
   @back_to_editing(match request.output {
     :work => "Saved to {name}"
     :fasta if aside == 0 => "Exported to {name}"

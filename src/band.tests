@@ -43,7 +43,7 @@ test "each bar's height and color are those of the column that's drawn above it"
   user.press(some_keys(choices).join(""))
   if is_comparing { user.press("ar\t") }
 
-  height = sample.height - user.app.work.document.roster.aside().size
+  height = sample.height - user.app.work.document.roster.places_aside().size
   frame = user.frame()
   grid = grid_of(frame)
   expect frame.text().contains("consensus")

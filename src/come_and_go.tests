@@ -106,7 +106,7 @@ test "after a signal, a bringing back that needs fitting is given up, and leaves
   user.app.has_unsaved_edits = each(true, false)
   before = copy user.app
   roster = before.work.document.roster
-  (key, wanted) = each(("a", roster.aside()), ("\r", roster.aside()[..1].list()))
+  (key, wanted) = each(("a", roster.places_aside()), ("\r", roster.places_aside()[..1].list()))
   tasks.limit_waits(0s, () => user.press(key))
   if wanted.any(place => roster.asides[place] == :needs_fitting) {
     expect user.app.work.document == before.work.document

@@ -20,29 +20,29 @@ pub fn scale(tree: Tree) -> (Similarity, Similarity) {
 pub fn lines(tree: Tree, width: Int) -> List<Text> {
   require width >= 2
 
-  var grid = List.filled(tree.order.size, List.filled(width, u8(0))), places = List<(Int, Int)>()
+  var grid = List.filled(tree.order.size, List.filled(width, u8(0))), points = List<(Int, Int)>()
   (lowest, highest) = scale(tree)
   for node in tree.nodes {
     (top, bottom) = node.children else {
       grid[node.first][width - 1] = right
-      places.push((width - 1, node.first))
+      points.push((width - 1, node.first))
       continue
     }
 
     x = (width - 2) * (node.similarity - lowest) / max(highest - lowest, 1)
-    for (child_x, y) in [places[top], places[bottom]] {
+    for (child_x, y) in [points[top], points[bottom]] {
       for column in x..child_x {
         grid[y][column] |= right
         grid[y][column + 1] |= left
       }
     }
 
-    for y in places[top].1..places[bottom].1 {
+    for y in points[top].1..points[bottom].1 {
       grid[y][x] |= down
       grid[y + 1][x] |= up
     }
 
-    places.push((x, (places[top].1 + places[bottom].1) / 2))
+    points.push((x, (points[top].1 + points[bottom].1) / 2))
   }
 
   grid.map(line => line.map(cell => "{glyphs[cell]}").join(""))

@@ -14,8 +14,8 @@ table motion_for(key: Key) -> Motion? {
   :char(']')           => :page(0, 1)
   :page_up             => :page(-1, 0)
   :page_down           => :page(1, 0)
-  :home or :char('0')  => :first_column
-  :end or :char('$')   => :last_column
+  :home or :char('0')  => :to_start
+  :end or :char('$')   => :to_end
   else                 => none
 }
 
@@ -124,7 +124,7 @@ fn while_comparing(edit app: App, comparison: Comparison, event: Event) {
 
 fn while_listing_aside(edit app: App, chosen: Int, event: Event) {
   :key(key, :plain) = event else return
-  places = app.work.document.roster.aside()
+  places = app.work.document.roster.places_aside()
   match key {
     :enter => app.bring_back([places[chosen]])
     :char('a') => app.bring_back(places)
@@ -133,8 +133,8 @@ fn while_listing_aside(edit app: App, chosen: Int, event: Event) {
       wanted = match motion {
         :step(lines, _) => chosen + lines
         :page(lines, _) => chosen + lines * app.page_lines
-        :first_column => 0
-        :last_column => places.size - 1
+        :to_start => 0
+        :to_end => places.size - 1
       }
 
       app.mode = :listing_aside(wanted.clamp(0, places.size - 1))

@@ -13,7 +13,7 @@ import ./formats
 import ./headings
 import ./practice
 import ./saved
-import ./storage { Failure, Known, Places }
+import ./storage { Failure, Known, Paths }
 import ./view
 import ./workspace { Workspace }
 
@@ -37,7 +37,7 @@ const time_to_stop = 60s
 const time_to_wait = 5s
 
 // So the claims on these two cover all that's written.
-claim never uses files except [files.read, storage.serve, storage.save_aside]
+claim never uses files except [files.read, storage.serve, storage.save_rescue]
 
 data State { app: App, known: Known, was_shown: Bool = false }
 
@@ -49,7 +49,7 @@ fn base_name(options: Options) -> Text {
   if stem.is_empty() { name } else { stem }
 }
 
-fn open(options: Options) -> (State, Places) {
+fn open(options: Options) -> (State, Paths) {
   name = base_name(options)
   work_path: Path = if options.work is some(chosen) { chosen.path() } else { "./{name}.paw" }
   export: Path = if options.export is some(chosen) {
@@ -69,7 +69,7 @@ fn open(options: Options) -> (State, Places) {
       }
 
       app = App { title: name, work: storage.open_work(file.path(), contents, edit known) }
-      return (State { app, known }, Places { source: none, added, work: file.path(), export })
+      return (State { app, known }, Paths { source: none, added, work: file.path(), export })
     }
 
     formats.parse(contents) catch e {
@@ -89,7 +89,7 @@ fn open(options: Options) -> (State, Places) {
     App { title: name, work: Workspace(sheet) }
   }
 
-  (State { app, known }, Places { source: options.file?.path(), added, work: work_path, export })
+  (State { app, known }, Paths { source: options.file?.path(), added, work: work_path, export })
 }
 
 fn add_sequences(edit app: App, file: cli.File) {
@@ -105,7 +105,7 @@ fn add_sequences(edit app: App, file: cli.File) {
 }
 
 // Takes over the terminal, runs the view until it ends, and then puts the terminal back.
-fn run_on_screen(edit state: State, places: Places) -> ui.Ending {
+fn run_on_screen(edit state: State, paths: Paths) -> ui.Ending {
   options = ui.Options { uses_mouse: false, uses_alt: false }
   (ending, received) = terminal.full_screen(time_to_stop, screen => with ScreenIo = screen.io() {
     state.was_shown = true
@@ -114,7 +114,7 @@ fn run_on_screen(edit state: State, places: Places) -> ui.Ending {
       if not tasks.yield_now() { return }
       view.show(
         edit draft.app,
-        (request, edit app) => storage.serve(request, places, edit draft.known, edit app),
+        (request, edit app) => storage.serve(request, paths, edit draft.known, edit app),
       )
     })
   }) catch e {
@@ -128,36 +128,36 @@ fn run_on_screen(edit state: State, places: Places) -> ui.Ending {
 
 // After a hangup or a signal there's nobody to ask. Saving loses nothing, since it keeps the
 // history.
-fn rescue(edit state: State, places: Places, name: Str) {
+fn rescue(edit state: State, paths: Paths, name: Str) {
   if not state.app.has_unsaved_edits { return }
-  storage.serve(Request { output: :work }, places, edit state.known, edit state.app, time_to_wait)
-  work = places.work.display()
+  storage.serve(Request { output: :work }, paths, edit state.known, edit state.app, time_to_wait)
+  work = paths.work.display()
   if not state.app.has_unsaved_edits {
     return Log.line("paw: interrupted, so the edits were saved to {work}")
   }
 
-  aside = storage.save_aside(state.app.work, name, time_to_wait) catch e {
+  rescued = storage.save_rescue(state.app.work, name, time_to_wait) catch e {
     fail Failure {
       message: "interrupted, and the edits couldn't be saved to {work}, or rescued: {e}",
     }
   }
 
   Log.line(
-    "paw: interrupted, and {work} wasn't available, so the edits were saved to {aside.display()}"
+    "paw: interrupted, and {work} wasn't available, so the edits were saved to {rescued.display()}"
   )
 }
 
 fn run(options: Options) -> u8 {
-  var (state, places) = open(options)
+  var (state, paths) = open(options)
   if options.add is some(file) { add_sequences(edit state.app, file) }
-  ending = run_on_screen(edit state, places) catch failure {
+  ending = run_on_screen(edit state, paths) catch failure {
     // A run that never had a terminal wasn't interrupted, so what it added isn't saved unseen.
-    if state.was_shown { rescue(edit state, places, base_name(options)) }
+    if state.was_shown { rescue(edit state, paths, base_name(options)) }
     fail failure
   }
 
   if ending is :quit { return 0 }
-  rescue(edit state, places, base_name(options))
+  rescue(edit state, paths, base_name(options))
   130  // as a shell reports Ctrl-C
 }
 

@@ -11,7 +11,13 @@ pub type Moved = List<List<Bool>>
 
 // What some residues count for if they stay. The fields are compared in order. The sequences that
 // aren't selected all keep their columns, so by coming first they all stay.
-data Worth { unselected: Int = 0, residues: Int = 0, nearness: Int = 0 }
+data Worth {
+  unselected: Int = 0,  // How many of them are in those sequences.
+  residues: Int = 0,    // How many there are in all.
+  // Minus the number of columns that they travel. It breaks a tie in favor of those that go the
+  // shortest way, so that the marks are on the residues that are seen to shift.
+  nearness: Int = 0,
+}
 
 Worth is Ordered
 

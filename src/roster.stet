@@ -157,7 +157,7 @@ pub fn Roster.revised(
 pub fn Roster.aligned(self) -> List<Int> { places_of_aligned(@asides) }
 
 // The places of the sequences that are aside, in order.
-pub fn Roster.aside(self) -> List<Int> {
+pub fn Roster.places_aside(self) -> List<Int> {
   List.filled_by(@asides.size, place => place).filter(place => @asides[place] is not none)
 }
 

@@ -9,7 +9,7 @@ fn without_b() -> Roster {
 test "a sequence leaves whole, and the columns and locks stay" {
   sheet = without_b().sheet()
   expect sheet.names == ["a", "c"] and shown(sheet) == ["M-K", "MK-"]
-  expect shown_locks(sheet) == ".#." and without_b().aside() == [1]
+  expect shown_locks(sheet) == ".#." and without_b().places_aside() == [1]
 }
 
 test "some residue has to remain, and one that's aside doesn't count" {

@@ -13,7 +13,7 @@ pub data Failure { message: LogLine }
 
 // `source` is the sequence file, and `added` is the one that was given to add. Neither is ever
 // written.
-pub data Places { source: Path?, added: Path? = none, work: Path, export: Path }
+pub data Paths { source: Path?, added: Path? = none, work: Path, export: Path }
 
 // What each output held when this run last saw it, and then each write that has failed since. Any
 // of those may have taken effect.
@@ -90,7 +90,7 @@ fn replaceable(known: Known, output: Output) -> List<Frozen<List<u8>>> {
 // up.
 pub fn serve(
   request: Request,
-  places: Places,
+  paths: Paths,
   edit known: Known,
   edit app: App,
   wait: Duration = forever,
@@ -99,33 +99,33 @@ pub fn serve(
 
   // The sequence file is never written, under any of its names.
   claim before write(path, _, _, _, _) {
-    if places.source is some(source) { io.is_same_file(path, source) returned false }
+    if paths.source is some(source) { io.is_same_file(path, source) returned false }
   }
 
   // Nor is the added file.
   claim before write(path, _, _, _, _) {
-    if places.added is some(added) { io.is_same_file(path, added) returned false }
+    if paths.added is some(added) { io.is_same_file(path, added) returned false }
   }
 
   // What's saved is the work as it stands, and it counts as saved only once it has been written.
   claim before write(path, contents, _, _, _) {
     if request.output == :work {
-      path == places.work and saved.is_file_of(contents, old app.work)
+      path == paths.work and saved.is_file_of(contents, old app.work)
     }
   }
 
   claim before App.written(_, _, _) { write returned _ }
 
   (path, contents) = match request.output {
-    :work => (places.work, saved.encode(app.work))
-    :fasta => (places.export, formats.to_fasta(app.work.sheet()))
+    :work => (paths.work, saved.encode(app.work))
+    :fasta => (paths.export, formats.to_fasta(app.work.sheet()))
   }
 
   name = "{path.display()}"
   {
-    if (request.output == :fasta and would_displace_work(path, places.work))
-        or (places.source is some(source) and io.is_same_file(path, source))
-        or (places.added is some(added) and io.is_same_file(path, added)) {
+    if (request.output == :fasta and would_displace_work(path, paths.work))
+        or (paths.source is some(source) and io.is_same_file(path, source))
+        or (paths.added is some(added) and io.is_same_file(path, added)) {
       return app.write_failed("Not written, since {name} is in use for something else.")
     }
 
@@ -146,7 +146,7 @@ pub fn serve(
 
 // Saves the work in the current folder, under the first rescue name that's free, and returns that.
 // A name counts as taken if another copy is still writing to it after `wait`.
-pub fn save_aside(work: Workspace, name: Str, wait: Duration) -> Path {
+pub fn save_rescue(work: Workspace, name: Str, wait: Duration) -> Path {
   // Nothing is replaced.
   claim never uses files except [io.save_new]
 

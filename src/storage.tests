@@ -13,8 +13,8 @@ fn after_keys(keys: Str) -> App {
 
 // Returns whether the user was told that it's saved.
 fn save(take app: App, edit known: Known) -> Bool {
-  places = Places { source: none, work: "family.paw", export: "family.fasta" }
-  serve(Request { output: :work }, places, edit known, edit app)
+  paths = Paths { source: none, work: "family.paw", export: "family.fasta" }
+  serve(Request { output: :work }, paths, edit known, edit app)
   not app.has_unsaved_edits
 }
 
@@ -48,8 +48,8 @@ test "an export goes ahead when the work file can't be reached" {
   var app = after_keys(" "), known: Known = Map()
   Fs.files["family.fasta"] = []
   Fs.denied = ["family.paw"]
-  places = Places { source: none, work: "family.paw", export: "family.fasta" }
-  serve(Request { output: :fasta, may_replace: true }, places, edit known, edit app)
+  paths = Paths { source: none, work: "family.paw", export: "family.fasta" }
+  serve(Request { output: :fasta, may_replace: true }, paths, edit known, edit app)
   expect Fs.files["family.fasta"] == ">a\n-MKV\n>b\nMAK-\n"
 }
 

@@ -56,7 +56,7 @@ fn draw_status(edit frame: Frame, app: App) {
   match app.mode {
     :editing | :reading_help => frame.put(1, y, position(app.work), palette.plain)
     :listing_aside(chosen) => {
-      count = app.work.document.roster.aside().size
+      count = app.work.document.roster.places_aside().size
       frame.put(1, y, "Set aside: {chosen + 1} of {count}", palette.plain)
     }
     :confirming_quit => frame.put(1, y, "There are edits that haven't been saved.", palette.warning)
@@ -144,7 +144,7 @@ fn signed(number: Int) -> Text { "{if number < 0 { "" } else { "+" }}{number.wit
 fn standing(app: App, room: Int) -> Text {
   score = "score {app.work.document.analysis.score.with_commas()}"
   change = if app.score_change == 0 { "" } else { " ({signed(app.score_change)})" }
-  aside = app.work.document.roster.aside().size
+  aside = app.work.document.roster.places_aside().size
   if aside == 0 { return score + change }
   counted = "{aside.with_commas()} aside  {score}"
   if counted.size + change.size <= room { counted + change } else { counted }
@@ -192,7 +192,7 @@ fn draw_bands(edit frame: Frame, work: Workspace, plan: Layout) {
 
 // The list scrolls to keep the chosen sequence in the middle.
 fn draw_aside(edit frame: Frame, roster: Roster, chosen: Int, plan: Layout) {
-  places = roster.aside()
+  places = roster.places_aside()
   lines = min(places.size, plan.list_lines)
   first = (chosen - lines / 2).clamp(0, places.size - lines)
   name_width = frame.columns / 2 - 3

@@ -71,7 +71,7 @@ pub fn Workspace.restored(
 
 pub fn Workspace.sheet(self) -> read Alignment { @document.sheet }
 
-// The cursor's place in the order that the tree gives the sequences.
+// The cursor's position in the order that the tree gives the sequences.
 pub fn Workspace.line(self) -> Int { @document.analysis.tree.position(@focus.sequence) }
 
 // The cursor stops at the edges.
@@ -102,21 +102,21 @@ pub fn Workspace.finish_selecting(edit self) { @focus.anchor = none }
 // and how many there are, or none if there aren't any.
 pub fn Workspace.go_to_match(edit self, direction: Direction, may_stay: Bool) -> (Int, Int)? {
   pattern = try @motif
-  var places = List<(Int, Int)>()
+  var starts = List<(Int, Int)>()
   for line, sequence in @document.analysis.tree.order {
-    for span in pattern.find(@sheet().rows[sequence]) { places.push((line, span.start)) }
+    for span in pattern.find(@sheet().rows[sequence]) { starts.push((line, span.start)) }
   }
 
-  if places.is_empty() { return none }
+  if starts.is_empty() { return none }
   here: (Int, Int) = (@line(), @focus.column)
   ahead = match direction {
-    :left => places.count(place => place < here) - 1
-    :right => places.count(place => place < here or (place == here and not may_stay))
+    :left => starts.count(start => start < here) - 1
+    :right => starts.count(start => start < here or (start == here and not may_stay))
   }
 
-  index = ahead.floor_mod(places.size)
-  @move_to(places[index].0, places[index].1)
-  (index + 1, places.size)
+  index = ahead.floor_mod(starts.size)
+  @move_to(starts[index].0, starts[index].1)
+  (index + 1, starts.size)
 }
 
 pub fn Workspace.apply(edit self, kind: Edit) {
