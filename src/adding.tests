@@ -126,8 +126,8 @@ fn looks_same(a: Workspace, b: Workspace) -> Bool {
 test "adding is one step, and undoing it removes the sequences altogether" {
   var user = editing(["MKVWHECF", "MRVWHECF"], "########")
   before = copy user.app.work
-  user.app.add(formats.parse(homologs))
-  expect user.screen().contains("Added 2 and skipped 1.") and user.screen().contains("score 188")
+  expect user.app.add(formats.parse(homologs)) == "Added 2 and skipped 1."
+  expect user.screen().contains("score 188")
   expect user.rows() == ["MKVW--HECF", "MRVW--HECF", "MKIWGGHDCF", "------HECF"]
   after = copy user.app.work
   expect shown_locks(after.sheet()) == "####..####" and user.app.has_unsaved_edits
@@ -136,7 +136,7 @@ test "adding is one step, and undoing it removes the sequences altogether" {
   expect looks_same(user.app.work, before) and user.app.work.document.past.is_empty()
 
   // Adding none isn't an edit, so there's still something to redo.
-  user.app.add(before.sheet())
+  expect user.app.add(before.sheet()) == "Added 0 and skipped 2."
   user.press("U")
   expect looks_same(user.app.work, after)
 }

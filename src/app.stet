@@ -149,11 +149,9 @@ pub fn App.bring_back(edit self, places: [Int]) {
   })
 }
 
-// The counts go in front of any notice that the work was resumed.
-pub fn App.add(edit self, file: Alignment) {
+// Returns a sentence that says how many were added and skipped.
+pub fn App.add(edit self, file: Alignment) -> Text {
   chosen = newcomers.choose(file, @work.document.roster)
-  var message = "Added {chosen.size} and skipped {file.rows.size - chosen.size}."
-  if @notice is some(:info(earlier)) { message.add(" {earlier}") }
   if not chosen.is_empty() {
     @change(work => {
       work.add(file, chosen)
@@ -161,7 +159,7 @@ pub fn App.add(edit self, file: Alignment) {
     })
   }
 
-  @notice = :info(message)
+  "Added {chosen.size} and skipped {file.rows.size - chosen.size}."
 }
 
 fn App.move(edit self, motion: Motion) {

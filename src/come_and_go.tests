@@ -43,7 +43,7 @@ fn Driver.play(edit self, turn: Turn, number: Int) -> Bool {
     :leave => @press("d")
     :return_one => @press("D{"j".repeat(number % 3)}\r")
     :add(cells) =>
-      @app.add(formats.parse(concat([">n{number} new\nW", cells.map(cell => cell.letter)])))
+      _ = @app.add(formats.parse(concat([">n{number} new\nW", cells.map(cell => cell.letter)])))
   }
 
   turn is not :any_key(_)

@@ -4,29 +4,14 @@
 import cli
 import io
 import screen_io { ScreenIo }
-import system
 import tasks
 import terminal
 import extra/term_ui as ui
 import ./app { App, Request }
-import ./formats
-import ./headings
-import ./practice
-import ./saved
+import ./opening
+import ./options { Options }
 import ./storage { Failure, Known, Paths }
 import ./view
-import ./workspace { Workspace }
-
-// Edits an alignment of protein sequences. With no FILE, it invents a family to practice on.
-data Options {
-  file: cli.File?,    // a FASTA, Clustal or Stockholm file, or saved work
-  seed: Size?,        // which practice family to invent (default 1)
-  add: cli.File?,     // a sequence file whose sequences are fitted into the work
-  work: cli.File?,    // where work is saved and resumed from (default NAME.paw)
-  export: cli.File?,  // where FASTA is exported (default NAME.edited.fasta)
-} where file is none or seed is none, "--seed is for a practice family, so it can't go with a FILE"
-
-Options is cli.Cli { file as "FILE" }
 
 // How long the key in hand has to finish after a signal such as SIGTERM. One edit can take many
 // seconds, and if this runs out, nothing is saved.
@@ -40,69 +25,6 @@ const time_to_wait = 5s
 claim never uses files except [files.read, storage.serve, storage.save_rescue]
 
 data State { app: App, known: Known, was_shown: Bool = false }
-
-// The name that the default files are given, which is FILE's without its folder or extension.
-fn base_name(options: Options) -> Text {
-  file = options.file else return "practice-{options.seed else 1}"
-  name = file.text().split('/').last() else file.text()
-  stem = name.cut_last('.').0
-  if stem.is_empty() { name } else { stem }
-}
-
-fn open(options: Options) -> (State, Paths) {
-  name = base_name(options)
-  work_path: Path = if options.work is some(chosen) { chosen.path() } else { "./{name}.paw" }
-  export: Path = if options.export is some(chosen) {
-    chosen.path()
-  } else {
-    "./{name}.edited.fasta"
-  }
-
-  added = options.add?.path()
-  var known: Known = Map()
-
-  sheet = if options.file is some(file) {
-    contents = io.read(file.path()) catch e { fail Failure { message: "{e}" } }
-    if saved.is_work_file(contents) {
-      if options.work is not none {
-        fail Failure { message: "{file} is already saved work, so leave out --work" }
-      }
-
-      app = App { title: name, work: storage.open_work(file.path(), contents, edit known) }
-      return (State { app, known }, Paths { source: none, added, work: file.path(), export })
-    }
-
-    formats.parse(contents) catch e {
-      if e is :unknown_format | :no_residues and saved.was_work_file(file.text(), contents) {
-        fail storage.damaged(file.path(), "it doesn't begin as work does")
-      }
-
-      fail Failure { message: "can't open {file}: {system.unquoted_line(e.message())}" }
-    }
-  } else {
-    practice.family(options.seed else 1).ragged
-  }
-
-  app = if storage.resume(sheet, work_path, edit known) is some(work) {
-    App { title: name, work, notice: :info("Resumed the work in {work_path.display()}") }
-  } else {
-    App { title: name, work: Workspace(sheet) }
-  }
-
-  (State { app, known }, Paths { source: options.file?.path(), added, work: work_path, export })
-}
-
-fn add_sequences(edit app: App, file: cli.File) {
-  contents = io.read(file.path()) catch e { fail Failure { message: "{e}" } }
-  sequences = formats.parse(contents) catch e {
-    fail Failure { message: "can't add {file}: {system.unquoted_line(e.message())}" }
-  }
-
-  app.add(sequences) catch taken {
-    name = system.unquoted_line(headings.label(taken.heading))
-    fail Failure { message: "can't add {file}: the name {name} is taken by a different sequence" }
-  }
-}
 
 // Takes over the terminal, runs the view until it ends, and then puts the terminal back.
 fn run_on_screen(edit state: State, paths: Paths) -> ui.Ending {
@@ -148,16 +70,17 @@ fn rescue(edit state: State, paths: Paths, name: Str) {
 }
 
 fn run(options: Options) -> u8 {
-  var (state, paths) = open(options)
-  if options.add is some(file) { add_sequences(edit state.app, file) }
+  var known: Known = Map()
+  (app, paths) = opening.open(options, edit known)
+  var state = State { app, known }
   ending = run_on_screen(edit state, paths) catch failure {
     // A run that never had a terminal wasn't interrupted, so what it added isn't saved unseen.
-    if state.was_shown { rescue(edit state, paths, base_name(options)) }
+    if state.was_shown { rescue(edit state, paths, options.base_name()) }
     fail failure
   }
 
   if ending is :quit { return 0 }
-  rescue(edit state, paths, base_name(options))
+  rescue(edit state, paths, options.base_name())
   130  // as a shell reports Ctrl-C
 }
 

@@ -2,11 +2,8 @@
 import sockets { FakeSignals }
 import system { FakeDisk, FakeEnv, FakeLog, FakeStdin, FakeStdout }
 import unix { FakeTerminal }
-import ./formats
 import ./samples { family, nameless }
-import ./saved
 import ./session { export_after, has_said, has_shown, run_paw, saved_rows, write_file }
-import ./workspace { Workspace }
 
 with Env = FakeEnv.new(),
   Fs, Disk, FileInfo, FileControl = FakeDisk.new(),
