@@ -1,7 +1,6 @@
 // Decides whether a realignment may be offered. The search is free to try anything, since only what
 // passes here reaches the user.
 import ./alignment { Alignment, Group, Span, has_same_locked_cells, has_same_sequences }
-import ./analysis { Analysis }
 import ./cells { locked_cells }
 import ./document { Document }
 import ./score
@@ -11,7 +10,6 @@ pub data Block { group: Group, span: Span }
 
 pub type Proposal {
   pub readonly sheet: Alignment,
-  pub readonly analysis: Analysis,
   pub readonly span: Span,  // The block's columns, which may now be more.
 }
 
@@ -71,17 +69,14 @@ pub fn review(document: Document, block: Block, take candidate: Alignment) -> Pr
   proved require has_same_sequences(document.sheet, candidate)
   claim (result is not none) == (score.total(candidate.rows) > document.analysis.score)
   claim if result is some(offer) {
-    offer.sheet == candidate
-      and offer.analysis.score > document.analysis.score
-      and may_offer(offer.sheet, document, block)
+    offer.sheet == candidate and may_offer(offer.sheet, document, block)
   }
 
   if not stays_in_bounds(block, document.sheet, candidate) {
     panic("a realignment left its bounds")
   }
 
-  measured = analysis.of_rows(candidate.rows)
-  if measured.score <= document.analysis.score { return none }
+  if score.total(candidate.rows) <= document.analysis.score { return none }
   span = Span { ..block.span, end: block.span.end + candidate.width() - document.sheet.width() }
-  Proposal { sheet: candidate, analysis: measured, span }
+  Proposal { sheet: candidate, span }
 }

@@ -34,5 +34,6 @@ test "an equal or lower score isn't offered" {
   document = Document(aligned(["W-W", "WW-"]))
   block = Block { group: Set.of([0, 1]), span: Span { start: 0, end: 3 } }
   expect review(document, block, aligned(["WW-", "W-W"])) is none
-  expect review(document, block, aligned(["WW-", "WW-"]))?.analysis.score == 22
+  offer = review(document, block, aligned(["WW-", "WW-"])) else panic("nothing was offered")
+  expect score.total(offer.sheet.rows) == 22
 }
