@@ -17,12 +17,22 @@ import ./workspace { Scroll }
 
 const bar_glyphs = [" ", "▁", "▂", "▃", "▄", "▅", "▆", "▇", "█"]
 
+// What a band underlines: a motif's matches while editing, or the residues that an offer moves.
+pub type Highlight = matches(read Motif?) | moves(read Moved)
+
+// What that makes of one cell. Locked columns are bold, except in an offer.
+table Mark  | is_underlined: Bool | shows_lock: Bool {
+  unmatched | false               | true
+  matched   | true                | true
+  unmoved   | false               | false
+  moved     | true                | false
+}
+
 pub data Band {
   document: read Document,
   focus: read Focus,
-  motif: read Motif?,
-  moved: read Moved? = none,  // Only when a realignment is being compared.
-  heading: [Run],             // At the left of the ruler's numbers.
+  highlight: Highlight,
+  heading: [Run],  // At the left of the ruler's numbers.
   layout: Layout,
   scroll: Scroll,
   top: Int,
@@ -41,14 +51,35 @@ pub fn Band.draw(self, edit frame: Frame) {
 
 fn Band.draw_cells(self, edit frame: Frame, sequence: Int, y: Int) {
   row = @document.sheet.rows[sequence]
-  matches = if @motif is some(pattern) { pattern.find(row) } else { [] }
-  visible = matches.filter(span => span.end > @scroll.column and span.start < @end_column())
-  moved = @moved.map(marks => cells.spread(marks[sequence], row.map(cell => cell != gap), false))
-  for column in @scroll.column..@end_column() {
-    is_moved = moved is some(marks) and marks[column]
-    style = @cell_style(sequence, column, visible.any(span => span.has(column)), is_moved)
-    frame.put(@x(column), y, "{Char(row[column])}", style)
+  for (column, mark) in @visible_marks(sequence) {
+    frame.put(@x(column), y, "{Char(row[column])}", @cell_style(sequence, column, mark))
   }
+}
+
+// Each of the band's columns, with its mark in this sequence. There may be none, since an offer
+// that adds columns can be scrolled past the end of the alignment as it was before.
+fn Band.visible_marks(self, sequence: Int) -> List<(Int, Mark)> {
+  row = @document.sheet.rows[sequence]
+  (start, end) = (@scroll.column, @end_column())
+  var marks = List<(Int, Mark)>()
+  match @highlight {
+    :matches(motif) => {
+      found = if motif is some(pattern) { pattern.find(row) } else { [] }
+      visible = found.filter(span => span.end > start and span.start < end)
+      for column in start..end {
+        is_match = visible.any(span => span.has(column))
+        marks.push((column, if is_match { :matched } else { :unmatched }))
+      }
+    }
+    :moves(moved) => {
+      is_moved = cells.spread(moved[sequence], row.map(cell => cell != gap), false)
+      for column in start..end {
+        marks.push((column, if is_moved[column] { :moved } else { :unmoved }))
+      }
+    }
+  }
+
+  marks
 }
 
 fn Band.end_column(self) -> Int {
@@ -182,23 +213,20 @@ fn Band.draw_name(self, edit frame: Frame, sequence: Int, y: Int) {
   frame.put(@layout.tree_width + layout.mark_width, y, name, style)
 }
 
-fn Band.cell_style(self, sequence: Int, column: Int, is_match: Bool, is_moved: Bool) -> Style {
+fn Band.cell_style(self, sequence: Int, column: Int, mark: Mark) -> Style {
   cell = @document.sheet.rows[sequence][column]
-  style = if sequence == @focus.sequence and column == @focus.column {
-    palette.cursor
-  } else if @moved is not none {
-    return if is_moved { palette.moved(cell) } else { palette.unmoved(cell) }
-  } else if @focus.is_in_block(sequence, column) {
-    palette.selected(cell)
-  } else if is_match {
-    palette.found
-  } else {
-    palette.residue(cell)
+  style = match mark {
+    _ if sequence == @focus.sequence and column == @focus.column => palette.cursor
+    :moved => palette.residue(cell)
+    :unmoved => palette.unmoved(cell)
+    _ if @focus.is_in_block(sequence, column) => palette.selected(cell)
+    :matched => palette.found
+    :unmatched => palette.residue(cell)
   }
 
   Style {
     ..style,
-    bold: style.bold or @document.sheet.locks[column],
-    underline: is_match or is_moved,
+    bold: style.bold or (mark.shows_lock and @document.sheet.locks[column]),
+    underline: mark.is_underlined,
   }
 }

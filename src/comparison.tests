@@ -45,6 +45,15 @@ test "on a short screen, Tab flips between before and after" {
   expect user.screen().contains("MW-CH") and not user.screen().contains("-MWCH")
 }
 
+test "an offer can be scrolled past the end of the alignment as it was before" {
+  shared_part = "W".repeat(40)
+  var user = editing(["{"A".repeat(40)}{shared_part}", "{shared_part}{"D".repeat(40)}"])
+  user.session.resize((40, 24))
+  user.press("ar$")
+  (before, some(after)) = user.screen().cut_text("AFTER") else panic("nothing was offered")
+  expect before.contains("BEFORE") and not before.contains("DDD") and after.contains("DDD")
+}
+
 test "realigning needs a selection that isn't all locked" {
   var user = editing(["MW-CH", "MAWCH"])
   user.press("r")

@@ -41,8 +41,6 @@ pub fn selected(cell: u8) -> Style {
   Style { color: :numbered(18), background: color_of(amino.chemistry(cell)), reverse: true }
 }
 
-pub fn moved(cell: u8) -> Style { Style { ..residue(cell), underline: true } }
-
 pub fn unmoved(cell: u8) -> Style {
   if cell == amino.gap { faint } else { Style { color: color_of(amino.chemistry(cell)) } }
 }

@@ -179,7 +179,7 @@ fn draw_bands(edit frame: Frame, work: Workspace, plan: Layout) {
     band = Band {
       document: work.document.value,
       focus: work.focus,
-      motif: work.motif,
+      highlight: :matches(work.motif),
       heading,
       layout: plan,
       scroll: Scroll { ..work.scroll, column },
@@ -231,8 +231,7 @@ fn draw_comparison(edit frame: Frame, before: Workspace, comparison: Comparison,
     band = Band {
       document: work.document.value,
       focus,
-      motif: none,
-      moved: comparison.moved.value,
+      highlight: :moves(comparison.moved.value),
       heading: [
         Run { text: if is_before { " BEFORE " } else { " AFTER " }, style: palette.title },
         Run { text: " {work.document.analysis.score.with_commas()}", style: palette.strong },
