@@ -2,6 +2,7 @@
 import tasks
 import ./alignment { Alignment, Direction }
 import ./comparison { Comparison }
+import ./document { Way }
 import ./edits { Edit }
 import ./layout { Layout }
 import ./motif
@@ -25,8 +26,7 @@ pub type Command =
   | change(Edit)
   | set_aside
   | list_aside
-  | undo
-  | redo
+  | travel(Way)
   | find
   | next_match(Direction)
   | go_to_column
@@ -102,15 +102,10 @@ pub fn App.run(edit self, command: Command) {
     } else {
       @mode = :listing_aside(0)
     }
-    :undo => @change(work => if work.undo() is some(title) {
-      :info("Undid {title}.")
+    :travel(way) => @change(work => if work.travel(way) is some(title) {
+      :info("{way.past_tense} {title}.")
     } else {
-      :warning("There's nothing to undo.")
-    })
-    :redo => @change(work => if work.redo() is some(title) {
-      :info("Redid {title}.")
-    } else {
-      :warning("There's nothing to redo.")
+      :warning("There's nothing to {way.verb}.")
     })
     :find => @mode = :asking(:motif, "")
     :next_match(direction) => @go_to_match(direction, may_stay: false)

@@ -12,6 +12,12 @@ import ./tree
 // `there`. On this side it was at `here`.
 pub data Step { title: Text, patch: Patch, here: Focus, there: Focus }
 
+// The two ways through the history.
+pub table Way | verb: Str | past_tense: Str {
+  undo        | "undo"    | "Undid"
+  redo        | "redo"    | "Redid"
+}
+
 pub type Document {
   pub readonly roster: Roster,
   pub readonly sheet: Alignment,
@@ -89,18 +95,21 @@ pub spec fn Document.undoable(self) -> [Leg] { legs(@past, arrangement(@roster))
 
 pub spec fn Document.redoable(self) -> [Leg] { legs(@future, arrangement(@roster)) }
 
-// The last leg of one stack has been taken, to `arrived`, and turned round onto the other stack.
-pub spec fn took_last(
-  from: [Leg],
-  to: [Leg],
-  new_from: [Leg],
-  new_to: [Leg],
-  arrived: Snapshot,
-) -> Bool {
-  leg = from.last() else return false
+pub spec fn Document.ahead(self, way: Way) -> [Leg] {
+  if way == :undo { @undoable() } else { @redoable() }
+}
+
+spec fn Document.behind(self, way: Way) -> [Leg] {
+  if way == :undo { @redoable() } else { @undoable() }
+}
+
+// The next leg that way has been taken, to `arrived`, and turned round onto the other stack.
+pub spec fn traveled(way: Way, was: Document, now: Document, arrived: Snapshot) -> Bool {
+  legs_ahead = was.ahead(way)
+  leg = legs_ahead.last() else return false
   identical(arrived, leg.there)
-    and identical(new_from, from[..from.size - 1])
-    and identical(new_to, to + [leg.reversed()])
+    and identical(now.ahead(way), legs_ahead[..legs_ahead.size - 1])
+    and identical(now.behind(way), was.behind(way) + [leg.reversed()])
 }
 
 // The history has gained a way back from `after` to `before`, and has nothing to redo.
@@ -133,6 +142,18 @@ pub fn Document.restored(
 
   _ = try far_end(roster, past)
   _ = try far_end(roster, future)
+  assembled(roster, past, future)
+}
+
+// The alignment and its analysis follow from the roster, so every change ends by coming here.
+fn assembled(
+  take roster: Roster,
+  take past: List<Frozen<Step>>,
+  take future: List<Frozen<Step>>,
+) -> Document {
+  proved require can_take_all(past, arrangement(roster))
+  proved require can_take_all(future, arrangement(roster))
+
   sheet = roster.sheet()
   Document { roster, analysis: analysis.of_rows(sheet.rows), sheet, past, future }
 }
@@ -174,47 +195,32 @@ pub fn Document.change(edit self, title: Str, take roster: Roster, before: Focus
 
   way_back = patch.between(roster, @roster)
   @past.push(Frozen.of(Step { title, patch: way_back, here: after, there: before }))
-  @future.clear()
-  @roster = roster
-  @sheet = @roster.sheet()
-  @analysis = analysis.of_rows(@sheet.rows)
+  self = assembled(roster, @past, [])
 }
 
-// Returns the step that was undone, or none if there's nothing to undo.
-pub fn Document.undo(edit self) -> Frozen<Step>? {
-  claim (result is none) == (old @past).is_empty()
+// Returns the step that was undone or redone, or none if there's none that way.
+pub fn Document.travel(edit self, way: Way) -> Frozen<Step>? {
+  claim (result is none) == (old self).ahead(way).is_empty()
   claim if result is some(step) {
-    arrived = Snapshot { roster: arrangement(@roster), focus: step.there }
-    is_in(step.there, arrangement(@roster))
-      and took_last((old self).undoable(), (old self).redoable(), @undoable(), @redoable(), arrived)
+    is_in(step.there, arrangement(@roster)) and traveled(way, old self, self, Snapshot {
+      roster: arrangement(@roster),
+      focus: step.there,
+    })
   } else {
     identical(self, old self)
   }
 
-  step = try travel(edit @roster, edit @past, edit @future)
-  @sheet = @roster.sheet()
-  @analysis = analysis.of_rows(@sheet.rows)
-  step
-}
-
-pub fn Document.redo(edit self) -> Frozen<Step>? {
-  claim (result is none) == (old @future).is_empty()
-  claim if result is some(step) {
-    arrived = Snapshot { roster: arrangement(@roster), focus: step.there }
-    is_in(step.there, arrangement(@roster))
-      and took_last((old self).redoable(), (old self).undoable(), @redoable(), @undoable(), arrived)
-  } else {
-    identical(self, old self)
+  step = try match way {
+    :undo => take_last(edit @roster, edit @past, edit @future)
+    :redo => take_last(edit @roster, edit @future, edit @past)
   }
 
-  step = try travel(edit @roster, edit @future, edit @past)
-  @sheet = @roster.sheet()
-  @analysis = analysis.of_rows(@sheet.rows)
+  self = assembled(@roster, @past, @future)
   step
 }
 
 // Takes the last step of `from`, and leaves the way back in `to`.
-fn travel(
+fn take_last(
   edit roster: Roster,
   edit from: List<Frozen<Step>>,
   edit to: List<Frozen<Step>>,

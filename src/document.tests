@@ -3,16 +3,16 @@ import ./samples { Sample, aligned, group_of }
 
 test "undo returns to where the change began, and redo to where it ended" {
   var document = Document(aligned(["M-K", "MAK"]))
-  expect document.undo() is none
+  expect document.travel(:undo) is none
   document.change(
     "slide",
     Roster(aligned(["MK-", "MAK"])),
     Focus { column: 2 },
     Focus { column: 1 },
   )
-  expect document.redo() is none
-  expect document.undo()?.there == Focus { column: 2 }
-  expect document.redo()?.there == Focus { column: 1 }
+  expect document.travel(:redo) is none
+  expect document.travel(:undo)?.there == Focus { column: 2 }
+  expect document.travel(:redo)?.there == Focus { column: 1 }
 }
 
 test "a patch that would change a residue or the shape is refused" {
@@ -49,11 +49,11 @@ test "the history agrees with a plain list of whole alignments" (
         sheet = roster.sheet()
       }
       :undo => {
-        expect (document.undo() is none) == (now == 0)
+        expect (document.travel(:undo) is none) == (now == 0)
         now = max(now - 1, 0)
       }
       :redo => {
-        expect (document.redo() is none) == (now == versions.size - 1)
+        expect (document.travel(:redo) is none) == (now == versions.size - 1)
         now = min(now + 1, versions.size - 1)
       }
     }

@@ -36,9 +36,9 @@ table command_for(key: Key, mods: Mods) -> Command? {
   :char('m')                 | :plain          => :select(:member)
   :char('t')                 | :plain          => :select(:relatives)
   :escape                    | :plain          => :select(:nothing)
-  :char('u')                 | :plain          => :undo
-  :char('U')                 | :plain          => :redo
-  :char('r')                 | :ctrl           => :redo
+  :char('u')                 | :plain          => :travel(:undo)
+  :char('U')                 | :plain          => :travel(:redo)
+  :char('r')                 | :ctrl           => :travel(:redo)
   :char('/')                 | :plain          => :find
   :char('n')                 | :plain          => :next_match(:right)
   :char('N')                 | :plain          => :next_match(:left)

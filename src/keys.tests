@@ -84,6 +84,8 @@ test "undo and redo say what they did, and bring the cursor back" {
   expect user.screen().contains("nothing to undo")
   user.press("U")
   expect user.rows() == ["M-KV", "MAK-"]
+  user.press("U")
+  expect user.screen().contains("There's nothing to redo.")
 }
 
 test "a dash opens a gap, and Ctrl-R redoes it" {

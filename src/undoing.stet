@@ -41,7 +41,7 @@ pub fn undo_is_exact(take work: Workspace, actions: [Action]) -> Bool {
       )
     }
 
-    if work.undo() is none or not looks_same(work, before) { return false }
+    if work.travel(:undo) is none or not looks_same(work, before) { return false }
   }
 
   for done, (_, after) in changes {
@@ -53,7 +53,7 @@ pub fn undo_is_exact(take work: Workspace, actions: [Action]) -> Bool {
       )
     }
 
-    if work.redo() is none or not looks_same(work, after) { return false }
+    if work.travel(:redo) is none or not looks_same(work, after) { return false }
   }
 
   true

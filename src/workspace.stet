@@ -3,7 +3,7 @@ part undoing
 
 import ./alignment { Alignment, Direction, has_same_locked_cells, has_same_sequences }
 import ./cells { residues_in }
-import ./document { Document, Leg, Snapshot, is_in, recorded, took_last }
+import ./document { Document, Leg, Snapshot, Way, is_in, recorded, traveled }
 import ./edits { Edit }
 import ./focus { Focus }
 import ./motif { Motif }
@@ -32,8 +32,7 @@ pub type Workspace {
     admit,
     rearrange,
     record,
-    undo,
-    redo,
+    travel,
   ] { identical(@document, old @document) }
 
   // Aside or not, a sequence keeps its heading, its residues and its place in the export's order.
@@ -42,11 +41,11 @@ pub type Workspace {
   }
 
   // Only the history can remove a sequence, as when an add is undone.
-  claim every method except [undo, redo] {
+  claim every method except [travel] {
     @document.roster.rows.size >= (old @document).roster.rows.size
   }
 
-  claim every method except [set_aside, bring_back, add, admit, record, undo, redo] {
+  claim every method except [set_aside, bring_back, add, admit, record, travel] {
     has_same_sequences((old @document).sheet, @document.sheet)
   }
 
@@ -259,41 +258,14 @@ fn Workspace.admit<E>(
   @record(title, roster, Focus { sequence: group[0], column: @focus.column, group: Set.of(group) })
 }
 
-// Returns what was undone, or none if there's nothing to undo.
-pub fn Workspace.undo(edit self) -> Text? {
+// Returns what was undone or redone, or none if there's nothing that way.
+pub fn Workspace.travel(edit self, way: Way) -> Text? {
   spec was = (old self).document.value
-  claim (result is none) == was.past.is_empty()
+  claim (result is none) == was.ahead(way).is_empty()
   claim if result is none { identical(self, old self) }
-  claim if result is not none {
-    took_last(
-      was.undoable(),
-      was.redoable(),
-      @document.undoable(),
-      @document.redoable(),
-      @snapshot(),
-    )
-  }
+  claim if result is not none { traveled(way, was, @document.value, @snapshot()) }
 
-  step = try @document.edit_value(document => document.undo())
-  @focus = step.there
-  step.title
-}
-
-pub fn Workspace.redo(edit self) -> Text? {
-  spec was = (old self).document.value
-  claim (result is none) == was.future.is_empty()
-  claim if result is none { identical(self, old self) }
-  claim if result is not none {
-    took_last(
-      was.redoable(),
-      was.undoable(),
-      @document.redoable(),
-      @document.undoable(),
-      @snapshot(),
-    )
-  }
-
-  step = try @document.edit_value(document => document.redo())
+  step = try @document.edit_value(document => document.travel(way))
   @focus = step.there
   step.title
 }
