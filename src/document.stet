@@ -251,3 +251,12 @@ pub proof fn equal_steps_fit_alike(a: [Frozen<Step>], b: [Frozen<Step>], from: A
     equal_steps_fit_alike(a[..a.size - 1], b[..b.size - 1], step.patch.outcome(from))
   }
 }
+
+// The alignment and its analysis aren't saved, since they follow from the roster.
+pub proof fn roster_decides_the_rest(a: Document, b: Document) {
+  require a.roster == b.roster, a.past == b.past, a.future == b.future
+  claim a == b
+
+  prove a.sheet.names == b.sheet.names and a.sheet.rows == b.sheet.rows
+  prove a.analysis == b.analysis
+}

@@ -2,7 +2,7 @@
 import json { Json }
 import ./cells
 import ./checksum
-import ./document { Document, Step, can_take_all, equal_steps_fit_alike }
+import ./document { Document, Step, can_take_all, equal_steps_fit_alike, roster_decides_the_rest }
 import ./focus { Focus }
 import ./motif
 import ./roster { Aside, Roster, arrangement }
@@ -137,9 +137,57 @@ fn packed(work: Workspace) -> SavedWork {
   }
 }
 
+// Each part is unpacked by a function with its own claim, which keeps the proofs short.
 fn unpacked(saved: SavedWork) -> Workspace {
   claim every work: Workspace {
     if describes(saved, work) { succeeds and result == work }
+  }
+
+  document = unpacked_document(saved)
+  pattern = saved.motif.map(text => motif.parse_saved(text)) catch _ {
+    fail Damaged { reason: "its motif isn't valid" }
+  }
+
+  prove every work: Workspace {
+    if describes(saved, work) { pattern == work.motif }
+  }
+
+  Workspace.restored(document, saved.focus, saved.scroll, pattern)
+    else fail Damaged { reason: "its cursor is outside the alignment" }
+}
+
+fn unpacked_document(saved: SavedWork) -> Document {
+  claim every work: Workspace {
+    if describes(saved, work) { succeeds and result == work.document.value }
+  }
+
+  roster = unpacked_roster(saved)
+  prove every work: Workspace {
+    if describes(saved, work) {
+      roster == work.document.roster
+        and can_take_all(saved.past, arrangement(roster))
+        and can_take_all(saved.future, arrangement(roster))
+    }
+  } by {
+    equal_steps_fit_alike(work.document.past, saved.past, arrangement(roster))
+    equal_steps_fit_alike(work.document.future, saved.future, arrangement(roster))
+  }
+
+  document = Document.restored(roster, saved.past, saved.future)
+    else fail Damaged { reason: "its history doesn't fit its alignment" }
+
+  prove every work: Workspace {
+    if describes(saved, work) { document == work.document.value }
+  } by {
+    roster_decides_the_rest(document, work.document.value)
+  }
+
+  document
+}
+
+fn unpacked_roster(saved: SavedWork) -> Roster {
+  claim every work: Workspace {
+    if describes(saved, work) { succeeds and result == work.document.roster }
   }
 
   rows = saved.sequences.map(sequence => copy sequence.cells.bytes)
@@ -159,29 +207,6 @@ fn unpacked(saved: SavedWork) -> Workspace {
     fail Damaged { reason: "a sequence has a character that's neither a residue nor a gap" }
   }
 
-  roster = Roster.of(names, rows, asides, locks)
+  Roster.of(names, rows, asides, locks)
     else fail Damaged { reason: "its rows aren't all the same length" }
-  prove every work: Workspace {
-    if describes(saved, work) {
-      roster == work.document.roster
-        and can_take_all(saved.past, arrangement(roster))
-        and can_take_all(saved.future, arrangement(roster))
-    }
-  } by {
-    equal_steps_fit_alike(work.document.past, saved.past, arrangement(roster))
-    equal_steps_fit_alike(work.document.future, saved.future, arrangement(roster))
-  }
-
-  document = Document.restored(roster, saved.past, saved.future)
-    else fail Damaged { reason: "its history doesn't fit its alignment" }
-  pattern = saved.motif.map(text => motif.parse_saved(text)) catch _ {
-    fail Damaged { reason: "its motif isn't valid" }
-  }
-
-  prove every work: Workspace {
-    if describes(saved, work) { pattern == work.motif }
-  }
-
-  Workspace.restored(document, saved.focus, saved.scroll, pattern)
-    else fail Damaged { reason: "its cursor is outside the alignment" }
 }
