@@ -256,7 +256,4 @@ pub proof fn equal_steps_fit_alike(a: [Frozen<Step>], b: [Frozen<Step>], from: A
 pub proof fn roster_decides_the_rest(a: Document, b: Document) {
   require a.roster == b.roster, a.past == b.past, a.future == b.future
   claim a == b
-
-  prove a.sheet.names == b.sheet.names and a.sheet.rows == b.sheet.rows
-  prove a.analysis == b.analysis
 }

@@ -148,6 +148,7 @@ fn unpacked(saved: SavedWork) -> Workspace {
     fail Damaged { reason: "its motif isn't valid" }
   }
 
+  // Only the motif's text is saved, and parsing that again gives the same motif.
   prove every work: Workspace {
     if describes(saved, work) { pattern == work.motif }
   }
