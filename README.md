@@ -1,46 +1,65 @@
 # paw, the protein alignment workbench
 
-A full-screen terminal editor for protein alignments. Open and close gaps, slide stretches of one
-sequence or a group, find motifs, lock the columns that you trust, and have a block realigned. The
-score, the conservation bars and the similarity tree follow every edit, and everything can be undone.
+Automatic alignments of proteins usually have a few ragged stretches that need mending by eye. paw is a
+full-screen terminal editor for that job. You can open and close gaps, slide stretches of one sequence or
+a group, find motifs, lock the columns that you trust, and have a block realigned. The score, the
+conservation bars and the similarity tree follow every edit, and every change can be undone.
 
-    stet build                    # writes tmp/main
-    tmp/main                      # practice on an invented family
-    tmp/main --seed 7             # or on another
-    tmp/main kinases.fasta        # FASTA (aligned or not), Clustal or Stockholm
-    tmp/main kinases.fasta --add hits.fasta
+## A first alignment
+From this folder, build the program, write a small FASTA file and open it.
 
-To try it on the practice family, type `ww` to reach a ragged loop, `cww` to select it and `r` to
-realign it. Tab flips between before and after, with the residues that move underlined, and Enter
-accepts. Then type `/GxxxxGK[ST]` and Enter to find the P-loop.
+    stet build
+    cd tmp
+    printf '>cow\nMCWYKVLAWHECFGK\n>hen\nMCWYRVLAWHECFGK\n' > demo.fa
+    printf '>eel\nMCWYVLAWHDCFGK\n>fly\nMCWYKIWHDCFGK\n' >> demo.fa
+    ./main demo.fa
 
-`?` lists every key, and explains the scoring, alignment and tree methods.
+The sequences aren't aligned yet, and the top line shows a score of 167.
+1. Type `/VLAWHD` and Enter to find that motif. The cursor goes to where `eel` falls out of step.
+2. Press Space to open a gap there. The score rises to 291.
+3. Type `a` to select everything, and `r` to realign it. The offer scores 466, and is shown before and
+   after, with the residues that move underlined. Press Enter to accept it.
+4. Type `e` to export the alignment, `s` to save your work, and `q` to quit.
 
-Three kinds of file are refused, whether they're opened or added, since they would be read as something
-that they aren't. Work that was already saved from one still opens by its own name.
-- PIR, which is a FASTA file in which any heading begins `>P1;` or `>F1;`. Convert it to FASTA.
-- Stockholm without its closing `//`, or with a second `# STOCKHOLM` before it. It may have been cut
-  short.
-- A file with a name or a FASTA heading that isn't UTF-8. Comments and annotations may hold any bytes.
+The export, `demo.edited.fasta`, now holds this alignment.
 
-The sequence file that you open is never changed. `s` saves your work, history included, as
-`kinases.paw` in the current folder, and opening either file resumes it. `e` exports
-`kinases.edited.fasta`. To put those elsewhere, pass `--work` and `--export`. An option that's given
-twice, `--add` included, is refused with exit code 2.
+    >cow
+    MCWYKVLAWHECFGK
+    >hen
+    MCWYRVLAWHECFGK
+    >eel
+    MCWY-VLAWHDCFGK
+    >fly
+    MCWYKI--WHDCFGK
+
+In the program, `?` lists every key, and explains the scoring, alignment and tree methods.
+
+With no file, paw invents a family to practice on, and `--seed 7` picks another. In the first one, type
+`ww` to reach a ragged loop, `cww` to select it, `r` to realign it and Enter to accept. Then type
+`/GxxxxGK[ST]` and Enter to find the P-loop.
+
+## Saving and exporting
+The sequence file that you open is never changed. If it's `demo.fa`, then `s` saves your work, history
+included, as `demo.paw` in the current folder, and opening either file resumes it. `e` exports
+`demo.edited.fasta`. To put those elsewhere, pass `--work` and `--export`. An option that's given twice,
+`--add` included, is refused with exit code 2.
 
 Saved work has a checksum, so it opens exactly as it was saved, or is refused as damaged and left as it
-is. That's for accidents, not forgery. Work from earlier builds still opens, unchecked, and gains the
-checksum when it's next saved. Those builds can't open it after that.
+is. That guards against accidents, and not against forgery.
 
 A hangup or a signal saves your edits too. If the work file can't take them, as when another copy has
-saved there, they're rescued as `kinases.rescued.paw` in the current folder, or else as the first free
-one of `kinases.rescued-2.paw`, `kinases.rescued-3.paw` and so on. The closing message names the file.
-It's ordinary saved work, which you open by its own name. If sequences are being fitted back just then,
+saved there, they're rescued as `demo.rescued.paw` in the current folder, or else as the first free one
+of `demo.rescued-2.paw`, `demo.rescued-3.paw` and so on. The closing message names the file. It's
+ordinary saved work, which you open by its own name. If sequences are being fitted back just then,
 that's given up within seconds, and they all stay aside.
 
-An edit takes about 30 ms at 1,000 sequences by 1,000 columns, and nearly a second at 5,000 sequences.
-Realigning all of 100 by 500 takes a few seconds. Much larger ones take minutes, so Tab stops a search
-and offers the best so far.
+## The files that it opens
+paw reads FASTA, whether it's aligned or not, and Clustal and Stockholm. Three kinds of file are refused,
+whether they're opened or added, since they would be read as something that they aren't.
+- A FASTA file in which any heading begins `>P1;` or `>F1;` is PIR, which you have to convert first.
+- A Stockholm file may have been cut short if it has no closing `//`, or has a second `# STOCKHOLM`
+  before it.
+- A name or a FASTA heading has to be UTF-8, though comments and annotations may hold any bytes.
 
 ## The conservation bars
 A column's bar, consensus and percentage come from the share of pairs that agree, rounded down, among the
@@ -72,12 +91,30 @@ doesn't need it.
 
 Fitting drops a sequence's own gaps, and aligns it to the rows as they stand, seeking the highest score.
 It goes in even if the score falls. The other rows only gain unlocked columns of gaps, where it needs
-them. Those that arrive become the group. Fitting 50 sequences into 1,000 by 300 takes half a second.
+them. Those that arrive become the group.
 
 Locks stop none of this. A sequence takes its residues out of locked columns, and may put some in as it
 arrives, which are then held like the rest. Each `d`, each bringing back and each `--add` is one unsaved
-step, and undoing an add removes its sequences altogether. Earlier builds can't open work that has such
-a step in its history.
+step, and undoing an add removes its sequences altogether.
+
+## Work from earlier builds
+Work that an earlier build saved still opens. If it has no checksum, it opens without that check, and
+gains one when it's next saved. Work that began from a file that's now refused opens by its own name.
+
+A build from before the checksum can't open work that has one. A build from before `d` and `--add` can't
+open work whose history has a sequence being set aside, brought back or added.
+
+## How long things take
+These times were measured on a machine with four cores, and the sizes are sequences by columns.
+
+| Job | Size | Time |
+|-|-|-|
+| An edit, an undo or a redo | 1,000 by 1,000 | about 80 ms |
+| An edit, an undo or a redo | 5,000 by 300 | 1.3 to 2 seconds |
+| Opening a file and adding 50 sequences | 1,000 by 300 | about half a second |
+| Realigning everything | 100 by 500 | 3 to 4 seconds |
+
+Much larger realignments take minutes, so Tab stops a search and offers the best so far.
 
 ## Known limits
 - A fragment from a stretch that few sequences have may be fitted elsewhere, and a very long sequence
@@ -88,7 +125,10 @@ a step in its history.
 - At 20,000 sequences, each edit takes about half a minute.
 
 ## What's proved
-These rules hold whenever a command finishes. It isn't proved that each one does, or how soon. Reading
+The compiler proves the rules below for every input, where a test only tries some. `stet prove` checks
+the proofs, and `stet test --scripts` runs the tests.
+
+The rules hold whenever a command finishes. It isn't proved that each command does, or how soon. Reading
 a sequence file, what an export holds and which key runs which command are only tested. A few rules also
 rely on the checks in the next section.
 
@@ -138,8 +178,9 @@ rely on the checks in the next section.
   needed, that it saves the work on the screen, and which name it takes are only tested.
 
 **The score, the bars and the tree**
-- All three are those of the current alignment, after any edit, undo, redo or reopening. A realignment
-  is offered only if it scores higher. That the score follows the help's definition is only tested.
+- The score, the bars and the tree are those of the current alignment, after any edit, undo, redo or
+  reopening. A realignment is offered only if it scores higher. That the score follows the help's
+  definition is only tested.
 - A column's percentage is its residues' agreement, divided among the pairs of sequences that reach it.
   If every sequence reaches it, or it's half gaps or more, that's divided among all the pairs. Adding up
   the agreement is only tested, and so is the color and consensus that a percentage gets.
@@ -184,8 +225,9 @@ If a check ever fails, the command stops with an error, and its answer isn't use
 - On small alignments, no other fit of a sequence scores higher than the one that's found. Several are
   fitted one by one, which may miss the best for them all.
 - A realignment is given the selection that's on the screen, and Enter accepts the one that's shown.
-- The file formats, the keys and the rest of what's drawn. test/run.stet drives the built program, with
-  up to 2,000 sequences, and with up to 35,000 columns.
-- `z` takes about as long as another edit, and a signal stops a bringing back within seconds.
-  test/empty_columns.stet and test/busy.stet time those. So does slow/long_sequence.stet for `z` at 1,000 by 35,000, which is run by
-  hand in an empty folder, with the built program's path in `PROGRAM`.
+- The file formats, the keys and the rest of what's drawn are tested, and so is the example at the top.
+  test/run.stet drives the built program, with up to 1,050 sequences, and with up to 35,000 columns.
+- A signal stops a bringing back within seconds, which test/busy.stet times with 2,000 sequences.
+- `z` takes about as long as another edit, which test/empty_columns.stet times. So does
+  slow/long_sequence.stet at 1,000 by 35,000. That one is run by hand in an empty folder, with the built
+  program's path in `PROGRAM`.

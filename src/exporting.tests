@@ -35,3 +35,15 @@ test "a search for a C-terminal signal counts a starred sequence, and the export
   expect run_paw("family.fa", "/KDEL>\r") == 0 and Stdout.out.contains("match 1 of 2")
   expect Fs.files["family.edited.fasta"] == starred
 }
+
+test "README.md's first alignment goes as it says" {
+  write_file(
+    "demo.fa",
+    ">cow\nMCWYKVLAWHECFGK\n>hen\nMCWYRVLAWHECFGK\n>eel\nMCWYVLAWHDCFGK\n>fly\nMCWYKIWHDCFGK\n",
+  )
+  for i, keys in [" ", "ar", "\r", "esq"] { Stdin.after(2s + 1s * i, keys) }
+  expect run_paw("demo.fa", "/VLAWHD\r") == 0 and Fs.files.has("demo.paw")
+  expect has_shown("score 167") and has_shown("score 291") and has_shown("291 → 466")
+  expect Fs.files["demo.edited.fasta"]
+    == ">cow\nMCWYKVLAWHECFGK\n>hen\nMCWYRVLAWHECFGK\n>eel\nMCWY-VLAWHDCFGK\n>fly\nMCWYKI--WHDCFGK\n"
+}
