@@ -7,24 +7,24 @@
 2. A locked column keeps the very residues that it has, and no other enters or crosses it, whatever I
    edit or realign. A sequence does take its residues out when it's set aside, and may put some in as
    it arrives. From then on they're held like the rest.
-3. A hand edit leaves the other sequences as they were, apart from whole columns of gaps that come or
-   go. So do setting aside, bringing back and adding, which keep the locks too, and can only add
-   unlocked columns.
+3. A change leaves the sequences that I didn't aim it at as they were, apart from whole columns of gaps
+   that a hand edit adds or removes, or that a fitting adds unlocked. Setting aside, bringing back and
+   adding leave the locks as they were too.
 4. Realignment changes nothing outside my selection, and is offered only if it raises the score
    that's on the screen.
 5. An offer underlines its whole change, and only in the sequences that I selected. Both views underline
    the same residues, and without those and the empty columns they're the same alignment.
-6. Gaps never pass for conservation. A column compares every pair of the sequences that reach it, so a
-   gap inside a sequence always counts against it. One that's half gaps or more, missing ends included,
-   compares all the sequences, and is under 25%.
+6. A column that is mostly gaps never passes for well conserved. One that's half gaps or more, missing
+   ends included, compares all the sequences, and is under 25%. Any other compares all those that reach
+   it, so a gap inside a sequence always counts against its column.
 7. Shared gaps never make two sequences close relatives.
 8. The score, the bars and the tree are always those of the alignment that I'm looking at.
 9. Undo takes me back through every change, exactly, with my cursor and selection, and redo brings
    each one back. That includes setting aside, bringing back and adding.
 10. Saved work reopens exactly as I left it, or not at all. A run never writes the sequence file that it
     opened, or the one that it was given to add.
-11. A hangup or a signal keeps my edits, and a rescue replaces nobody's file. If I was bringing
-    sequences back, all of them are back or none is.
+11. A rescue keeps my edits, and replaces nobody's file. A hangup or a signal during a bringing back
+    keeps my earlier edits too, with all of those sequences back or none.
 
 ## Other rules that a user would notice
 The help, in src/help.stet, gives the keys and the methods.
