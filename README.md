@@ -59,7 +59,7 @@ whether they're opened or added, since they would be read as something that they
 - A FASTA file in which any heading begins `>P1;` or `>F1;` is PIR, which you have to convert first.
 - A Stockholm file may have been cut short if it has no closing `//`, or has a second `# STOCKHOLM`
   before it.
-- A name or a FASTA heading has to be UTF-8, though comments and annotations may hold any bytes.
+- A file is refused if a name or a FASTA heading isn't UTF-8. Comments and annotations may hold any bytes.
 
 ## The conservation bars
 A column's bar, consensus and percentage come from the share of pairs that agree, rounded down, among the
