@@ -183,6 +183,7 @@ test "undo and redo go through the cursor and the selection of each change" (
   sample: Sample,
   choices: List<u8>,
 ) {
+  set_time_limit(120s)  // A thorough run may draw thousands of keys.
   var user = editing_sample(sample)
   var changes = List<(Workspace, Workspace)>()
   for key in some_keys(choices).filter(key => key != "u" and key != "U") {

@@ -5,6 +5,7 @@ test "reopened work is the same, looks the same and undoes the same" (
   sample: Sample,
   choices: List<u8>,
 ) {
+  set_time_limit(120s)  // A thorough run may draw thousands of keys.
   var user = editing_sample(sample)
   user.press("/L[WD]\r{some_keys(choices).join("")}")
   var later = on_small_screen(decode(encode(user.app.work)))

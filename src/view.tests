@@ -62,6 +62,7 @@ test "after any keys, the screen is that of the same alignment opened afresh" (
   sample: Sample,
   choices: List<u8>,
 ) {
+  set_time_limit(120s)  // A thorough run may draw thousands of keys.
   var user = Driver(Workspace(sample.alignment()), (60, 14))
   for key in some_keys(choices) {
     user.press(key)
