@@ -61,6 +61,7 @@ test "editing goes as if the sequences that are aside had never been there" (
   sample: Sample,
   choices: List<u8>,
 ) {
+  set_time_limit(120s)  // A thorough run may draw thousands of keys.
   var user = Driver(Workspace(sample.alignment()), (60, 18))
   user.press(each("d", "jvjd", "djd"))
   start = copy user.app.work
